@@ -1,0 +1,52 @@
+fn core_with(states: [State]) -> Core {
+  var core = Core.new()
+  for state in states { core.add_tasks(state, 1) }
+  core
+}
+
+// Returns the partial and total stall of a core whose tasks stay as they are for 10 µs.
+fn lost_with(states: [State], resource: Resource) -> (Int, Int) {
+  var core = core_with(states)
+  core.advance(10)
+  lost = core.sample.lost_to(resource)
+  (lost.partial, lost.total)
+}
+
+test "a stall is total only while nothing useful runs" {
+  expect lost_with([:storage_wait, :running], :storage) == (10, 0)
+  expect lost_with([:storage_wait, :sleeping], :storage) == (10, 10)
+  expect lost_with([:runnable, :running], :processor) == (10, 0)
+  expect lost_with([:running], each(Resource.all)) == (0, 0)
+}
+
+test "reclaiming memory isn't useful work, though it takes the core" {
+  expect lost_with([:reclaiming, :runnable], :memory) == (10, 10)
+  expect lost_with([:reclaiming, :runnable], :processor) == (10, 10)
+  expect lost_with([:reclaiming], :processor) == (0, 0)
+}
+
+test "a task can wait for two resources at once" {
+  expect lost_with([:swapping_in], each(:memory, :storage)) == (10, 10)
+  expect lost_with([:reclaim_preempted, :running], each(:memory, :processor)) == (10, 0)
+}
+
+test "overlapping waits are counted once" {
+  var core = core_with([:storage_wait])
+  core.advance(10)
+  core.add_tasks(:storage_wait, 1)
+  core.advance(30)
+  core.add_tasks(:storage_wait, -1)
+  core.advance(40)
+  core.add_tasks(:storage_wait, -1)
+  core.advance(100)
+  expect core.sample.lost_to(:storage).partial == 40
+  expect core.sample.busy == 40
+}
+
+test "a wait that spans two samples is split between them" {
+  var core = core_with([:memory_wait])
+  core.advance(30)
+  core.clear_sample()
+  core.advance(35)
+  expect core.sample.lost_to(:memory).partial == 5
+}

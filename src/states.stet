@@ -1,0 +1,21 @@
+// What a task can be doing, and which resources it's then waiting for.
+
+pub type Resource = processor | memory | storage
+
+pub const resource_count = 3
+
+// A task that hasn't started or has exited is sleeping. One that's reclaiming has a core, but is
+// using it to free memory, which isn't useful work.
+pub table State     | waits: [Bool; resource_count] {
+  //                 processor, memory, storage
+  sleeping          | [false, false, false]
+  running           | [false, false, false]
+  runnable          | [true, false, false]
+  reclaiming        | [false, true, false]
+  reclaim_preempted | [true, true, false]
+  memory_wait       | [false, true, false]
+  swapping_in       | [false, true, true]
+  storage_wait      | [false, false, true]
+}
+
+pub fn State.waits_for(self, resource: Resource) -> Bool { @waits[Int(resource)] }

@@ -1,0 +1,20 @@
+// Times are whole microseconds inside the package, and Durations in its interface.
+
+// A thousand years. The limit lets products of two times be added up over all cores in an i128.
+pub const max_micros = 1000 * 366 * 24 * 3600 * 1_000_000
+
+// A time since boot, or the time between two of those.
+pub type Micros = Int where 0 <= it <= max_micros
+
+// The time that was lost to one resource. A stall is partial while some task waits, and is also
+// total while no task does useful work.
+pub type Lost { pub readonly partial: Micros, pub readonly total: Micros }
+  claim @total <= @partial
+
+pub fn Lost.new(partial: Micros, total: Micros) -> Lost {
+  proved require total <= partial
+
+  Lost { partial, total }
+}
+
+pub const nothing_lost = Lost.new(0, 0)
