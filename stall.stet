@@ -2,3 +2,108 @@
 // freezes background work when too much is being lost.
 
 pub module
+
+import ./src/ledger { Ledger, Task }
+import ./src/states { resource_count }
+import ./src/times { Lost, Micros, nothing_lost }
+
+pub type TaskCount = ledger.TaskCount
+
+pub type CoreCount = ledger.CoreCount
+
+pub type Resource = states.Resource
+pub type State = states.State
+
+// The kernel numbers its tasks and its cores from 0. It may reuse the number of a task that exited.
+pub type TaskId = distinct Int
+pub type CoreId = distinct Int
+
+pub data Config {
+  cores: CoreCount,
+  // The most tasks that can exist at once.
+  tasks: TaskCount,
+}
+
+// A call that fails changes nothing.
+pub type Problem =
+  | unknown_task(TaskId)
+  | unknown_core(CoreId)
+  | clock_went_back
+  | clock_out_of_range
+
+Problem is Shown {
+  fn text(self) -> Text {
+    match self {
+      :unknown_task(task) => "there's no task {task}"
+      :unknown_core(core) => "there's no core {core}"
+      :clock_went_back => "the time is earlier than one that the meter was given before"
+      :clock_out_of_range => "the time isn't between boot and a thousand years after it"
+    }
+  }
+}
+
+// A stall is partial while some task waits, and is also total while no task does useful work.
+pub data StallTime { partial: Duration, total: Duration }
+
+pub type Meter {
+  // The latest time that the kernel has given.
+  now: Micros = 0,
+  ledger: Ledger,
+  lost_by_core: List<[Lost; resource_count]>,
+}
+
+// Every task begins asleep. This is the only call that allocates.
+pub fn Meter.new(config: Config) -> Meter {
+  Meter {
+    ledger: Ledger.new(config.cores, config.tasks),
+    lost_by_core: List.filled(config.cores, [nothing_lost; resource_count]),
+  }
+}
+
+// Records where a task is and what it's doing from now on. As in every call, now is the time since
+// boot.
+pub fn Meter.record(edit self, now: Duration, task: TaskId, core: CoreId, state: State)
+    fails Problem {
+  claim never allocates
+  claim if fails { identical(self, old self) }
+
+  if not 0 <= Int(task) < @ledger.task_count() { fail Problem.unknown_task(task) }
+  @check_core(core)
+  @set_clock(now)
+  @ledger.replace_task(@now, Int(task), Task { core: u16(core), state })
+}
+
+// Brings the readings up to date. Call it from a timer.
+pub fn Meter.poll(edit self, now: Duration) fails Problem {
+  claim never allocates
+
+  @set_clock(now)
+  for core, edit lost in @lost_by_core {
+    sample = @ledger.take_sample(@now, core)
+    for resource in Resource.all {
+      lost[Int(resource)] = lost[Int(resource)].plus(sample.lost_to(resource))
+    }
+  }
+}
+
+// Returns the time that one core had lost by the last poll.
+pub fn Meter.core_stall_time(self, core: CoreId, resource: Resource) -> StallTime fails Problem {
+  claim if succeeds { 0s <= result.total <= result.partial }
+
+  @check_core(core)
+  stall_time_of(@lost_by_core[Int(core)][Int(resource)])
+}
+
+fn Meter.check_core(self, core: CoreId) {
+  if not 0 <= Int(core) < @ledger.core_count() { fail Problem.unknown_core(core) }
+}
+
+fn Meter.set_clock(edit self, now: Duration) {
+  micros = Micros.of(now.micros()) else fail Problem.clock_out_of_range
+  if micros < @now { fail Problem.clock_went_back }
+  @now = micros
+}
+
+fn stall_time_of(lost: Lost) -> StallTime {
+  StallTime { partial: lost.partial * 1us, total: lost.total * 1us }
+}

@@ -18,3 +18,7 @@ pub fn Lost.new(partial: Micros, total: Micros) -> Lost {
 }
 
 pub const nothing_lost = Lost.new(0, 0)
+
+pub fn Lost.plus(self, other: Lost) -> Lost {
+  Lost.new(@partial + other.partial, @total + other.total)
+}

@@ -1,0 +1,38 @@
+import stall { Config, Meter, StallTime }
+
+fn two_cores() -> Meter { Meter(Config { cores: 2, tasks: 4 }) }
+
+test "overlapping waits are counted once on each core" {
+  var meter = two_cores()
+  meter.record(0ms, 0, 0, :storage_wait)
+  meter.record(10ms, 1, 0, :storage_wait)
+  meter.record(10ms, 2, 1, :storage_wait)
+  meter.record(20ms, 0, 0, :running)
+  meter.record(30ms, 1, 0, :sleeping)
+  meter.poll(50ms)
+  expect meter.core_stall_time(0, :storage) == StallTime { partial: 30ms, total: 20ms }
+  expect meter.core_stall_time(1, :storage) == StallTime { partial: 40ms, total: 40ms }
+}
+
+test "a task that moves takes its wait to the other core" {
+  var meter = two_cores()
+  meter.record(0ms, 0, 0, :runnable)
+  meter.record(3ms, 0, 1, :runnable)
+  meter.poll(10ms)
+  expect meter.core_stall_time(0, :processor).partial == 3ms
+  expect meter.core_stall_time(1, :processor).partial == 7ms
+}
+
+test "a call with a bad id or time is refused, and changes nothing" {
+  var meter = two_cores()
+  meter.record(5ms, 0, 0, :memory_wait)
+  expect meter.record(9ms, 4, 0, :running) fails :unknown_task(4)
+  expect meter.record(9ms, -1, 0, :running) fails :unknown_task(-1)
+  expect meter.record(9ms, 0, 2, :running) fails :unknown_core(2)
+  expect meter.core_stall_time(-1, :memory) fails :unknown_core(-1)
+  expect meter.record(4ms, 1, 1, :running) fails :clock_went_back
+  expect meter.poll(4ms) fails :clock_went_back
+  expect meter.poll(each(-1us, 24h * 400_000)) fails :clock_out_of_range
+  meter.poll(6ms)
+  expect meter.core_stall_time(0, :memory) == StallTime { partial: 1ms, total: 1ms }
+}
