@@ -3,9 +3,10 @@
 
 pub module
 
+import ./src/gauge { Gauge }
 import ./src/ledger { Ledger, Task }
-import ./src/states { resource_count }
-import ./src/times { Lost, Micros, nothing_lost }
+import ./src/states
+import ./src/times { Lost, Micros }
 
 pub type TaskCount = ledger.TaskCount
 
@@ -49,14 +50,15 @@ pub type Meter {
   // The latest time that the kernel has given.
   now: Micros = 0,
   ledger: Ledger,
-  lost_by_core: List<[Lost; resource_count]>,
+  // One for each resource.
+  gauges: List<Gauge>,
 }
 
 // Every task begins asleep. This is the only call that allocates.
 pub fn Meter.new(config: Config) -> Meter {
   Meter {
     ledger: Ledger.new(config.cores, config.tasks),
-    lost_by_core: List.filled(config.cores, [nothing_lost; resource_count]),
+    gauges: Resource.all.map(_ => Gauge.new(config.cores)),
   }
 }
 
@@ -78,12 +80,22 @@ pub fn Meter.poll(edit self, now: Duration) fails Problem {
   claim never allocates
 
   @set_clock(now)
-  for core, edit lost in @lost_by_core {
+  for core in 0..@ledger.core_count() {
     sample = @ledger.take_sample(@now, core)
     for resource in Resource.all {
-      lost[Int(resource)] = lost[Int(resource)].plus(sample.lost_to(resource))
+      @gauges[Int(resource)].add_core(core, sample.lost_to(resource), sample.busy)
     }
   }
+
+  for edit gauge in @gauges { gauge.finish_sample() }
+}
+
+// Returns the time that the machine had lost by the last poll. Each poll adds the mean of what the
+// cores lost since the one before, weighted by how long each was busy.
+pub fn Meter.stall_time(self, resource: Resource) -> StallTime {
+  claim 0s <= result.total <= result.partial
+
+  stall_time_of(@gauges[Int(resource)].lost)
 }
 
 // Returns the time that one core had lost by the last poll.
@@ -91,7 +103,7 @@ pub fn Meter.core_stall_time(self, core: CoreId, resource: Resource) -> StallTim
   claim if succeeds { 0s <= result.total <= result.partial }
 
   @check_core(core)
-  stall_time_of(@lost_by_core[Int(core)][Int(resource)])
+  stall_time_of(@gauges[Int(resource)].lost_by_core[Int(core)])
 }
 
 fn Meter.check_core(self, core: CoreId) {

@@ -21,9 +21,11 @@ fn Pair.change_a_task(edit self, edit rng: random.Rng) {
 
 fn Pair.poll(edit self) {
   @meter.poll(@now())
+  @plain.sample()
   for resource in Resource.all {
+    expect @meter.stall_time(resource) == as_time(@plain.on_machine(resource))
     for core in 0..cores {
-      expected = as_time(@plain.core_count(core, resource))
+      expected = as_time(@plain.on_core(core, resource))
       expect @meter.core_stall_time(CoreId(core), resource) == expected
     }
   }

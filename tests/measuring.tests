@@ -1,4 +1,4 @@
-import stall { Config, Meter, StallTime }
+import stall { Config, CoreId, Meter, StallTime, TaskId }
 
 fn two_cores() -> Meter { Meter(Config { cores: 2, tasks: 4 }) }
 
@@ -35,4 +35,29 @@ test "a call with a bad id or time is refused, and changes nothing" {
   expect meter.poll(each(-1us, 24h * 400_000)) fails :clock_out_of_range
   meter.poll(6ms)
   expect meter.core_stall_time(0, :memory) == StallTime { partial: 1ms, total: 1ms }
+}
+
+test "an idle core doesn't hide a stalled one" {
+  var meter = two_cores()
+  meter.record(0ms, 0, 0, :memory_wait)
+  meter.poll(100ms)
+  expect meter.stall_time(:memory) == StallTime { partial: 100ms, total: 100ms }
+}
+
+test "each core is weighted by how long it was busy" {
+  var meter = two_cores()
+  meter.record(0ms, 0, 0, :memory_wait)
+  meter.record(0ms, 1, 1, :running)
+  meter.record(25ms, 1, 1, :sleeping)
+  meter.poll(100ms)
+  expect meter.stall_time(:memory).partial == 80ms
+}
+
+test "the most cores can all be stalled for the longest time" {
+  cores = 1 << 16
+  ages = 24h * 366_000
+  var meter = Meter(Config { cores, tasks: cores })
+  for n in 0..cores { meter.record(0s, TaskId(n), CoreId(n), :swapping_in) }
+  meter.poll(ages)
+  expect meter.stall_time(:storage) == StallTime { partial: ages, total: ages }
 }
