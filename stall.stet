@@ -3,6 +3,7 @@
 
 pub module
 
+import ./src/average
 import ./src/gauge { Gauge }
 import ./src/ledger { Ledger, Task }
 import ./src/states
@@ -14,6 +15,8 @@ pub type CoreCount = ledger.CoreCount
 
 pub type Resource = states.Resource
 pub type State = states.State
+pub type Horizon = average.Horizon
+pub type Percent = average.Percent
 
 // The kernel numbers its tasks and its cores from 0. It may reuse the number of a task that exited.
 pub type TaskId = distinct Int
@@ -46,9 +49,13 @@ Problem is Shown {
 // A stall is partial while some task waits, and is also total while no task does useful work.
 pub data StallTime { partial: Duration, total: Duration }
 
+// The same two measures, as shares of the time that passed.
+pub data Pressure { partial: Percent, total: Percent }
+
 pub type Meter {
   // The latest time that the kernel has given.
   now: Micros = 0,
+  sampled_at: Micros = 0,
   ledger: Ledger,
   // One for each resource.
   gauges: List<Gauge>,
@@ -80,6 +87,10 @@ pub fn Meter.poll(edit self, now: Duration) fails Problem {
   claim never allocates
 
   @set_clock(now)
+  if @now > @sampled_at { @take_sample() }
+}
+
+fn Meter.take_sample(edit self) {
   for core in 0..@ledger.core_count() {
     sample = @ledger.take_sample(@now, core)
     for resource in Resource.all {
@@ -87,7 +98,8 @@ pub fn Meter.poll(edit self, now: Duration) fails Problem {
     }
   }
 
-  for edit gauge in @gauges { gauge.finish_sample() }
+  for edit gauge in @gauges { gauge.finish_sample(@now - @sampled_at) }
+  @sampled_at = @now
 }
 
 // Returns the time that the machine had lost by the last poll. Each poll adds the mean of what the
@@ -104,6 +116,14 @@ pub fn Meter.core_stall_time(self, core: CoreId, resource: Resource) -> StallTim
 
   @check_core(core)
   stall_time_of(@gauges[Int(resource)].lost_by_core[Int(core)])
+}
+
+// Returns a moving average of the machine's stall, as of the last poll.
+pub fn Meter.pressure(self, resource: Resource, horizon: Horizon) -> Pressure {
+  claim 0 <= result.total <= result.partial <= 100
+
+  recent = @gauges[Int(resource)].average(horizon)
+  Pressure { partial: recent.partial_percent(), total: recent.total_percent() }
 }
 
 fn Meter.check_core(self, core: CoreId) {

@@ -1,4 +1,4 @@
-import stall { Config, CoreId, Meter, StallTime, TaskId }
+import stall { Config, CoreId, Horizon, Meter, Pressure, StallTime, TaskId }
 
 fn two_cores() -> Meter { Meter(Config { cores: 2, tasks: 4 }) }
 
@@ -60,4 +60,55 @@ test "the most cores can all be stalled for the longest time" {
   for n in 0..cores { meter.record(0s, TaskId(n), CoreId(n), :swapping_in) }
   meter.poll(ages)
   expect meter.stall_time(:storage) == StallTime { partial: ages, total: ages }
+  expect meter.pressure(:storage, :five_minutes) == Pressure { partial: 100, total: 100 }
+}
+
+test "an average reaches 1 - 1/e in its horizon, however often it's polled" {
+  period = each(1ms, 100ms, 2500ms, 10s)
+  var meter = two_cores()
+  meter.record(0s, 0, 0, :storage_wait)
+  meter.record(0s, 1, 0, :running)
+  for n in 1..=10s / period { meter.poll(period * n) }
+  expect meter.pressure(:storage, :ten_seconds) == Pressure { partial: 63.21, total: 0 }
+  expect meter.pressure(:storage, :one_minute).partial == 15.35
+  expect meter.pressure(:storage, :five_minutes).partial == 3.28
+  expect meter.pressure(:memory, :ten_seconds).partial == 0
+}
+
+test "the averages decay while the lid is shut" {
+  var meter = two_cores()
+  meter.record(0s, 0, 0, :reclaiming)
+  meter.record(2h, 0, 0, :sleeping)
+  meter.poll(2h)
+  expect meter.pressure(:memory, :five_minutes) == Pressure { partial: 100, total: 100 }
+  meter.poll(2h + 5m)
+  expect meter.pressure(:memory, :ten_seconds).partial == 0
+  expect meter.pressure(:memory, :one_minute).partial == 0.67
+  expect meter.pressure(:memory, :five_minutes).total == 36.79
+}
+
+test "the averages match ones worked out in floats" (samples: List<(u16, u8)>) {
+  horizon = each(Horizon.all)
+  var meter = two_cores(), now = 0s, expected = 0.0
+  for (ms, part) in samples {
+    elapsed = (Int(ms) + 1) * 1ms
+    stalled = elapsed * part / 255
+    meter.record(now, 0, 0, :memory_wait)
+    meter.record(now + stalled, 0, 0, :sleeping)
+    now += elapsed
+    meter.poll(now)
+
+    span = match horizon {
+      :ten_seconds => 10.0
+      :one_minute => 60.0
+      :five_minutes => 300.0
+    }
+
+    kept = (-elapsed.float_seconds() / span).exp()
+    percent = 100.0 * stalled.float_seconds() / elapsed.float_seconds()
+    expected = expected * kept + percent * (1.0 - kept)
+
+    // A reading is rounded to the nearest hundredth.
+    expect (F64(meter.pressure(:memory, horizon).total) - expected).abs() <= 0.005001
+  }
 }
