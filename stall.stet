@@ -8,6 +8,7 @@ import ./src/gauge { Gauge }
 import ./src/ledger { Ledger, Task }
 import ./src/states
 import ./src/times { Lost, Micros }
+import ./src/watch { Watch }
 
 pub type TaskCount = ledger.TaskCount
 
@@ -17,6 +18,8 @@ pub type Resource = states.Resource
 pub type State = states.State
 pub type Horizon = average.Horizon
 pub type Percent = average.Percent
+pub type Trigger = watch.Trigger
+pub type Extent = watch.Extent
 
 // The kernel numbers its tasks and its cores from 0. It may reuse the number of a task that exited.
 pub type TaskId = distinct Int
@@ -26,7 +29,13 @@ pub data Config {
   cores: CoreCount,
   // The most tasks that can exist at once.
   tasks: TaskCount,
+  triggers: List<Trigger> = [],
 }
+
+// The trigger is a position in the Config's list, and stalled is the stall within its window.
+pub data Firing { trigger: Size, stalled: Duration }
+
+pub type Event = | fired(Firing)
 
 // A call that fails changes nothing.
 pub type Problem =
@@ -59,6 +68,7 @@ pub type Meter {
   ledger: Ledger,
   // One for each resource.
   gauges: List<Gauge>,
+  watches: List<Watch>,
 }
 
 // Every task begins asleep. This is the only call that allocates.
@@ -66,6 +76,7 @@ pub fn Meter.new(config: Config) -> Meter {
   Meter {
     ledger: Ledger.new(config.cores, config.tasks),
     gauges: Resource.all.map(_ => Gauge.new(config.cores)),
+    watches: config.triggers.map(trigger => Watch.new(trigger)),
   }
 }
 
@@ -82,12 +93,18 @@ pub fn Meter.record(edit self, now: Duration, task: TaskId, core: CoreId, state:
   @ledger.replace_task(@now, Int(task), Task { core: u16(core), state })
 }
 
-// Brings the readings up to date. Call it from a timer.
-pub fn Meter.poll(edit self, now: Duration) fails Problem {
+// Brings the readings up to date, and returns the next event that's due. Call it from a timer, and
+// again until it returns none.
+pub fn Meter.poll(edit self, now: Duration) -> Event? fails Problem {
   claim never allocates
 
   @set_clock(now)
   if @now > @sampled_at { @take_sample() }
+  for trigger, edit watched in @watches {
+    if watched.try_fire(@now) is some(stalled) { return :fired(Firing { trigger, stalled }) }
+  }
+
+  none
 }
 
 fn Meter.take_sample(edit self) {
@@ -99,6 +116,10 @@ fn Meter.take_sample(edit self) {
   }
 
   for edit gauge in @gauges { gauge.finish_sample(@now - @sampled_at) }
+  for edit watched in @watches {
+    watched.observe(@now, @gauges[Int(watched.trigger.resource)].lost)
+  }
+
   @sampled_at = @now
 }
 

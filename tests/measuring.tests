@@ -9,7 +9,7 @@ test "overlapping waits are counted once on each core" {
   meter.record(10ms, 2, 1, :storage_wait)
   meter.record(20ms, 0, 0, :running)
   meter.record(30ms, 1, 0, :sleeping)
-  meter.poll(50ms)
+  expect meter.poll(50ms) is none
   expect meter.core_stall_time(0, :storage) == StallTime { partial: 30ms, total: 20ms }
   expect meter.core_stall_time(1, :storage) == StallTime { partial: 40ms, total: 40ms }
 }
@@ -18,7 +18,7 @@ test "a task that moves takes its wait to the other core" {
   var meter = two_cores()
   meter.record(0ms, 0, 0, :runnable)
   meter.record(3ms, 0, 1, :runnable)
-  meter.poll(10ms)
+  expect meter.poll(10ms) is none
   expect meter.core_stall_time(0, :processor).partial == 3ms
   expect meter.core_stall_time(1, :processor).partial == 7ms
 }
@@ -33,14 +33,14 @@ test "a call with a bad id or time is refused, and changes nothing" {
   expect meter.record(4ms, 1, 1, :running) fails :clock_went_back
   expect meter.poll(4ms) fails :clock_went_back
   expect meter.poll(each(-1us, 24h * 400_000)) fails :clock_out_of_range
-  meter.poll(6ms)
+  expect meter.poll(6ms) is none
   expect meter.core_stall_time(0, :memory) == StallTime { partial: 1ms, total: 1ms }
 }
 
 test "an idle core doesn't hide a stalled one" {
   var meter = two_cores()
   meter.record(0ms, 0, 0, :memory_wait)
-  meter.poll(100ms)
+  expect meter.poll(100ms) is none
   expect meter.stall_time(:memory) == StallTime { partial: 100ms, total: 100ms }
 }
 
@@ -49,7 +49,7 @@ test "each core is weighted by how long it was busy" {
   meter.record(0ms, 0, 0, :memory_wait)
   meter.record(0ms, 1, 1, :running)
   meter.record(25ms, 1, 1, :sleeping)
-  meter.poll(100ms)
+  expect meter.poll(100ms) is none
   expect meter.stall_time(:memory).partial == 80ms
 }
 
@@ -58,7 +58,7 @@ test "the most cores can all be stalled for the longest time" {
   ages = 24h * 366_000
   var meter = Meter(Config { cores, tasks: cores })
   for n in 0..cores { meter.record(0s, TaskId(n), CoreId(n), :swapping_in) }
-  meter.poll(ages)
+  expect meter.poll(ages) is none
   expect meter.stall_time(:storage) == StallTime { partial: ages, total: ages }
   expect meter.pressure(:storage, :five_minutes) == Pressure { partial: 100, total: 100 }
 }
@@ -68,7 +68,7 @@ test "an average reaches 1 - 1/e in its horizon, however often it's polled" {
   var meter = two_cores()
   meter.record(0s, 0, 0, :storage_wait)
   meter.record(0s, 1, 0, :running)
-  for n in 1..=10s / period { meter.poll(period * n) }
+  for n in 1..=10s / period { expect meter.poll(period * n) is none }
   expect meter.pressure(:storage, :ten_seconds) == Pressure { partial: 63.21, total: 0 }
   expect meter.pressure(:storage, :one_minute).partial == 15.35
   expect meter.pressure(:storage, :five_minutes).partial == 3.28
@@ -79,9 +79,9 @@ test "the averages decay while the lid is shut" {
   var meter = two_cores()
   meter.record(0s, 0, 0, :reclaiming)
   meter.record(2h, 0, 0, :sleeping)
-  meter.poll(2h)
+  expect meter.poll(2h) is none
   expect meter.pressure(:memory, :five_minutes) == Pressure { partial: 100, total: 100 }
-  meter.poll(2h + 5m)
+  expect meter.poll(2h + 5m) is none
   expect meter.pressure(:memory, :ten_seconds).partial == 0
   expect meter.pressure(:memory, :one_minute).partial == 0.67
   expect meter.pressure(:memory, :five_minutes).total == 36.79
@@ -96,7 +96,7 @@ test "the averages match ones worked out in floats" (samples: List<(u16, u8)>) {
     meter.record(now, 0, 0, :memory_wait)
     meter.record(now + stalled, 0, 0, :sleeping)
     now += elapsed
-    meter.poll(now)
+    expect meter.poll(now) is none
 
     span = match horizon {
       :ten_seconds => 10.0

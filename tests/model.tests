@@ -1,7 +1,7 @@
 // A plain version of the meter, which looks at every task in every microsecond. It calls none of
 // the package's code.
 
-import stall { Resource, State }
+import stall { Event, Firing, Resource, State, Trigger }
 
 pub data Task { core: Int, state: State }
 
@@ -13,18 +13,28 @@ fn Count.add(edit self, other: Count) {
   @total += other.total
 }
 
+// The machine's stall since boot, at one poll.
+data Sample { at: Int, combined: Map<Resource, Count> }
+
 pub type Model {
   pub readonly now: Int = 0,
   pub tasks: List<Task>,
   cores: Int,
+  triggers: List<Trigger>,
+  samples: List<Sample> = [Sample { at: 0, combined: Map() }],
+  fired_at: Map<Int, Int> = Map(),
   by_core: Map<(Int, Resource), Count> = Map(),
   busy_since_poll: Map<Int, Int> = Map(),
   since_poll: Map<(Int, Resource), Count> = Map(),
   combined: Map<Resource, Count> = Map(),
 }
 
-pub fn Model.new(cores: Int, tasks: Size) -> Model {
-  Model { cores, tasks: List.filled(tasks, Task { core: 0, state: :sleeping }) }
+pub fn Model.new(cores: Int, tasks: Size, triggers: [Trigger]) -> Model {
+  Model {
+    cores,
+    triggers: copy triggers,
+    tasks: List.filled(tasks, Task { core: 0, state: :sleeping }),
+  }
 }
 
 fn is_waiting(state: State, resource: Resource) -> Bool {
@@ -49,7 +59,7 @@ pub fn Model.pass_microsecond(edit self) {
   }
 }
 
-pub fn Model.sample(edit self) {
+fn Model.sample(edit self) {
   for resource in Resource.all {
     var partial = 0, total = 0
     for core, busy in @busy_since_poll {
@@ -66,6 +76,42 @@ pub fn Model.sample(edit self) {
 
   @busy_since_poll.clear()
   @since_poll.clear()
+  if @samples.all(sample => sample.at < @now) {
+    @samples.push(Sample { at: @now, combined: @combined })
+  }
+}
+
+// Adds up each sample's growth, in proportion to how much of the sample is within the window.
+fn Model.within(self, window: Duration, value: fn(Sample) -> Int) -> Int {
+  var sum = 0
+  for n in 1..@samples.size {
+    (before, after) = (@samples[n - 1], @samples[n])
+    overlap = after.at - max(before.at, @now - window.micros())
+    if overlap > 0 {
+      sum += (value(after) - value(before)) * overlap / (after.at - before.at)
+    }
+  }
+
+  sum
+}
+
+// Returns all the events that are due.
+pub fn Model.poll(edit self) -> List<Event> {
+  @sample()
+  var events = List<Event>()
+  for index, trigger in copy @triggers {
+    stalled = 1us * @within(trigger.window, sample => {
+      count = sample.combined.get(trigger.resource) else Count {}
+      if trigger.extent is :partial { count.partial } else { count.total }
+    })
+
+    is_resting = @fired_at.get(index) is some(at) and (@now - at) * 1us < trigger.window
+    if is_resting or stalled < trigger.threshold { continue }
+    @fired_at[index] = @now
+    events.push(:fired(Firing { trigger: index, stalled }))
+  }
+
+  events
 }
 
 pub fn Model.on_core(self, core: Int, resource: Resource) -> Count {

@@ -1,0 +1,42 @@
+test "growth leaves the window as it slides" {
+  var window = Window.new(100us, 1)
+  window.slide(50, _ => 30)
+  expect window.growth(0) == 30
+  window.slide(100, _ => 40)
+  expect window.growth(0) == 40
+  window.slide(125, _ => 40)
+  expect window.growth(0) == 25
+  window.slide(150, _ => 40)
+  expect window.growth(0) == 10
+  window.slide(200, _ => 40)
+  expect window.growth(0) == 0
+}
+
+test "after a gap that's longer than the window, it holds its share of the growth" {
+  var window = Window.new(100us, 2)
+  window.slide(1000, counter => if counter == 0 { 500 } else { 0 })
+  expect window.growth(0) == 50 and window.growth(1) == 0
+}
+
+test "a steady counter is exact at any rate of polling" {
+  length = each(1, 63, 64, 65, 128, 129, 1000)
+  step = each(1, 2, 3, 17, 2000)
+  var window = Window.new(length * 1us, 1)
+  for n in 1..=3000 {
+    window.slide(n * step, _ => 3 * n * step)
+    expect window.growth(0) == 3 * min(n * step, length)
+  }
+}
+
+test "dropping readings costs at most one slice of accuracy" (bursts: List<(u8, Bool)>) {
+  var window = Window.new(640us, 1), counts: List<Int> = [0]
+  for (length, is_growing) in bursts {
+    for _ in 0..length {
+      now = counts.size
+      counts.push(counts[now - 1] + Int(is_growing))
+      window.slide(now, _ => counts[now])
+      exact = counts[now] - counts[max(now - 640, 0)]
+      expect (window.growth(0) - exact).abs() <= 10
+    }
+  }
+}

@@ -1,0 +1,46 @@
+import stall { Config, Extent, Meter, Trigger }
+import ./events { poll_all }
+
+fn watching(extent: Extent) -> Meter {
+  trigger = Trigger { resource: :storage, extent, threshold: 300ms, window: 1s }
+  Meter(Config { cores: 1, tasks: 2, triggers: [trigger] })
+}
+
+// Polls every 100 ms for five seconds, and returns the milliseconds at which the trigger fired.
+// Task 0 waits for storage in each 100 ms whose start passes the test.
+fn firing_times(take meter: Meter, is_waiting: fn(Int) -> Bool) -> List<Int> {
+  var times = List<Int>()
+  for ms in 0..5000 by 100 {
+    meter.record(ms * 1ms, 0, 0, if is_waiting(ms) { :storage_wait } else { :sleeping })
+    for _ in poll_all(edit meter, (ms + 100) * 1ms) { times.push(ms + 100) }
+  }
+
+  times
+}
+
+test "under a constant stall, a trigger fires once per window" {
+  expect firing_times(watching(:total), _ => true) == [300, 1300, 2300, 3300, 4300]
+}
+
+test "a stall that straddles a whole second is seen, since the window slides" {
+  expect firing_times(watching(:total), ms => 800 <= ms < 1100) == [1100]
+}
+
+test "stalls that never reach the threshold within one window don't fire it" {
+  expect firing_times(watching(:total), ms => ms % 500 == 0).is_empty()
+}
+
+test "a trigger on total stall ignores waits while something useful runs" {
+  extent = each(Extent.all)
+  var meter = watching(extent)
+  meter.record(0s, 1, 0, :running)
+  expect firing_times(meter, _ => true).is_empty() == (extent is :total)
+}
+
+test "a timer that's many windows late fires once" {
+  var meter = watching(:partial)
+  meter.record(0s, 0, 0, :storage_wait)
+  expect poll_all(edit meter, 1h) is [:fired(firing)] and firing.stalled == 1s
+  expect poll_all(edit meter, 1h + 1s - 1us).is_empty()
+  expect poll_all(edit meter, 1h + 1s).size == 1
+}
