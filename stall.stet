@@ -5,7 +5,7 @@ pub module
 
 import ./src/average
 import ./src/gauge { Gauge }
-import ./src/ledger { Ledger, Task }
+import ./src/ledger { Ledger, Standing, Task }
 import ./src/states
 import ./src/times { Lost, Micros }
 import ./src/watch { Watch }
@@ -21,16 +21,23 @@ pub type Percent = average.Percent
 pub type Trigger = watch.Trigger
 pub type Extent = watch.Extent
 
-// The kernel numbers its tasks and its cores from 0. It may reuse the number of a task that exited.
+// The kernel numbers its tasks and its cores from 0, and may reuse the number of a task that has
+// exited. A group's number is its position in the Config's list.
 pub type TaskId = distinct Int
+pub type GroupId = distinct Int
 pub type CoreId = distinct Int
+
+// Only background groups are ever frozen, so make the lesson foreground, and all that it depends
+// on.
+pub type Role = foreground | background
 
 pub data Config {
   cores: CoreCount,
   // The most tasks that can exist at once.
   tasks: TaskCount,
+  groups: List<Role>,
   triggers: List<Trigger> = [],
-}
+} where 1 <= groups.size <= ledger.max_groups
 
 // The trigger is a position in the Config's list, and stalled is the stall within its window.
 pub data Firing { trigger: Size, stalled: Duration }
@@ -40,6 +47,7 @@ pub type Event = | fired(Firing)
 // A call that fails changes nothing.
 pub type Problem =
   | unknown_task(TaskId)
+  | unknown_group(GroupId)
   | unknown_core(CoreId)
   | clock_went_back
   | clock_out_of_range
@@ -48,6 +56,7 @@ Problem is Shown {
   fn text(self) -> Text {
     match self {
       :unknown_task(task) => "there's no task {task}"
+      :unknown_group(group) => "there's no group {group}"
       :unknown_core(core) => "there's no core {core}"
       :clock_went_back => "the time is earlier than one that the meter was given before"
       :clock_out_of_range => "the time isn't between boot and a thousand years after it"
@@ -74,7 +83,7 @@ pub type Meter {
 // Every task begins asleep. This is the only call that allocates.
 pub fn Meter.new(config: Config) -> Meter {
   Meter {
-    ledger: Ledger.new(config.cores, config.tasks),
+    ledger: Ledger.new(config.cores, config.tasks, config.groups.map(role => standing_of(role))),
     gauges: Resource.all.map(_ => Gauge.new(config.cores)),
     watches: config.triggers.map(trigger => Watch.new(trigger)),
   }
@@ -82,15 +91,22 @@ pub fn Meter.new(config: Config) -> Meter {
 
 // Records where a task is and what it's doing from now on. As in every call, now is the time since
 // boot.
-pub fn Meter.record(edit self, now: Duration, task: TaskId, core: CoreId, state: State)
-    fails Problem {
+pub fn Meter.record(
+  edit self,
+  now: Duration,
+  task: TaskId,
+  group: GroupId,
+  core: CoreId,
+  state: State,
+) fails Problem {
   claim never allocates
   claim if fails { identical(self, old self) }
 
   if not 0 <= Int(task) < @ledger.task_count() { fail Problem.unknown_task(task) }
+  @check_group(group)
   @check_core(core)
   @set_clock(now)
-  @ledger.replace_task(@now, Int(task), Task { core: u16(core), state })
+  @ledger.replace_task(@now, Int(task), Task { group: u16(group), core: u16(core), state })
 }
 
 // Brings the readings up to date, and returns the next event that's due. Call it from a timer, and
@@ -147,6 +163,10 @@ pub fn Meter.pressure(self, resource: Resource, horizon: Horizon) -> Pressure {
   Pressure { partial: recent.partial_percent(), total: recent.total_percent() }
 }
 
+fn Meter.check_group(self, group: GroupId) {
+  if not 0 <= Int(group) < @ledger.group_count() { fail Problem.unknown_group(group) }
+}
+
 fn Meter.check_core(self, core: CoreId) {
   if not 0 <= Int(core) < @ledger.core_count() { fail Problem.unknown_core(core) }
 }
@@ -155,6 +175,13 @@ fn Meter.set_clock(edit self, now: Duration) {
   micros = Micros.of(now.micros()) else fail Problem.clock_out_of_range
   if micros < @now { fail Problem.clock_went_back }
   @now = micros
+}
+
+fn standing_of(role: Role) -> Standing {
+  match role {
+    :foreground => :foreground
+    :background => :background
+  }
 }
 
 fn stall_time_of(lost: Lost) -> StallTime {

@@ -65,5 +65,8 @@ pub fn Core.advance(edit self, now: Micros) {
   @sample = CoreSample { busy: @sample.busy + elapsed * Int(is_busy), lost }
 }
 
-// Begins the next sample, at the time that the core has been advanced to.
-pub fn Core.clear_sample(edit self) { @sample = CoreSample {} }
+// Ends the sample and returns it, and begins the next one.
+pub fn Core.take_sample(edit self, now: Micros) -> CoreSample {
+  @advance(now)
+  replace(edit @sample, CoreSample {})
+}

@@ -45,8 +45,7 @@ test "overlapping waits are counted once" {
 
 test "a wait that spans two samples is split between them" {
   var core = core_with([:memory_wait])
-  core.advance(30)
-  core.clear_sample()
+  expect core.take_sample(30).lost_to(:memory).partial == 30
   core.advance(35)
   expect core.sample.lost_to(:memory).partial == 5
 }

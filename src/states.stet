@@ -3,6 +3,7 @@
 pub type Resource = processor | memory | storage
 
 pub const resource_count = 3
+pub const state_count = 8
 
 // A task that hasn't started or has exited is sleeping. One that's reclaiming has a core, but is
 // using it to free memory, which isn't useful work.
@@ -19,3 +20,9 @@ pub table State     | waits: [Bool; resource_count] {
 }
 
 pub fn State.waits_for(self, resource: Resource) -> Bool { @waits[Int(resource)] }
+
+// Whether a task adds to a stall that's under way on its core. The processor is the one resource
+// that a task can hold without waiting, and holding it is what keeps the others waiting.
+pub fn State.contributes_to(self, resource: Resource) -> Bool {
+  @waits_for(resource) | ((resource is :processor) & (self is :running | :reclaiming))
+}

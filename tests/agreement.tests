@@ -16,7 +16,7 @@ fn Pair.change_a_task(edit self, edit rng: random.Rng) {
   task = rng.below(tasks)
   core = rng.below(cores)
   state = State.all[rng.below(State.all.size)]
-  @meter.record(@now(), TaskId(task), CoreId(core), state)
+  @meter.record(@now(), TaskId(task), 0, CoreId(core), state)
   @plain.tasks[task] = model.Task { core, state }
 }
 
@@ -50,7 +50,7 @@ test "the meter agrees with its plain version" (seed: Int) {
   var rng = random.new(seed)
   triggers = List.filled_by(rng.below(5), _ => any_trigger(edit rng))
   var pair = Pair {
-    meter: Meter(Config { cores, tasks, triggers }),
+    meter: Meter(Config { cores, tasks, groups: [:foreground], triggers }),
     plain: Model(cores, tasks, triggers),
   }
 

@@ -1,14 +1,14 @@
 import stall { Config, CoreId, Horizon, Meter, Pressure, StallTime, TaskId }
 
-fn two_cores() -> Meter { Meter(Config { cores: 2, tasks: 4 }) }
+fn two_cores() -> Meter { Meter(Config { cores: 2, tasks: 4, groups: [:foreground] }) }
 
 test "overlapping waits are counted once on each core" {
   var meter = two_cores()
-  meter.record(0ms, 0, 0, :storage_wait)
-  meter.record(10ms, 1, 0, :storage_wait)
-  meter.record(10ms, 2, 1, :storage_wait)
-  meter.record(20ms, 0, 0, :running)
-  meter.record(30ms, 1, 0, :sleeping)
+  meter.record(0ms, 0, 0, 0, :storage_wait)
+  meter.record(10ms, 1, 0, 0, :storage_wait)
+  meter.record(10ms, 2, 0, 1, :storage_wait)
+  meter.record(20ms, 0, 0, 0, :running)
+  meter.record(30ms, 1, 0, 0, :sleeping)
   expect meter.poll(50ms) is none
   expect meter.core_stall_time(0, :storage) == StallTime { partial: 30ms, total: 20ms }
   expect meter.core_stall_time(1, :storage) == StallTime { partial: 40ms, total: 40ms }
@@ -16,8 +16,8 @@ test "overlapping waits are counted once on each core" {
 
 test "a task that moves takes its wait to the other core" {
   var meter = two_cores()
-  meter.record(0ms, 0, 0, :runnable)
-  meter.record(3ms, 0, 1, :runnable)
+  meter.record(0ms, 0, 0, 0, :runnable)
+  meter.record(3ms, 0, 0, 1, :runnable)
   expect meter.poll(10ms) is none
   expect meter.core_stall_time(0, :processor).partial == 3ms
   expect meter.core_stall_time(1, :processor).partial == 7ms
@@ -25,12 +25,13 @@ test "a task that moves takes its wait to the other core" {
 
 test "a call with a bad id or time is refused, and changes nothing" {
   var meter = two_cores()
-  meter.record(5ms, 0, 0, :memory_wait)
-  expect meter.record(9ms, 4, 0, :running) fails :unknown_task(4)
-  expect meter.record(9ms, -1, 0, :running) fails :unknown_task(-1)
-  expect meter.record(9ms, 0, 2, :running) fails :unknown_core(2)
+  meter.record(5ms, 0, 0, 0, :memory_wait)
+  expect meter.record(9ms, 4, 0, 0, :running) fails :unknown_task(4)
+  expect meter.record(9ms, -1, 0, 0, :running) fails :unknown_task(-1)
+  expect meter.record(9ms, 0, 0, 2, :running) fails :unknown_core(2)
+  expect meter.record(9ms, 0, 1, 0, :running) fails :unknown_group(1)
   expect meter.core_stall_time(-1, :memory) fails :unknown_core(-1)
-  expect meter.record(4ms, 1, 1, :running) fails :clock_went_back
+  expect meter.record(4ms, 1, 0, 1, :running) fails :clock_went_back
   expect meter.poll(4ms) fails :clock_went_back
   expect meter.poll(each(-1us, 24h * 400_000)) fails :clock_out_of_range
   expect meter.poll(6ms) is none
@@ -39,16 +40,16 @@ test "a call with a bad id or time is refused, and changes nothing" {
 
 test "an idle core doesn't hide a stalled one" {
   var meter = two_cores()
-  meter.record(0ms, 0, 0, :memory_wait)
+  meter.record(0ms, 0, 0, 0, :memory_wait)
   expect meter.poll(100ms) is none
   expect meter.stall_time(:memory) == StallTime { partial: 100ms, total: 100ms }
 }
 
 test "each core is weighted by how long it was busy" {
   var meter = two_cores()
-  meter.record(0ms, 0, 0, :memory_wait)
-  meter.record(0ms, 1, 1, :running)
-  meter.record(25ms, 1, 1, :sleeping)
+  meter.record(0ms, 0, 0, 0, :memory_wait)
+  meter.record(0ms, 1, 0, 1, :running)
+  meter.record(25ms, 1, 0, 1, :sleeping)
   expect meter.poll(100ms) is none
   expect meter.stall_time(:memory).partial == 80ms
 }
@@ -56,8 +57,8 @@ test "each core is weighted by how long it was busy" {
 test "the most cores can all be stalled for the longest time" {
   cores = 1 << 16
   ages = 24h * 366_000
-  var meter = Meter(Config { cores, tasks: cores })
-  for n in 0..cores { meter.record(0s, TaskId(n), CoreId(n), :swapping_in) }
+  var meter = Meter(Config { cores, tasks: cores, groups: [:foreground] })
+  for n in 0..cores { meter.record(0s, TaskId(n), 0, CoreId(n), :swapping_in) }
   expect meter.poll(ages) is none
   expect meter.stall_time(:storage) == StallTime { partial: ages, total: ages }
   expect meter.pressure(:storage, :five_minutes) == Pressure { partial: 100, total: 100 }
@@ -66,8 +67,8 @@ test "the most cores can all be stalled for the longest time" {
 test "an average reaches 1 - 1/e in its horizon, however often it's polled" {
   period = each(1ms, 100ms, 2500ms, 10s)
   var meter = two_cores()
-  meter.record(0s, 0, 0, :storage_wait)
-  meter.record(0s, 1, 0, :running)
+  meter.record(0s, 0, 0, 0, :storage_wait)
+  meter.record(0s, 1, 0, 0, :running)
   for n in 1..=10s / period { expect meter.poll(period * n) is none }
   expect meter.pressure(:storage, :ten_seconds) == Pressure { partial: 63.21, total: 0 }
   expect meter.pressure(:storage, :one_minute).partial == 15.35
@@ -77,8 +78,8 @@ test "an average reaches 1 - 1/e in its horizon, however often it's polled" {
 
 test "the averages decay while the lid is shut" {
   var meter = two_cores()
-  meter.record(0s, 0, 0, :reclaiming)
-  meter.record(2h, 0, 0, :sleeping)
+  meter.record(0s, 0, 0, 0, :reclaiming)
+  meter.record(2h, 0, 0, 0, :sleeping)
   expect meter.poll(2h) is none
   expect meter.pressure(:memory, :five_minutes) == Pressure { partial: 100, total: 100 }
   expect meter.poll(2h + 5m) is none
@@ -93,8 +94,8 @@ test "the averages match ones worked out in floats" (samples: List<(u16, u8)>) {
   for (ms, part) in samples {
     elapsed = (Int(ms) + 1) * 1ms
     stalled = elapsed * part / 255
-    meter.record(now, 0, 0, :memory_wait)
-    meter.record(now + stalled, 0, 0, :sleeping)
+    meter.record(now, 0, 0, 0, :memory_wait)
+    meter.record(now + stalled, 0, 0, 0, :sleeping)
     now += elapsed
     expect meter.poll(now) is none
 

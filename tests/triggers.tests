@@ -3,7 +3,7 @@ import ./events { poll_all }
 
 fn watching(extent: Extent) -> Meter {
   trigger = Trigger { resource: :storage, extent, threshold: 300ms, window: 1s }
-  Meter(Config { cores: 1, tasks: 2, triggers: [trigger] })
+  Meter(Config { cores: 1, tasks: 2, groups: [:foreground], triggers: [trigger] })
 }
 
 // Polls every 100 ms for five seconds, and returns the milliseconds at which the trigger fired.
@@ -11,7 +11,7 @@ fn watching(extent: Extent) -> Meter {
 fn firing_times(take meter: Meter, is_waiting: fn(Int) -> Bool) -> List<Int> {
   var times = List<Int>()
   for ms in 0..5000 by 100 {
-    meter.record(ms * 1ms, 0, 0, if is_waiting(ms) { :storage_wait } else { :sleeping })
+    meter.record(ms * 1ms, 0, 0, 0, if is_waiting(ms) { :storage_wait } else { :sleeping })
     for _ in poll_all(edit meter, (ms + 100) * 1ms) { times.push(ms + 100) }
   }
 
@@ -33,13 +33,13 @@ test "stalls that never reach the threshold within one window don't fire it" {
 test "a trigger on total stall ignores waits while something useful runs" {
   extent = each(Extent.all)
   var meter = watching(extent)
-  meter.record(0s, 1, 0, :running)
+  meter.record(0s, 1, 0, 0, :running)
   expect firing_times(meter, _ => true).is_empty() == (extent is :total)
 }
 
 test "a timer that's many windows late fires once" {
   var meter = watching(:partial)
-  meter.record(0s, 0, 0, :storage_wait)
+  meter.record(0s, 0, 0, 0, :storage_wait)
   expect poll_all(edit meter, 1h) is [:fired(firing)] and firing.stalled == 1s
   expect poll_all(edit meter, 1h + 1s - 1us).is_empty()
   expect poll_all(edit meter, 1h + 1s).size == 1

@@ -1,0 +1,38 @@
+expect State.all.size == state_count and Resource.all.size == resource_count
+
+fn two_groups() -> Ledger { Ledger.new(2, 4, [:background, :background]) }
+
+// Samples both cores, and returns the first one's partial stall.
+fn Ledger.sample_all(edit self, now: Micros, resource: Resource) -> Int {
+  _ = @take_sample(now, 1)
+  @take_sample(now, 0).lost_to(resource).partial
+}
+
+test "each of a group's waiting tasks contributes" {
+  var ledger = two_groups()
+  ledger.replace_task(0, 0, Task { group: 0, core: 0, state: :storage_wait })
+  ledger.replace_task(4, 1, Task { group: 1, core: 0, state: :storage_wait })
+  ledger.replace_task(4, 2, Task { group: 1, core: 0, state: :storage_wait })
+  expect ledger.sample_all(10, :storage) == 10
+  expect ledger.contribution(0, :storage) == 10 and ledger.contribution(1, :storage) == 12
+}
+
+test "a running task contributes only while another waits for its core" {
+  var ledger = two_groups()
+  ledger.replace_task(0, 0, Task { group: 1, core: 0, state: :running })
+  ledger.replace_task(0, 1, Task { group: 1, core: 1, state: :running })
+  ledger.replace_task(7, 2, Task { group: 0, core: 0, state: :runnable })
+  expect ledger.sample_all(10, :processor) == 3
+  expect ledger.contribution(1, :processor) == 3 and ledger.contribution(1, :storage) == 0
+}
+
+test "a frozen task isn't stalled, and counts again in the state that it has when it thaws" {
+  var ledger = two_groups()
+  ledger.replace_task(0, 0, Task { group: 1, core: 0, state: :storage_wait })
+  ledger.set_standing(3, 1, :frozen(20))
+  expect ledger.sample_all(10, :storage) == 3
+  ledger.replace_task(15, 0, Task { group: 1, core: 0, state: :memory_wait })
+  ledger.set_standing(20, 1, :background)
+  expect ledger.sample_all(25, :memory) == 5
+  expect ledger.contribution(1, :storage) == 3 and ledger.contribution(1, :memory) == 5
+}
