@@ -39,10 +39,13 @@ pub data Config {
   triggers: List<Trigger> = [],
 } where 1 <= groups.size <= ledger.max_groups
 
-// The trigger is a position in the Config's list, and stalled is the stall within its window.
-pub data Firing { trigger: Size, stalled: Duration }
+// The trigger is a position in the Config's list, and stalled is the stall within its window. No
+// group is frozen if none that could be has contributed.
+pub data Firing { trigger: Size, stalled: Duration, frozen: GroupId? }
 
-pub type Event = | fired(Firing)
+// The meter treats a group as frozen or thawed from the call that returns the event. It's up to the
+// kernel to stop and resume the group's tasks.
+pub type Event = fired(Firing) | thawed(GroupId)
 
 // A call that fails changes nothing.
 pub type Problem =
@@ -85,7 +88,7 @@ pub fn Meter.new(config: Config) -> Meter {
   Meter {
     ledger: Ledger.new(config.cores, config.tasks, config.groups.map(role => standing_of(role))),
     gauges: Resource.all.map(_ => Gauge.new(config.cores)),
-    watches: config.triggers.map(trigger => Watch.new(trigger)),
+    watches: config.triggers.map(trigger => Watch.new(trigger, config.groups.size)),
   }
 }
 
@@ -116,8 +119,22 @@ pub fn Meter.poll(edit self, now: Duration) -> Event? fails Problem {
 
   @set_clock(now)
   if @now > @sampled_at { @take_sample() }
+  if @thaw_next() is some(group) { return :thawed(group) }
+  :fired(try @fire_next())
+}
+
+fn Meter.thaw_next(edit self) -> GroupId? {
+  group = try @ledger.standings.find_where(standing => standing is :frozen(until) and until <= @now)
+  @ledger.set_standing(@now, group, :background)
+  GroupId(group)
+}
+
+fn Meter.fire_next(edit self) -> Firing? {
   for trigger, edit watched in @watches {
-    if watched.try_fire(@now) is some(stalled) { return :fired(Firing { trigger, stalled }) }
+    stalled = watched.try_fire(@now) else continue
+    group = watched.culprit(@ledger.standings) else return Firing { trigger, stalled, frozen: none }
+    @ledger.set_standing(@now, group, :frozen(@now + watched.trigger.freeze_for.micros()))
+    return Firing { trigger, stalled, frozen: GroupId(group) }
   }
 
   none
@@ -133,10 +150,24 @@ fn Meter.take_sample(edit self) {
 
   for edit gauge in @gauges { gauge.finish_sample(@now - @sampled_at) }
   for edit watched in @watches {
-    watched.observe(@now, @gauges[Int(watched.trigger.resource)].lost)
+    watched.observe(@now, @gauges[Int(watched.trigger.resource)].lost, @ledger)
   }
 
   @sampled_at = @now
+}
+
+// Changes a group's role, as when the student switches to another program. If that thaws the group,
+// it returns the event.
+pub fn Meter.set_role(edit self, now: Duration, group: GroupId, role: Role) -> Event?
+    fails Problem {
+  claim never allocates
+  claim if fails { identical(self, old self) }
+
+  was_frozen = @is_frozen(group)
+  @set_clock(now)
+  if was_frozen and role is :background { return none }
+  @ledger.set_standing(@now, Int(group), standing_of(role))
+  if was_frozen { :thawed(group) } else { none }
 }
 
 // Returns the time that the machine had lost by the last poll. Each poll adds the mean of what the
@@ -161,6 +192,11 @@ pub fn Meter.pressure(self, resource: Resource, horizon: Horizon) -> Pressure {
 
   recent = @gauges[Int(resource)].average(horizon)
   Pressure { partial: recent.partial_percent(), total: recent.total_percent() }
+}
+
+pub fn Meter.is_frozen(self, group: GroupId) -> Bool fails Problem {
+  @check_group(group)
+  @ledger.standings[Int(group)] is :frozen(_)
 }
 
 fn Meter.check_group(self, group: GroupId) {

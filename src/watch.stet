@@ -1,33 +1,48 @@
-// Triggers, and what each has to remember to know when to fire.
+// Triggers, and what each has to remember to know when to fire and which group to freeze.
 
+import ./ledger { Ledger, Standing }
 import ./states { Resource }
 import ./times { Lost, Micros }
 import ./window { Window }
 
 pub type Extent = partial | total
 
-// Fires when the machine's stall within the last window reaches the threshold.
-pub data Trigger { resource: Resource, extent: Extent, threshold: Duration, window: Duration }
-  where 0s < threshold <= window
+// Fires when the machine's stall within the last window reaches the threshold, and freezes the
+// background group that contributed most to that resource's stall in the same window.
+pub data Trigger {
+  resource: Resource,
+  extent: Extent,
+  threshold: Duration,
+  window: Duration,
+  freeze_for: Duration,
+} where 0s < threshold <= window and freeze_for > 0s
 
 pub type Watch {
   pub readonly trigger: Trigger,
   pub readonly fired_at: Micros? = none,
   stall: Window,
+  // This has a counter for each group.
+  contributions: Window,
 }
 
-pub fn Watch.new(trigger: Trigger) -> Watch {
-  Watch { trigger, stall: Window.new(trigger.window, 1) }
+pub fn Watch.new(trigger: Trigger, groups: Size) -> Watch {
+  Watch {
+    trigger,
+    stall: Window.new(trigger.window, 1),
+    contributions: Window.new(trigger.window, groups),
+  }
 }
 
-// Takes the time that the machine has lost to the trigger's resource since boot.
-pub fn Watch.observe(edit self, now: Micros, lost: Lost) {
+// Takes in a new sample. lost is what the machine has lost to the trigger's resource since boot.
+pub fn Watch.observe(edit self, now: Micros, lost: Lost, ledger: Ledger) {
   stall = match @trigger.extent {
     :partial => lost.partial
     :total => lost.total
   }
 
+  resource = @trigger.resource
   @stall.slide(now, _ => stall)
+  @contributions.slide(now, group => ledger.contribution(group, resource))
 }
 
 // Fires if the trigger is due, and then returns the stall within its window.
@@ -37,4 +52,17 @@ pub fn Watch.try_fire(edit self, now: Micros) -> Duration? {
   if stalled < @trigger.threshold { return none }
   @fired_at = now
   stalled
+}
+
+// Returns the group to freeze, which is the first in a tie. Freezing a group that contributed
+// nothing wouldn't help, so there may be none.
+pub fn Watch.culprit(self, standings: [Standing]) -> Size? {
+  var worst: Size? = none, most = i128(0)
+  for group, standing in standings {
+    if standing is not :background { continue }
+    contribution = @contributions.growth(group)
+    if contribution > most { (worst, most) = (group, contribution) }
+  }
+
+  worst
 }

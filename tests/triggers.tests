@@ -2,7 +2,7 @@ import stall { Config, Extent, Meter, Trigger }
 import ./events { poll_all }
 
 fn watching(extent: Extent) -> Meter {
-  trigger = Trigger { resource: :storage, extent, threshold: 300ms, window: 1s }
+  trigger = Trigger { resource: :storage, extent, threshold: 300ms, window: 1s, freeze_for: 1s }
   Meter(Config { cores: 1, tasks: 2, groups: [:foreground], triggers: [trigger] })
 }
 

@@ -1,0 +1,102 @@
+import stall { Config, Event, Firing, GroupId, Meter, Resource, StallTime, Trigger }
+import ./events { poll_all }
+
+const lesson: GroupId = 0
+const backup: GroupId = 1
+const updates: GroupId = 2
+
+fn laptop(resource: Resource, freeze_for: Duration = 5s) -> Meter {
+  Meter(Config {
+    cores: 1,
+    tasks: 4,
+    groups: [:foreground, :background, :background],
+    triggers: [Trigger { resource, extent: :partial, threshold: 500ms, window: 1s, freeze_for }],
+  })
+}
+
+fn fired(stalled: Duration, frozen: GroupId?) -> Event {
+  :fired(Firing { trigger: 0, stalled, frozen })
+}
+
+test "the background group that waited most is frozen, though the lesson waited more" {
+  var meter = laptop(:storage)
+  meter.record(0ms, 0, lesson, 0, :storage_wait)
+  meter.record(200ms, 1, updates, 0, :storage_wait)
+  meter.record(400ms, 2, backup, 0, :storage_wait)
+  expect poll_all(edit meter, 600ms) == [fired(600ms, updates)]
+
+  // While the stall lasts, the next window takes the next group, and then there's nobody left.
+  expect poll_all(edit meter, 1600ms) == [fired(1s, backup)]
+  expect poll_all(edit meter, 2600ms) == [fired(1s, none)]
+  expect not meter.is_frozen(lesson)
+}
+
+test "a group that hogs the processor is frozen, and not one that waits behind it" {
+  var meter = laptop(:processor)
+  meter.record(0ms, 0, updates, 0, :running)
+  meter.record(0ms, 1, lesson, 0, :runnable)
+  meter.record(100ms, 2, backup, 0, :runnable)
+  expect poll_all(edit meter, 500ms) == [fired(500ms, updates)]
+}
+
+test "a group isn't blamed for another resource, or for what it did before the window" {
+  var meter = laptop(:storage)
+  meter.record(0ms, 0, updates, 0, :storage_wait)
+  meter.record(0ms, 1, backup, 0, :memory_wait)
+  meter.record(400ms, 0, updates, 0, :sleeping)
+  expect poll_all(edit meter, 1s).is_empty()
+  meter.record(1500ms, 2, lesson, 0, :storage_wait)
+  expect poll_all(edit meter, 2s) == [fired(500ms, none)]
+}
+
+// Returns a laptop whose only task has waited for memory until its group was frozen, at 500 ms.
+fn with_frozen_backup(freeze_for: Duration = 5s) -> Meter {
+  var meter = laptop(:memory, freeze_for)
+  meter.record(0s, 0, backup, 0, :memory_wait)
+  expect poll_all(edit meter, 500ms) == [fired(500ms, backup)]
+  meter
+}
+
+test "frozen tasks aren't stalled, even new ones, until their group thaws on time" {
+  var meter = with_frozen_backup()
+  meter.record(1s, 1, backup, 0, :reclaiming)
+  expect poll_all(edit meter, 5500ms - 1us).is_empty()
+  expect poll_all(edit meter, 5500ms) == [:thawed(backup)]
+  expect meter.stall_time(:memory).partial == 500ms
+  expect poll_all(edit meter, 5600ms).is_empty()
+  expect meter.stall_time(:memory).partial == 600ms
+}
+
+test "a frozen task that hasn't stopped yet isn't useful work" {
+  var meter = with_frozen_backup()
+  meter.record(500ms, 0, backup, 0, :running)
+  meter.record(500ms, 1, lesson, 0, :storage_wait)
+  _ = poll_all(edit meter, 600ms)
+  expect meter.stall_time(:storage) == StallTime { partial: 100ms, total: 100ms }
+}
+
+test "a frozen group thaws as soon as it comes to the foreground, and stays thawed" {
+  var meter = with_frozen_backup()
+  expect meter.set_role(600ms, backup, :background) is none and meter.is_frozen(backup)
+  expect meter.set_role(700ms, backup, :foreground) == :thawed(backup)
+  expect poll_all(edit meter, 700ms).is_empty()
+  expect poll_all(edit meter, 1700ms) == [fired(1s, none)]
+  expect poll_all(edit meter, 6s) == [fired(1s, none)]
+  expect meter.set_role(6s, 3, :foreground) fails :unknown_group(3)
+}
+
+test "the longest window and the longest freeze don't overflow" {
+  longest = Duration.from_seconds(Int.max_value())
+  trigger = Trigger {
+    resource: :memory,
+    extent: :total,
+    threshold: 1us,
+    window: longest,
+    freeze_for: longest,
+  }
+
+  var meter = Meter(Config { cores: 1, tasks: 1, groups: [:background], triggers: [trigger] })
+  meter.record(0s, 0, 0, 0, :memory_wait)
+  expect poll_all(edit meter, 1s) == [fired(1s, 0)]
+  expect poll_all(edit meter, 24h * 366_000).is_empty()
+}
