@@ -1,72 +1,95 @@
 // One core's counters. Time is added to them only when the core's tasks change or a sample is
-// taken, and at most once however many tasks were waiting.
+// taken. Each microsecond goes to the one counter for the condition that the core was in, so it's
+// counted once however many tasks were waiting.
 
-import ./states { Resource, State, resource_count }
-import ./times { Lost, Micros, nothing_lost }
+import arrays
+import ./states { Resource, State, resource_count, state_count }
+import ./times { Lost, Micros }
+
+// A bit for each resource that some task is waiting for, and one more for useful work.
+const working = 1 << resource_count
+const condition_count = 2 * working
+type Condition = u8 where it < condition_count
+
+// The condition for each set of states that a core's tasks can be in.
+const conditions: List<Condition> =
+  List.filled_by(1 << state_count, present => condition_of(present))
+
+fn condition_of(present: Int) -> Condition {
+  var condition = 0
+  for state in State.all {
+    if not has_bit(present, Int(state)) { continue }
+    if state is :running { condition |= working }
+    for resource in Resource.all {
+      if state.waits_for(resource) { condition |= 1 << Int(resource) }
+    }
+  }
+
+  u8(condition)
+}
+
+fn has_bit(bits: Int, position: Int) -> Bool { ((bits >> position) & 1) == 1 }
+
+// How long the sample has run, and for how much of that some task was waiting for the processor.
+pub data Clocks { elapsed: Int = 0, contended: Int = 0 }
 
 // What happened on a core between two samples. It's busy while any of its tasks works or waits.
-pub type CoreSample {
-  pub readonly busy: Micros = 0,
-  lost: [Lost; resource_count] = [nothing_lost; resource_count],
-}
-  claim every lost in @lost { lost.partial <= @busy }
+pub data CoreSample { clocks: Clocks, busy: Micros, lost: [Lost; resource_count] }
 
 pub fn CoreSample.lost_to(self, resource: Resource) -> Lost { @lost[Int(resource)] }
 
 pub type Core {
-  // How many tasks are doing useful work, and how many are waiting for each resource.
-  working: Int = 0,
-  waiting: [Int; resource_count] = [0; resource_count],
-  // The time up to which the sample has been filled in.
-  pub readonly counted_to: Micros = 0,
-  pub readonly sample: CoreSample = CoreSample {},
+  tasks_in: [u32; state_count] = [0; state_count],
+  // A bit for each state that has any tasks.
+  present: u8 = 0,
+  // The sample so far covers the time up to counted_to.
+  counted_to: Micros = 0,
+  pub readonly clocks: Clocks = Clocks {},
+  time_in: [Micros; condition_count] = [0; condition_count],
 }
 
 pub fn Core.new() -> Core { Core {} }
 
-// Adds tasks in the given state, or removes them if the number is negative. Advance the core
-// first, so that the time before the change is counted as it was.
-pub fn Core.add_tasks(edit self, state: State, tasks: Int) {
-  @working += tasks * Int(state is :running)
-  for resource in Resource.all {
-    @waiting[Int(resource)] += tasks * Int(state.waits_for(resource))
-  }
+// Adds tasks in the given state from now on, or removes them if the number is negative.
+pub inline fn Core.add_tasks(edit self, now: Micros, state: State, tasks: Int) {
+  @advance(now)
+  count = u32(Int(@tasks_in[Int(state)]) + tasks)
+  @tasks_in[Int(state)] = count
+  @present = (@present & ~(u8(1) << Int(state))) | (u8(count > 0) << Int(state))
 }
 
 // Counts the time up to now, during which the core's tasks didn't change.
-pub fn Core.advance(edit self, now: Micros) {
+inline fn Core.advance(edit self, now: Micros) {
   require now >= @counted_to
 
-  // However many tasks wait, the time is counted once.
-  claim every resource: Resource {
-    spec is_stalled = @waiting[Int(resource)] > 0
-    spec before = (old @sample).lost_to(resource)
-    spec after = @sample.lost_to(resource)
-    spec stalled_for = if is_stalled { now - old @counted_to } else { 0 }
-    after.partial == before.partial + stalled_for
-      and after.total == before.total + if @working == 0 { stalled_for } else { 0 }
-  }
-
   elapsed = now - @counted_to
+  condition = conditions[@present]
   @counted_to = now
+  @time_in[condition] += elapsed
+  @clocks.elapsed += elapsed
 
-  // These multiply where they could branch, since a scheduler's next state is hard to predict.
-  is_idle = @working == 0
-  var is_busy = not is_idle, lost = @sample.lost
-  for index in 0..resource_count {
-    is_stalled = @waiting[index] > 0
-    is_busy |= is_stalled
-    lost[index] = Lost.new(
-      lost[index].partial + elapsed * Int(is_stalled),
-      lost[index].total + elapsed * Int(is_stalled & is_idle),
-    )
-  }
-
-  @sample = CoreSample { busy: @sample.busy + elapsed * Int(is_busy), lost }
+  // This multiplies where it could branch, since a scheduler's next state is hard to predict.
+  @clocks.contended += elapsed * Int(has_bit(condition, Int(Resource.processor)))
 }
 
 // Ends the sample and returns it, and begins the next one.
 pub fn Core.take_sample(edit self, now: Micros) -> CoreSample {
   @advance(now)
-  replace(edit @sample, CoreSample {})
+  time_in = replace(edit @time_in, [0; condition_count])
+  CoreSample {
+    clocks: replace(edit @clocks, Clocks {}),
+    busy: time_in[1..].sum(time => time),
+    lost: arrays.map(Resource.all, resource => lost_in(time_in, resource)),
+  }
+}
+
+fn lost_in(time_in: [Micros], resource: Resource) -> Lost {
+  var partial = 0, total = 0
+  for condition, time in time_in {
+    if not has_bit(condition, Int(resource)) { continue }
+    partial += time
+    if (condition & working) == 0 { total += time }
+  }
+
+  Lost.new(partial, total)
 }

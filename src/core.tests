@@ -1,14 +1,13 @@
 fn core_with(states: [State]) -> Core {
   var core = Core.new()
-  for state in states { core.add_tasks(state, 1) }
+  for state in states { core.add_tasks(0, state, 1) }
   core
 }
 
 // Returns the partial and total stall of a core whose tasks stay as they are for 10 µs.
 fn lost_with(states: [State], resource: Resource) -> (Int, Int) {
   var core = core_with(states)
-  core.advance(10)
-  lost = core.sample.lost_to(resource)
+  lost = core.take_sample(10).lost_to(resource)
   (lost.partial, lost.total)
 }
 
@@ -32,20 +31,16 @@ test "a task can wait for two resources at once" {
 
 test "overlapping waits are counted once" {
   var core = core_with([:storage_wait])
-  core.advance(10)
-  core.add_tasks(:storage_wait, 1)
-  core.advance(30)
-  core.add_tasks(:storage_wait, -1)
-  core.advance(40)
-  core.add_tasks(:storage_wait, -1)
-  core.advance(100)
-  expect core.sample.lost_to(:storage).partial == 40
-  expect core.sample.busy == 40
+  core.add_tasks(10, :storage_wait, 1)
+  core.add_tasks(30, :storage_wait, -1)
+  core.add_tasks(40, :storage_wait, -1)
+  sample = core.take_sample(100)
+  expect sample.lost_to(:storage).partial == 40
+  expect sample.busy == 40
 }
 
 test "a wait that spans two samples is split between them" {
   var core = core_with([:memory_wait])
   expect core.take_sample(30).lost_to(:memory).partial == 30
-  core.advance(35)
-  expect core.sample.lost_to(:memory).partial == 5
+  expect core.take_sample(35).lost_to(:memory).partial == 5
 }

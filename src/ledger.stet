@@ -2,8 +2,8 @@
 // a task's own change reads that task, and everything else works from counts. The callers check
 // ids and times.
 
-import ./core { Core, CoreSample }
-import ./states { Resource, State, resource_count, state_count }
+import ./core { Clocks, Core, CoreSample }
+import ./states { Resource, State, state_count }
 import ./times { Micros }
 
 // The limits come from the widths of a Task's fields and of the counters.
@@ -19,10 +19,10 @@ pub type Standing = foreground | background | frozen(Int)
 // How many tasks are in each state.
 type Census = [u32; state_count]
 
-// A group's contribution to each resource's stall. A task contributes as much as its core's partial
-// stall grows while it's there. So the core's figure is subtracted when the task comes and added
-// when it goes, and nothing has to visit the group in between.
-type Account = [i128; resource_count]
+// The time that a group's tasks have spent in each state, and holding a core that another task was
+// waiting for. A core's clocks are subtracted when a task comes and added when it goes, so nothing
+// has to visit the group in between.
+data Account { time_in: [i128; state_count] = [0; state_count], in_the_way: i128 = 0 }
 
 pub type Ledger {
   tasks: List<Task>,
@@ -36,15 +36,17 @@ pub type Ledger {
 }
 
 pub fn Ledger.new(cores: CoreCount, tasks: TaskCount, take standings: List<Standing>) -> Ledger {
-  var censuses = List.filled(cores * standings.size, [u32(0); state_count])
-  censuses[0][Int(State.sleeping)] = u32(tasks)
-  Ledger {
-    tasks: List.filled(tasks, Task { group: 0, core: 0, state: :sleeping }),
+  asleep = Task { group: 0, core: 0, state: :sleeping }
+  var ledger = Ledger {
+    tasks: List.filled(tasks, asleep),
     cores: List.filled(cores, Core.new()),
-    accounts: List.filled(standings.size, [i128(0); resource_count]),
-    censuses,
+    accounts: List.filled(standings.size, Account {}),
+    censuses: List.filled(cores * standings.size, [u32(0); state_count]),
     standings,
   }
+
+  ledger.add_tasks(0, asleep, tasks)
+  ledger
 }
 
 pub fn Ledger.task_count(self) -> Size { @tasks.size }
@@ -91,7 +93,7 @@ pub fn Ledger.take_sample(edit self, now: Micros, core: Size) -> CoreSample {
     if standing is :frozen(_) { continue }
     census = @censuses[@census_index(core, group)]
     for state in State.all {
-      credit(edit @accounts[group], sample, state, census[Int(state)])
+      @accounts[group].credit(sample.clocks, state, census[Int(state)])
     }
   }
 
@@ -101,7 +103,15 @@ pub fn Ledger.take_sample(edit self, now: Micros, core: Size) -> CoreSample {
 // Returns the microseconds that a group's tasks have contributed since boot. It's only right when
 // every core has just been sampled.
 pub fn Ledger.contribution(self, group: Size, resource: Resource) -> i128 {
-  @accounts[group][Int(resource)]
+  account = @accounts[group]
+
+  // The processor is the one resource that a task can keep from others without waiting itself.
+  var sum = if resource is :processor { account.in_the_way } else { i128(0) }
+  for state in State.all {
+    if state.waits_for(resource) { sum += account.time_in[Int(state)] }
+  }
+
+  sum
 }
 
 fn Ledger.census_index(self, core: Size, group: Size) -> Int { core * @standings.size + group }
@@ -114,14 +124,11 @@ inline fn count_tasks(
   state: State,
   tasks: Int,
 ) {
-  core.advance(now)
-  core.add_tasks(state, tasks)
-  credit(edit account, core.sample, state, -tasks)
+  core.add_tasks(now, state, tasks)
+  account.credit(core.clocks, state, -tasks)
 }
 
-inline fn credit(edit account: Account, sample: CoreSample, state: State, tasks: Int) {
-  for resource in Resource.all {
-    stall = sample.lost_to(resource).partial * Int(state.contributes_to(resource))
-    account[Int(resource)] += i128(stall) * tasks
-  }
+inline fn Account.credit(edit self, clocks: Clocks, state: State, tasks: Int) {
+  @time_in[Int(state)] += i128(clocks.elapsed) * tasks
+  @in_the_way += i128(clocks.contended * Int(state.holds_core())) * tasks
 }

@@ -1,3 +1,5 @@
+import ./states { resource_count }
+
 expect State.all.size == state_count and Resource.all.size == resource_count
 
 fn two_groups() -> Ledger { Ledger.new(2, 4, [:background, :background]) }

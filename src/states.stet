@@ -21,8 +21,4 @@ pub table State     | waits: [Bool; resource_count] {
 
 pub fn State.waits_for(self, resource: Resource) -> Bool { @waits[Int(resource)] }
 
-// Whether a task adds to a stall that's under way on its core. The processor is the one resource
-// that a task can hold without waiting, and holding it is what keeps the others waiting.
-pub fn State.contributes_to(self, resource: Resource) -> Bool {
-  @waits_for(resource) | ((resource is :processor) & (self is :running | :reclaiming))
-}
+pub fn State.holds_core(self) -> Bool { self is :running | :reclaiming }
