@@ -82,9 +82,24 @@ pub type Meter {
   gauges: List<Gauge>,
   watches: List<Watch>,
 }
+  // Only set_role takes a group out of the foreground, and no group there is frozen.
+  claim every pub method except [set_role] {
+    every group: GroupId {
+      if (old self).is_foreground(group) { @is_foreground(group) }
+    }
+  }
+
+  // Only poll fires triggers.
+  claim every pub method except [poll] { identical(@watches, old @watches) }
 
 // Every task begins asleep. This is the only call that allocates.
 pub fn Meter.new(config: Config) -> Meter {
+  claim every index, role in config.groups {
+    result.is_foreground(GroupId(index)) == (role is :foreground)
+  }
+
+  claim result.watches.map(watched => watched.trigger) == config.triggers
+
   Meter {
     ledger: Ledger.new(config.cores, config.tasks, config.groups.map(role => standing_of(role))),
     gauges: Resource.all.map(_ => Gauge.new(config.cores)),
@@ -103,6 +118,11 @@ pub fn Meter.record(
   state: State,
 ) fails Problem {
   claim never allocates
+  claim succeeds
+    == ((old self).accepts_time(now)
+      and 0 <= Int(task) < old @ledger.task_count()
+      and 0 <= Int(group) < old @ledger.group_count()
+      and 0 <= Int(core) < old @ledger.core_count())
   claim if fails { identical(self, old self) }
 
   if not 0 <= Int(task) < @ledger.task_count() { fail Problem.unknown_task(task) }
@@ -116,6 +136,24 @@ pub fn Meter.record(
 // again until it returns none.
 pub fn Meter.poll(edit self, now: Duration) -> Event? fails Problem {
   claim never allocates
+  claim succeeds == (old self).accepts_time(now)
+  claim if fails { identical(self, old self) }
+
+  // Groups are frozen and thawed just as the event says, and none stays frozen past its time.
+  claim if succeeds {
+    does_as_told(old @ledger.standings, @ledger.standings, now.micros(), result)
+  }
+
+  // A trigger fires only when a whole window has passed since it last did.
+  claim @watches.size == old @watches.size
+  claim if succeeds {
+    every index in 0..@watches.size {
+      spec has_fired = result is some(:fired(firing)) and firing.trigger == index
+      watch.keeps_pace((old @watches)[index], @watches[index], now.micros(), has_fired)
+    }
+  }
+
+  claim if succeeds and result is some(:fired(firing)) { firing.trigger < @watches.size }
 
   @set_clock(now)
   if @now > @sampled_at { @take_sample() }
@@ -161,7 +199,12 @@ fn Meter.take_sample(edit self) {
 pub fn Meter.set_role(edit self, now: Duration, group: GroupId, role: Role) -> Event?
     fails Problem {
   claim never allocates
+  claim succeeds == ((old self).accepts_time(now) and 0 <= Int(group) < old @ledger.group_count())
   claim if fails { identical(self, old self) }
+  claim if succeeds {
+    only_changes(old @ledger.standings, @ledger.standings, Int(group))
+      and @is_foreground(group) == (role is :foreground)
+  }
 
   was_frozen = @is_frozen(group)
   @set_clock(now)
@@ -195,6 +238,8 @@ pub fn Meter.pressure(self, resource: Resource, horizon: Horizon) -> Pressure {
 }
 
 pub fn Meter.is_frozen(self, group: GroupId) -> Bool fails Problem {
+  claim if @is_foreground(group) { succeeds and not result }
+
   @check_group(group)
   @ledger.standings[Int(group)] is :frozen(_)
 }
@@ -222,4 +267,44 @@ fn standing_of(role: Role) -> Standing {
 
 fn stall_time_of(lost: Lost) -> StallTime {
   StallTime { partial: lost.partial * 1us, total: lost.total * 1us }
+}
+
+// The claims above are written in terms of these definitions, which are never compiled.
+
+spec fn Meter.accepts_time(self, now: Duration) -> Bool { @now * 1us <= now <= 1000 * 366 * 24h }
+
+pub spec fn Meter.is_foreground(self, group: GroupId) -> Bool {
+  0 <= Int(group) < @ledger.standings.size and @ledger.standings[Int(group)] is :foreground
+}
+
+pub spec fn Meter.window_micros(self, trigger: Size) -> Int {
+  if trigger < @watches.size { @watches[trigger].trigger.window.micros() } else { 0 }
+}
+
+pub spec fn Meter.last_fired(self, trigger: Size, micros: Int) -> Bool {
+  trigger < @watches.size and @watches[trigger].fired_at is some(at) and at == micros
+}
+
+spec fn is_due(standing: Standing, now: Int) -> Bool { standing is :frozen(until) and until <= now }
+
+spec fn only_changes(before: [Standing], after: [Standing], group: Int) -> Bool {
+  after.size == before.size
+    and 0 <= group < before.size
+    and every other in 0..before.size { other == group or after[other] == before[other] }
+}
+
+spec fn does_as_told(before: [Standing], after: [Standing], now: Int, event: Event?) -> Bool {
+  if event is some(:thawed(group)) {
+    return only_changes(before, after, Int(group))
+      and is_due(before[Int(group)], now)
+      and after[Int(group)] is :background
+  }
+
+  if event is some(:fired(firing)) and firing.frozen is some(group) {
+    return only_changes(before, after, Int(group))
+      and before[Int(group)] is :background
+      and after[Int(group)] is :frozen(_)
+  }
+
+  after == before and every standing in after { not is_due(standing, now) }
 }

@@ -47,11 +47,15 @@ pub type Core {
   pub readonly clocks: Clocks = Clocks {},
   time_in: [Micros; condition_count] = [0; condition_count],
 }
+  // Each microsecond of the sample is in exactly one counter.
+  claim @time_in.sum() == @clocks.elapsed
 
 pub fn Core.new() -> Core { Core {} }
 
 // Adds tasks in the given state from now on, or removes them if the number is negative.
 pub inline fn Core.add_tasks(edit self, now: Micros, state: State, tasks: Int) {
+  claim @clocks.elapsed == old @clocks.elapsed + now - old @counted_to and @counted_to == now
+
   @advance(now)
   count = u32(Int(@tasks_in[Int(state)]) + tasks)
   @tasks_in[Int(state)] = count
@@ -74,6 +78,10 @@ inline fn Core.advance(edit self, now: Micros) {
 
 // Ends the sample and returns it, and begins the next one.
 pub fn Core.take_sample(edit self, now: Micros) -> CoreSample {
+  claim result.clocks.elapsed == old @clocks.elapsed + now - old @counted_to
+  claim @clocks.elapsed == 0 and @counted_to == now
+  claim every lost in result.lost { lost.partial <= result.clocks.elapsed }
+
   @advance(now)
   time_in = replace(edit @time_in, [0; condition_count])
   CoreSample {
@@ -84,6 +92,8 @@ pub fn Core.take_sample(edit self, now: Micros) -> CoreSample {
 }
 
 fn lost_in(time_in: [Micros], resource: Resource) -> Lost {
+  claim result.partial <= time_in.sum()
+
   var partial = 0, total = 0
   for condition, time in time_in {
     if not has_bit(condition, Int(resource)) { continue }

@@ -57,12 +57,38 @@ pub fn Watch.try_fire(edit self, now: Micros) -> Duration? {
 // Returns the group to freeze, which is the first in a tie. Freezing a group that contributed
 // nothing wouldn't help, so there may be none.
 pub fn Watch.culprit(self, standings: [Standing]) -> Size? {
+  claim if result is some(chosen) {
+    chosen < standings.size
+      and standings[chosen] is :background
+      and @contributions.growth(chosen) > 0
+  }
+
+  claim every group, standing in standings {
+    spec most = if result is some(chosen) { @contributions.growth(chosen) } else { 0 }
+    if standing is :background { @contributions.growth(group) <= most }
+  }
+
   var worst: Size? = none, most = i128(0)
   for group, standing in standings {
+    invariant most == if worst is some(chosen) { @contributions.growth(chosen) } else { 0 }
+    invariant every earlier in 0..group {
+      if standings[earlier] is :background { @contributions.growth(earlier) <= most }
+    }
+
     if standing is not :background { continue }
     contribution = @contributions.growth(group)
     if contribution > most { (worst, most) = (group, contribution) }
   }
 
   worst
+}
+
+// Whether a step obeys the limit of one firing per window, and keeps what's needed to obey it
+// later.
+pub spec fn keeps_pace(before: Watch, after: Watch, now: Int, has_fired: Bool) -> Bool {
+  if after.trigger != before.trigger { return false }
+  if not has_fired { return after.fired_at == before.fired_at }
+  after.fired_at is some(at)
+    and at == now
+    and if before.fired_at is some(last) { now - last >= before.trigger.window.micros() }
 }
