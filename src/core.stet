@@ -2,9 +2,8 @@
 // taken. Each microsecond goes to the one counter for the condition that the core was in, so it's
 // counted once however many tasks were waiting.
 
-import arrays
 import ./states { Resource, State, resource_count, state_count }
-import ./times { Lost, Micros }
+import ./times { Lost, Micros, nothing_lost }
 
 // A bit for each resource that some task is waiting for, and one more for useful work.
 const working = 1 << resource_count
@@ -84,10 +83,12 @@ pub fn Core.take_sample(edit self, now: Micros) -> CoreSample {
 
   @advance(now)
   time_in = replace(edit @time_in, [0; condition_count])
+  var lost = [nothing_lost; resource_count]
+  for resource in Resource.all { lost[Int(resource)] = lost_in(time_in, resource) }
   CoreSample {
     clocks: replace(edit @clocks, Clocks {}),
     busy: time_in[1..].sum(time => time),
-    lost: arrays.map(Resource.all, resource => lost_in(time_in, resource)),
+    lost,
   }
 }
 
