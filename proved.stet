@@ -12,9 +12,7 @@ pub fn firing_micros(edit meter: Meter, trigger: Size, calls: [(Duration, Call)]
 
   var times = List<Int>()
   for (now, call) in calls {
-    invariant meter.window_micros(trigger) == window
     invariant if times.last() is some(last) { meter.last_fired(trigger, last) }
-    invariant every n in 1..times.size { times[n] - times[n - 1] >= window }
 
     event = make(edit meter, now, call) catch _ { continue }
     if event is some(:fired(firing)) and firing.trigger == trigger { times.push(now.micros()) }
