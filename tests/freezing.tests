@@ -1,4 +1,4 @@
-import stall { Config, Event, Firing, GroupId, Meter, Resource, StallTime, Trigger }
+import stall { Config, Event, Firing, GroupId, Meter, Resource, Role, StallTime, TaskId, Trigger }
 import ./events { poll_all }
 
 const lesson: GroupId = 0
@@ -99,4 +99,22 @@ test "the longest window and the longest freeze don't overflow" {
   meter.record(0s, 0, 0, 0, :memory_wait)
   expect poll_all(edit meter, 1s) == [fired(1s, 0)]
   expect poll_all(edit meter, 24h * 366_000).is_empty()
+}
+
+test "in a tie the first group is frozen" {
+  var meter = laptop(:storage)
+  meter.record(0s, 0, updates, 0, :storage_wait)
+  meter.record(0s, 1, backup, 0, :storage_wait)
+  expect poll_all(edit meter, 500ms) == [fired(500ms, backup)]
+}
+
+test "the last of the most groups can be frozen, with a hundred thousand tasks in it" {
+  groups = List.filled(1 << 16, Role.background)
+  last = GroupId(groups.size - 1)
+  trigger = Trigger { resource: :memory, extent: :total, threshold: 1s, window: 1s, freeze_for: 1s }
+  var meter = Meter(Config { cores: 1, tasks: 100_000, groups, triggers: [trigger] })
+  for task in 0..100_000 { meter.record(0s, TaskId(task), last, 0, :memory_wait) }
+  expect poll_all(edit meter, 1s) == [fired(1s, last)]
+  expect poll_all(edit meter, 2s) == [:thawed(last)]
+  expect meter.stall_time(:memory).partial == 1s
 }
