@@ -40,3 +40,15 @@ test "dropping readings costs at most one slice of accuracy" (bursts: List<(u8, 
     }
   }
 }
+
+test "the ring keeps the reading from before the window, even when every slice has one" {
+  var window = Window.new(640us, 1)
+  for now in 1..=2000 {
+    window.slide(now, _ => if now > 1000 { 1_000_000 } else { 0 })
+    if now <= 1640 {
+      expect window.growth(0) == if now > 1000 { 1_000_000 } else { 0 }
+    }
+  }
+
+  expect window.growth(0) == 0
+}
