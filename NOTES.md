@@ -12,3 +12,16 @@
 5. Frozen tasks don't count as stalled.
 6. A trigger freezes the background group that contributed most, and that group is thawed later.
 7. A state change updates only a few counters, however many tasks exist.
+
+## Other rules
+- Any number of groups can be foreground. That's how a kernel protects its own services, such as the display.
+- A group that contributed nothing in the window is never frozen. If there's no group to freeze, the trigger still fires, and still waits a window before it fires again.
+- In a tie, the group with the lowest number is frozen.
+- A firing freezes one group, and passes over those that are already frozen. So two triggers that fire together can freeze two groups.
+- Thaws come before firings, and triggers fire in the Config's order. A group that has just thawed can be frozen again at once, if what it contributed earlier is still in some trigger's window.
+- A freeze ends at the first poll that's at or after its time.
+- The kernel can keep reporting a frozen group's tasks. They count neither as stalled nor as useful work, and count again in their latest states when the group thaws.
+- Stall and contributions are taken to be spread evenly between two polls, so a poll that's later than a window dilutes a short burst. A window remembers only the last poll in each 64th of its length.
+- Each poll rounds the machine's stall down to a microsecond. Percentages are rounded to the nearest hundredth.
+- All cores share one clock, which may stand still but can't go back.
+- The meter doesn't check that only one task runs on a core, so the two halves of a context switch can be reported in either order.

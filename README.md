@@ -1,2 +1,98 @@
 # stall
-A kernel accounting package that measures the time lost waiting for the processor, memory and storage.
+A kernel accounting package, written in Stet. It measures the time that tasks lose waiting for the processor, memory and storage, and freezes background work when a laptop starts to struggle. It reads no clock and stops no task itself: your kernel reports what happens, and the meter says what to freeze and thaw.
+
+Add it to a project with `stet add PATH_TO_THIS_FOLDER school/stall`.
+
+```stet
+import school/stall { Config, GroupId, Meter, Trigger }
+
+const lesson: GroupId = 0
+const updater: GroupId = 1
+
+fn main() {
+  var meter = Meter(Config {
+    cores: 2,
+    tasks: 100,
+    groups: [:foreground, :background],
+    triggers: [
+      Trigger { resource: :storage, extent: :total, threshold: 300ms, window: 1s, freeze_for: 2s },
+    ],
+  })
+
+  // From the scheduler: the time since boot, the task, its group, its core and its new state.
+  meter.record(0ms, 7, updater, 0, :storage_wait)
+  meter.record(50ms, 8, lesson, 0, :storage_wait)
+  meter.record(80ms, 8, lesson, 0, :running)
+  meter.record(90ms, 8, lesson, 0, :sleeping)
+
+  // From a timer, several times in each window.
+  for tick in 1..=30 {
+    now = 100ms * tick
+    while meter.poll(now) is some(event) {
+      match event {
+        :fired(firing) => if firing.frozen is some(group) { Console.print("{now}: freeze {group}") }
+        :thawed(group) => Console.print("{now}: thaw {group}")
+      }
+    }
+  }
+
+  lost = meter.stall_time(:storage)
+  Console.print("partial {lost.partial}, total {lost.total}")
+  Console.print("{meter.pressure(:storage, :ten_seconds).partial}% lately")
+}
+```
+```text
+400ms: freeze 1
+2.4s: thaw 1
+2.7s: freeze 1
+partial 700ms, total 690ms
+5.89% lately
+```
+
+For a whole simulated laptop, with a scheduler and a disk, build demo/main.stet with `stet build demo/main.stet -o tmp/demo` and run `tmp/demo`. Under background load its lesson draws 6 to 9 frames a second without triggers, and 36 to 50 with them.
+
+## What it measures
+A core's stall on a resource is **partial** while any of its tasks waits for that resource. It's also **total** while none of its tasks is `running`. Frozen tasks are left out of both.
+
+| State | Waits for | Meaning |
+|-|-|-|
+| `sleeping` | | Has nothing to do, hasn't started or has exited |
+| `running` | | Doing useful work |
+| `runnable` | processor | Queued for a core |
+| `reclaiming` | memory | Has a core, but is using it to free memory |
+| `reclaim_preempted` | processor, memory | Lost its core while reclaiming |
+| `memory_wait` | memory | Blocked until memory is free |
+| `swapping_in` | memory, storage | Blocked while a page is read back |
+| `storage_wait` | storage | Blocked on a read or a write |
+
+| Call | What it does |
+|-|-|
+| `record(now, task, group, core, state)` | Reports a task's change of state, core or group. |
+| `poll(now)` | Updates the readings, and returns the next event that's due. Repeat it until it returns none. |
+| `set_role(now, group, role)` | Moves a group to the `foreground` or the `background`. A frozen group that comes to the foreground thaws, and the call returns that event. |
+| `core_stall_time(core, resource)` | One core's partial and total stall since boot. |
+| `stall_time(resource)` | The machine's: the mean of the cores', weighted by how long each was busy between polls. |
+| `pressure(resource, horizon)` | The machine's stall as a percentage, in a moving average over `ten_seconds`, `one_minute` or `five_minutes`. |
+| `is_frozen(group)` | Whether the group is frozen now. |
+
+Stall times and averages are as of the last poll. A trigger fires when the machine's stall within its last `window` reaches its `threshold`. It freezes the background group that contributed most in that window, for `freeze_for`. NOTES.md says what counts as contributing, and has the finer rules.
+
+A meter takes up to 65,536 cores, 65,536 groups and 2^32 - 1 tasks, and times up to a thousand years after boot. It needs 6 bytes for each task, 32 for each pair of a group and a core, and about 1 KB for each pair of a group and a trigger.
+
+## Speed
+No call looks through the tasks. A state change updates a few counters for the core and group that the task leaves and the ones that it joins, a freeze visits each core, and a poll visits each pair of a group and a core. With 4 cores, 32 groups and 3 triggers, bench/main.stet measured about 3 µs for a poll, and 25 ns for a random change among up to 10,000 tasks. Among ten million, cache misses take a change to about 100 ns.
+
+## What's proved
+These hold for every call that returns.
+- Total stall never exceeds partial stall, on a core, on the machine or in an average.
+- However many waits overlap, a core's sample never has more stall on a resource than the time that it covers.
+- A trigger's firings are at least a window apart, whatever is called and whenever.
+- A foreground group is never frozen, and stays foreground until `set_role` moves it.
+- A poll freezes or thaws just the group that its event names. Once it returns none, no group is frozen past the thaw time that it was given.
+- The choice of a group to freeze takes an unfrozen background group with the largest figure for the window, if any is above 0. Working out those figures is only tested.
+- `record`, `poll` and `set_role` fail only for an unknown id, or a time that goes back or is out of range, and then change nothing. The compiler checks that they never allocate.
+
+## What's only tested
+The exact stall times, and so that each wait is counted and that frozen tasks aren't; the contributions; that a trigger fires when its threshold is reached; and how long a freeze lasts. These are tested by examples, and on random histories against a plain version that looks at every task in every microsecond. The averages are compared with floating point. The cost of a state change is only measured.
+
+Checked at run time, with a panic: the ranges in a `Config` and a `Trigger` (`0s < threshold <= window`, and `freeze_for > 0s`), and the package's own indexes and sums.

@@ -11,9 +11,7 @@ import ./src/times { Lost, Micros }
 import ./src/watch { Watch }
 
 pub type TaskCount = ledger.TaskCount
-
 pub type CoreCount = ledger.CoreCount
-
 pub type Resource = states.Resource
 pub type State = states.State
 pub type Horizon = average.Horizon
