@@ -1,44 +1,81 @@
 // Runs the meter and its plain version through the same random histories.
 
 import random
-import stall { Config, CoreId, GroupId, Meter, Resource, Role, State, StallTime, TaskId, Trigger }
+import stall {
+  Config, CoreId, GroupId, Horizon, Meter, Resource, Role, State, StallTime, TaskId, Trigger,
+}
 import ./events { poll_all }
 import ./model { Count, Model }
 
-const cores = 3
-const tasks = 8
-const groups = 4
+// A history keeps to a few tasks, groups and cores, so that they meet even on a large machine.
+type Pair { meter: Meter, plain: Model, tasks: List<Int>, groups: List<Int>, cores: List<Int> }
 
-type Pair { meter: Meter, plain: Model }
+fn Pair.new(edit rng: random.Rng, config: Config) -> Pair {
+  Pair {
+    meter: Meter(config),
+    plain: Model(config),
+    tasks: some_ids(edit rng, 8, config.tasks),
+    groups: some_ids(edit rng, 4, config.groups.size),
+    cores: some_ids(edit rng, 4, config.cores),
+  }
+}
+
+// Returns all the ids if there are few enough, and otherwise the last one and some others.
+fn some_ids(edit rng: random.Rng, most: Int, count: Int) -> List<Int> {
+  if count <= most { return List.filled_by(count, id => id) }
+  List.filled_by(most, n => if n == 0 { count - 1 } else { rng.below(count) })
+}
+
+fn any_of<T: Plain>(edit rng: random.Rng, choices: [T]) -> T { choices[rng.below(choices.size)] }
 
 fn Pair.now(self) -> Duration { @plain.now * 1us }
 
+fn Pair.play(edit self, edit rng: random.Rng, steps: Int, longest_pause: Int) {
+  for _ in 0..steps {
+    match rng.below(20) {
+      0..=9 => @change_a_task(edit rng)
+      10..=15 => @plain.pass(rng.below(longest_pause + 1))
+      16 => @change_a_role(edit rng)
+      else => @poll()
+    }
+  }
+
+  @poll()
+}
+
 fn Pair.change_a_task(edit self, edit rng: random.Rng) {
-  task = rng.below(tasks)
-  group = rng.below(groups)
-  core = rng.below(cores)
-  state = State.all[rng.below(State.all.size)]
+  task = any_of(edit rng, @tasks)
+  group = any_of(edit rng, @groups)
+  core = any_of(edit rng, @cores)
+  state = any_of(edit rng, State.all)
   @meter.record(@now(), TaskId(task), GroupId(group), CoreId(core), state)
   @plain.tasks[task] = model.Task { group, core, state }
 }
 
 fn Pair.change_a_role(edit self, edit rng: random.Rng) {
-  group = rng.below(groups)
+  group = any_of(edit rng, @groups)
   role = any_role(edit rng)
   expect @meter.set_role(@now(), GroupId(group), role) == @plain.set_role(group, role)
 }
 
 fn Pair.poll(edit self) {
   expect poll_all(edit @meter, @now()) == @plain.poll()
-  for group in 0..groups {
+  for group in @groups {
     expect @meter.is_frozen(GroupId(group)) == @plain.is_frozen(group)
   }
 
   for resource in Resource.all {
     expect @meter.stall_time(resource) == as_time(@plain.on_machine(resource))
-    for core in 0..cores {
+    for core in @cores {
       expected = as_time(@plain.on_core(core, resource))
       expect @meter.core_stall_time(CoreId(core), resource) == expected
+    }
+
+    // A reading is rounded to the nearest hundredth.
+    for horizon in Horizon.all {
+      (reading, exact) = (@meter.pressure(resource, horizon), @plain.average(resource, horizon))
+      expect (F64(reading.partial) - exact.partial).abs() <= 0.005001
+      expect (F64(reading.total) - exact.total).abs() <= 0.005001
     }
   }
 }
@@ -51,37 +88,53 @@ fn any_role(edit rng: random.Rng) -> Role {
   if rng.below(3) == 0 { :foreground } else { :background }
 }
 
-// The windows are short enough that the meter keeps every poll, as the plain version does.
-fn any_trigger(edit rng: random.Rng) -> Trigger {
-  window = 1 + rng.below(64)
+fn any_trigger(edit rng: random.Rng, longest_window: Int) -> Trigger {
+  window = 1 + rng.below(longest_window)
   Trigger {
-    resource: Resource.all[rng.below(3)],
+    resource: any_of(edit rng, Resource.all),
     extent: if rng.below(2) == 0 { :partial } else { :total },
     threshold: (1 + rng.below(window)) * 1us,
     window: window * 1us,
-    freeze_for: (1 + rng.below(80)) * 1us,
+    freeze_for: (1 + rng.below(longest_window * 5 / 4)) * 1us,
   }
 }
 
+// These windows keep every poll, and times are so short that ties and exact thresholds are common.
 test "the meter agrees with its plain version" (seed: Int) {
   var rng = random.new(seed)
-  triggers = List.filled_by(rng.below(5), _ => any_trigger(edit rng))
+  triggers = List.filled_by(rng.below(5), _ => any_trigger(edit rng, 64))
+  groups = List.filled_by(4, _ => any_role(edit rng))
+  var pair = Pair(edit rng, Config { cores: 3, tasks: 8, groups, triggers })
+  pair.play(edit rng, 300, longest_pause: 7)
+}
+
+test "they agree on windows of up to an hour, however often they're polled" (seed: Int) {
+  set_time_limit(120s)
+  var rng = random.new(seed)
+  longest_window = any_of(edit rng, [1ms, 1s, 10s, 5m, 1h]).micros()
+  triggers = List.filled_by(3, _ => any_trigger(edit rng, longest_window))
+  groups = List.filled_by(4, _ => any_role(edit rng))
+  var pair =
+    Pair(edit rng, Config { cores: any_of(edit rng, [1, 2, 4]), tasks: 8, groups, triggers })
+
+  // The pace goes from several polls in each 64th of a window to one in several windows.
+  for (steps, pauses_per_window) in [(700, 200), (150, 10), (50, 1), (100, 100)] {
+    pair.play(edit rng, steps, longest_pause: longest_window / pauses_per_window)
+  }
+}
+
+test "they agree on machines with many cores, groups or tasks" (seed: Int) {
+  set_time_limit(120s)
+  var rng = random.new(seed)
+  (cores, groups, tasks) =
+    any_of(edit rng, [(8, 32, 4000), (300, 3, 8), (2, 300, 8), (4, 4, 70_000)])
   config = Config {
     cores,
     tasks,
     groups: List.filled_by(groups, _ => any_role(edit rng)),
-    triggers,
+    triggers: List.filled_by(3, _ => any_trigger(edit rng, 2_000_000)),
   }
 
-  var pair = Pair { meter: Meter(config), plain: Model(config) }
-  for _ in 0..300 {
-    match rng.below(20) {
-      0..=9 => pair.change_a_task(edit rng)
-      10..=15 => for _ in 0..rng.below(8) { pair.plain.pass_microsecond() }
-      16 => pair.change_a_role(edit rng)
-      else => pair.poll()
-    }
-  }
-
-  pair.poll()
+  var pair = Pair(edit rng, config)
+  pair.play(edit rng, 200, longest_pause: 200_000)
 }

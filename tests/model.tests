@@ -1,7 +1,7 @@
-// A plain version of the meter, which looks at every task in every microsecond, and remembers every
+// A plain version of the meter, which looks at every task whenever time passes, and remembers every
 // poll. It calls none of the package's code.
 
-import stall { Config, Event, Firing, GroupId, Resource, Role, State, Trigger }
+import stall { Config, Event, Firing, GroupId, Horizon, Resource, Role, State, Trigger }
 
 pub data Task { group: Int, core: Int, state: State }
 
@@ -13,12 +13,16 @@ fn Count.add(edit self, other: Count) {
   @total += other.total
 }
 
+// A moving average of each kind of stall, in percent.
+pub data Shares { partial: F64 = 0.0, total: F64 = 0.0 }
+
 // The figures since boot, at one poll.
 data Sample { at: Int, combined: Map<Resource, Count>, contributions: Map<(Int, Resource), Int> }
 
 pub type Model {
   pub readonly now: Int = 0,
-  pub tasks: List<Task>,
+  // The tasks that have been reported. The others are asleep.
+  pub tasks: Map<Int, Task> = Map(),
   config: Config,
   thaws_at: Map<Int, Int> = Map(),
   fired_at: Map<Int, Int> = Map(),
@@ -28,11 +32,10 @@ pub type Model {
   since_poll: Map<(Int, Resource), Count> = Map(),
   combined: Map<Resource, Count> = Map(),
   contributions: Map<(Int, Resource), Int> = Map(),
+  averages: Map<(Resource, Horizon), Shares> = Map(),
 }
 
-pub fn Model.new(config: Config) -> Model {
-  Model { config, tasks: List.filled(config.tasks, Task { group: 0, core: 0, state: :sleeping }) }
-}
+pub fn Model.new(config: Config) -> Model { Model { config } }
 
 fn is_waiting(state: State, resource: Resource) -> Bool {
   match resource {
@@ -42,20 +45,23 @@ fn is_waiting(state: State, resource: Resource) -> Bool {
   }
 }
 
-pub fn Model.pass_microsecond(edit self) {
-  @now += 1
-  for core in 0..@config.cores {
-    tasks = @tasks.filter(task => task.core == core and not @is_frozen(task.group))
-    if tasks.any(task => task.state is not :sleeping) { @busy_since_poll.increment(core) }
+pub fn Model.pass(edit self, micros: Int) {
+  @now += micros
+  unfrozen = @tasks.values().filter(task => not @is_frozen(task.group))
+  for core, tasks in unfrozen.group_by(task => task.core) {
+    if tasks.any(task => task.state is not :sleeping) {
+      @busy_since_poll.get_or_insert(core, 0) += micros
+    }
+
     for resource in Resource.all {
       if not tasks.any(task => is_waiting(task.state, resource)) { continue }
       edit count = @since_poll.get_or_insert((core, resource), Count {})
-      count.partial += 1
-      if not tasks.any(task => task.state is :running) { count.total += 1 }
+      count.partial += micros
+      if not tasks.any(task => task.state is :running) { count.total += micros }
       for task in tasks {
         is_holding = resource is :processor and task.state is :running | :reclaiming
         if is_holding or is_waiting(task.state, resource) {
-          @contributions.increment((task.group, resource))
+          @contributions.get_or_insert((task.group, resource), 0) += micros
         }
       }
     }
@@ -63,35 +69,62 @@ pub fn Model.pass_microsecond(edit self) {
 }
 
 fn Model.sample(edit self) {
+  elapsed = @now - @samples[@samples.size - 1].at
   for resource in Resource.all {
-    var partial = 0, total = 0
+    var partial = i128(0), total = i128(0)
     for core, busy in @busy_since_poll {
       count = @since_poll.get((core, resource)) else Count {}
       @by_core.get_or_insert((core, resource), Count {}).add(count)
-      partial += count.partial * busy
-      total += count.total * busy
+      partial += i128(count.partial) * busy
+      total += i128(count.total) * busy
     }
 
     weight = max(@busy_since_poll.values().sum(), 1)
-    mean = Count { partial: partial / weight, total: total / weight }
+    mean = Count { partial: Int(partial / weight), total: Int(total / weight) }
     @combined.get_or_insert(resource, Count {}).add(mean)
+    if elapsed > 0 { @add_to_averages(resource, mean, elapsed) }
   }
 
   @busy_since_poll.clear()
   @since_poll.clear()
-  if @samples.all(sample => sample.at < @now) {
+  if elapsed > 0 {
     @samples.push(Sample { at: @now, combined: @combined, contributions: @contributions })
   }
 }
 
+fn Model.add_to_averages(edit self, resource: Resource, lost: Count, elapsed: Int) {
+  for (horizon, span) in [
+    (Horizon.ten_seconds, 10e6),
+    (:one_minute, 60e6),
+    (:five_minutes, 300e6),
+  ] {
+    kept = (-F64(elapsed) / span).exp()
+    weight = 100.0 * (1.0 - kept) / F64(elapsed)
+    edit shares = @averages.get_or_insert((resource, horizon), Shares {})
+    shares.partial = shares.partial * kept + F64(lost.partial) * weight
+    shares.total = shares.total * kept + F64(lost.total) * weight
+  }
+}
+
+// Returns the positions of the samples that a window goes by, which are the last in each 64th of
+// its length.
+fn Model.remembered(self, window: Duration) -> List<Int> {
+  slice = window.micros().ceil_div(64)
+  var last_in_slice = Map<Int, Int>()
+  for n, sample in @samples { last_in_slice[sample.at.ceil_div(slice)] = n }
+  last_in_slice.values()
+}
+
 // Adds up each sample's growth, in proportion to how much of the sample is within the window.
 fn Model.within(self, window: Duration, value: fn(Sample) -> Int) -> Int {
+  remembered = @remembered(window)
   var sum = 0
-  for n in 1..@samples.size {
-    (before, after) = (@samples[n - 1], @samples[n])
+  for n in 1..remembered.size {
+    before = @samples[remembered[n - 1]]
+    after = @samples[remembered[n]]
     overlap = after.at - max(before.at, @now - window.micros())
     if overlap > 0 {
-      sum += (value(after) - value(before)) * overlap / (after.at - before.at)
+      sum += Int(i128(value(after) - value(before)) * overlap / (after.at - before.at))
     }
   }
 
@@ -101,6 +134,7 @@ fn Model.within(self, window: Duration, value: fn(Sample) -> Int) -> Int {
 fn Model.culprit(self, trigger: Trigger) -> Int? {
   var suspects = List<(Int, Int)>()
   for group, role in @config.groups {
+    if not @contributions.has((group, trigger.resource)) { continue }
     amount = @within(trigger.window, sample => {
       sample.contributions.get((group, trigger.resource)) else 0
     })
@@ -155,3 +189,7 @@ pub fn Model.on_core(self, core: Int, resource: Resource) -> Count {
 }
 
 pub fn Model.on_machine(self, resource: Resource) -> Count { @combined.get(resource) else Count {} }
+
+pub fn Model.average(self, resource: Resource, horizon: Horizon) -> Shares {
+  @averages.get((resource, horizon)) else Shares {}
+}
