@@ -1,4 +1,6 @@
-import stall { Config, Event, Firing, GroupId, Meter, Resource, Role, StallTime, TaskId, Trigger }
+import stall {
+  Config, CoreId, Event, Firing, GroupId, Meter, Resource, Role, StallTime, TaskId, Trigger,
+}
 import ./events { poll_all }
 
 const lesson: GroupId = 0
@@ -117,4 +119,38 @@ test "the last of the most groups can be frozen, with a hundred thousand tasks i
   expect poll_all(edit meter, 1s) == [fired(1s, last)]
   expect poll_all(edit meter, 2s) == [:thawed(last)]
   expect meter.stall_time(:memory).partial == 1s
+}
+
+test "a freeze takes a group's tasks off every core, and a thaw puts them back" {
+  cores = each(4, 1000)
+  trigger = Trigger { resource: :memory, extent: :total, threshold: 1s, window: 1s, freeze_for: 5s }
+  var meter = Meter(Config { cores, tasks: cores, groups: [:background], triggers: [trigger] })
+  for n in 0..cores { meter.record(0s, TaskId(n), 0, CoreId(n), :memory_wait) }
+  expect poll_all(edit meter, 1s) == [fired(1s, 0)]
+  expect poll_all(edit meter, 6s) == [:thawed(0)]
+  expect poll_all(edit meter, 6500ms).is_empty()
+  for n in 0..cores {
+    expect meter.core_stall_time(CoreId(n), :memory) == StallTime { partial: 1500ms, total: 1500ms }
+  }
+}
+
+test "a long window blames the group that did most in all of it, and not the latest one" {
+  window = each(10s, 5m, 24h)
+  tick = window / 1000
+  trigger = Trigger {
+    resource: :storage,
+    extent: :total,
+    threshold: 900 * tick,
+    window,
+    freeze_for: window,
+  }
+
+  groups: List<Role> = [:foreground, :background, :background]
+  var meter = Meter(Config { cores: 1, tasks: 1, groups, triggers: [trigger] })
+  for n in 0..900 {
+    expect poll_all(edit meter, n * tick).is_empty()
+    meter.record(n * tick, 0, if n < 500 { updates } else { backup }, 0, :storage_wait)
+  }
+
+  expect poll_all(edit meter, 900 * tick) == [fired(900 * tick, updates)]
 }

@@ -113,3 +113,29 @@ test "the averages match ones worked out in floats" (samples: List<(u16, u8)>) {
     expect (F64(meter.pressure(:memory, horizon).total) - expected).abs() <= 0.005001
   }
 }
+
+test "each of the most cores has a reading of its own" {
+  cores = 1 << 16
+  var meter = Meter(Config { cores, tasks: cores, groups: [:foreground] })
+  for n in 0..cores { meter.record(n * 1us, TaskId(n), 0, CoreId(n), :memory_wait) }
+  expect meter.poll(1s) is none
+  for n in 0..cores {
+    expect meter.core_stall_time(CoreId(n), :memory).partial == 1s - n * 1us
+  }
+}
+
+test "each resource has averages of its own" {
+  var meter = two_cores()
+  meter.record(0s, 0, 0, 0, :runnable)
+  meter.record(0s, 1, 0, 0, :reclaiming)
+  meter.record(2s, 1, 0, 0, :running)
+  meter.record(4s, 0, 0, 0, :memory_wait)
+  meter.record(7s, 0, 0, 0, :storage_wait)
+  meter.record(9s, 1, 0, 0, :sleeping)
+  expect meter.poll(10s) is none
+
+  // Each is 1 - 1/e of the share of those ten seconds.
+  expect meter.pressure(:processor, :ten_seconds) == Pressure { partial: 25.28, total: 12.64 }
+  expect meter.pressure(:memory, :ten_seconds) == Pressure { partial: 31.61, total: 12.64 }
+  expect meter.pressure(:storage, :ten_seconds) == Pressure { partial: 18.96, total: 6.32 }
+}
