@@ -123,6 +123,9 @@ pub fn Meter.record(
       and 0 <= Int(core) < old @ledger.core_count())
   claim if fails { identical(self, old self) }
 
+  // It updates the counters that the task leaves and the ones that it joins, and no more.
+  claim ledger.count_tasks.calls.size <= 2
+
   if not 0 <= Int(task) < @ledger.task_count() { fail Problem.unknown_task(task) }
   @check_group(group)
   @check_core(core)
