@@ -17,7 +17,7 @@ pub type State = states.State
 pub type Horizon = average.Horizon
 pub type Percent = average.Percent
 pub type Trigger = watch.Trigger
-pub type Extent = watch.Extent
+pub type Extent = times.Extent
 
 // The kernel numbers its tasks and its cores from 0, and may reuse the number of a task that has
 // exited. A group's number is its position in the Config's list.

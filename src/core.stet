@@ -3,7 +3,7 @@
 // counted once however many tasks were waiting.
 
 import ./states { Resource, State, resource_count, state_count }
-import ./times { Lost, Micros, nothing_lost }
+import ./times { Extent, Lost, Micros, nothing_lost }
 
 // A bit for each resource that some task is waiting for, and one more for useful work.
 const working = 1 << resource_count
@@ -38,7 +38,7 @@ pub data CoreSample { clocks: Clocks, busy: Micros, lost: [Lost; resource_count]
 pub fn CoreSample.lost_to(self, resource: Resource) -> Lost { @lost[Int(resource)] }
 
 pub type Core {
-  tasks_in: [u32; state_count] = [0; state_count],
+  pub readonly tasks_in: [u32; state_count] = [0; state_count],
   // A bit for each state that has any tasks.
   present: u8 = 0,
   // The sample so far covers the time up to counted_to.
@@ -48,12 +48,25 @@ pub type Core {
 }
   // Each microsecond of the sample is in exactly one counter.
   claim @time_in.sum() == @clocks.elapsed
+  claim every state: State {
+    ((@present >> Int(state)) & 1) == Int(@tasks_in[Int(state)] > 0)
+  }
 
-pub fn Core.new() -> Core { Core {} }
+pub fn Core.new() -> Core {
+  claim every tasks in result.tasks_in { tasks == 0 }
+  claim result.is_clear_at(0)
+
+  Core {}
+}
 
 // Adds tasks in the given state from now on, or removes them if the number is negative.
 pub inline fn Core.add_tasks(edit self, now: Micros, state: State, tasks: Int) {
   claim @clocks.elapsed == old @clocks.elapsed + now - old @counted_to and @counted_to == now
+  claim every other: State {
+    @tasks_in[Int(other)] == (old @tasks_in)[Int(other)] + if other == state { tasks } else { 0 }
+  }
+
+  claim same_stalls(old self, self, now)
 
   @advance(now)
   count = u32(Int(@tasks_in[Int(state)]) + tasks)
@@ -64,11 +77,22 @@ pub inline fn Core.add_tasks(edit self, now: Micros, state: State, tasks: Int) {
 // Counts the time up to now, during which the core's tasks didn't change.
 inline fn Core.advance(edit self, now: Micros) {
   require now >= @counted_to
+  claim same_stalls(old self, self, now)
 
+  proof condition_is_right(self)
   elapsed = now - @counted_to
   condition = conditions[@present]
   @counted_to = now
+  spec before = @time_in
   @time_in[condition] += elapsed
+  prove every resource: Resource {
+    every extent: Extent {
+      stall_in(@time_in, resource, extent)
+        == stall_in(before, resource, extent)
+          + if means_stall(condition, resource, extent) { elapsed } else { 0 }
+    }
+  }
+
   @clocks.elapsed += elapsed
 
   // This multiplies where it could branch, since a scheduler's next state is hard to predict.
@@ -80,6 +104,8 @@ pub fn Core.take_sample(edit self, now: Micros) -> CoreSample {
   claim result.clocks.elapsed == old @clocks.elapsed + now - old @counted_to
   claim @clocks.elapsed == 0 and @counted_to == now
   claim every lost in result.lost { lost.partial <= result.clocks.elapsed }
+  claim @tasks_in == old @tasks_in
+  claim result.holds_stalls_of(old self, now) and @is_clear_at(now)
 
   @advance(now)
   time_in = replace(edit @time_in, [0; condition_count])
@@ -94,6 +120,7 @@ pub fn Core.take_sample(edit self, now: Micros) -> CoreSample {
 
 fn lost_in(time_in: [Micros], resource: Resource) -> Lost {
   claim result.partial <= time_in.sum()
+  claim every extent: Extent { result.micros(extent) == stall_in(time_in, resource, extent) }
 
   var partial = 0, total = 0
   for condition, time in time_in {
@@ -103,4 +130,59 @@ fn lost_in(time_in: [Micros], resource: Resource) -> Lost {
   }
 
   Lost.new(partial, total)
+}
+
+// The claims above are written in terms of these definitions, which are never compiled.
+
+pub spec fn Core.is_stalled(self, resource: Resource, extent: Extent) -> Bool {
+  (any state in State.all { state.waits_for(resource) and @tasks_in[Int(state)] > 0 })
+    and (extent is :partial or @tasks_in[Int(State.running)] == 0)
+}
+
+// The stall that the sample will have at a given time, if the core's tasks stay as they are.
+pub spec fn Core.stall_by(self, now: Int, resource: Resource, extent: Extent) -> Int {
+  stall_in(@time_in, resource, extent)
+    + if @is_stalled(resource, extent) { now - @counted_to } else { 0 }
+}
+
+// Whether a change at the given time leaves the stall up to then as it was.
+pub spec fn same_stalls(before: Core, after: Core, now: Int) -> Bool {
+  every resource: Resource {
+    every extent: Extent {
+      after.stall_by(now, resource, extent) == before.stall_by(now, resource, extent)
+    }
+  }
+}
+
+pub spec fn Core.is_clear_at(self, now: Int) -> Bool {
+  every resource: Resource {
+    every extent: Extent { @stall_by(now, resource, extent) == 0 }
+  }
+}
+
+pub spec fn CoreSample.holds_stalls_of(self, core: Core, now: Int) -> Bool {
+  every resource: Resource {
+    every extent: Extent {
+      @lost[Int(resource)].micros(extent) == core.stall_by(now, resource, extent)
+    }
+  }
+}
+
+spec fn means_stall(condition: Int, resource: Resource, extent: Extent) -> Bool {
+  ((condition >> Int(resource)) & 1) == 1 and (extent is :partial or (condition & working) == 0)
+}
+
+spec fn stall_in(time_in: [Micros], resource: Resource, extent: Extent) -> Int {
+  range_list(0, time_in.size).sum(condition => {
+    if means_stall(condition, resource, extent) { time_in[condition] } else { 0 }
+  })
+}
+
+// The table's entry for a core says just what the core's tasks do.
+proof fn condition_is_right(core: Core) {
+  claim every resource: Resource {
+    every extent: Extent {
+      means_stall(conditions[core.present], resource, extent) == core.is_stalled(resource, extent)
+    }
+  }
 }

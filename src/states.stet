@@ -19,6 +19,15 @@ pub table State     | waits: [Bool; resource_count] {
   storage_wait      | [false, false, true]
 }
 
-pub fn State.waits_for(self, resource: Resource) -> Bool { @waits[Int(resource)] }
+pub fn State.waits_for(self, resource: Resource) -> Bool {
+  // The claims about stalls rest on this function, so it's held to README.md's table.
+  claim result == match resource {
+    :processor => self is :runnable | :reclaim_preempted
+    :memory => self is :reclaiming | :reclaim_preempted | :memory_wait | :swapping_in
+    :storage => self is :swapping_in | :storage_wait
+  }
+
+  @waits[Int(resource)]
+}
 
 pub fn State.holds_core(self) -> Bool { self is :running | :reclaiming }

@@ -6,8 +6,10 @@ pub const max_micros = 1000 * 366 * 24 * 3600 * 1_000_000
 // A time since boot, or the time between two of those.
 pub type Micros = Int where 0 <= it <= max_micros
 
-// The time that was lost to one resource. A stall is partial while some task waits, and is also
-// total while no task does useful work.
+// A stall is partial while some task waits, and is also total while no task does useful work.
+pub type Extent = partial | total
+
+// The time that was lost to one resource.
 pub type Lost { pub readonly partial: Micros, pub readonly total: Micros }
   claim @total <= @partial
 
@@ -21,4 +23,8 @@ pub const nothing_lost = Lost.new(0, 0)
 
 pub fn Lost.plus(self, other: Lost) -> Lost {
   Lost.new(@partial + other.partial, @total + other.total)
+}
+
+pub spec fn Lost.micros(self, extent: Extent) -> Int {
+  if extent is :partial { @partial } else { @total }
 }

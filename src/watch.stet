@@ -2,10 +2,8 @@
 
 import ./ledger { Ledger, Standing }
 import ./states { Resource }
-import ./times { Lost, Micros }
+import ./times { Extent, Lost, Micros }
 import ./window { Window }
-
-pub type Extent = partial | total
 
 // Fires when the machine's stall within the last window reaches the threshold, and freezes the
 // background group that contributed most to that resource's stall in the same window.
