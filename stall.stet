@@ -80,6 +80,23 @@ pub type Meter {
   gauges: List<Gauge>,
   watches: List<Watch>,
 }
+  // On every core, each call adds the time since the last one to a stall just if the tasks were
+  // stalled then. So a wait is counted once however many overlap it, and a frozen task's isn't.
+  claim every pub method { counts_stalls(old self, self) }
+
+  // Only poll changes the readings, and only record changes the tasks.
+  claim every pub method except [poll] { identical(@gauges, old @gauges) }
+  claim every pub method except [record] { @ledger.tasks == old @ledger.tasks }
+
+  claim @gauges.size == states.resource_count
+  claim every each in @gauges { each.lost_by_core.size == @ledger.core_count() }
+
+  // A second poll at the same time has nothing to add.
+  claim @sampled_at <= @now
+  claim if @sampled_at == @now {
+    every core in 0..@ledger.core_count() { @ledger.is_clear_at(@now, core) }
+  }
+
   // Only set_role takes a group out of the foreground, and no group there is frozen.
   claim every pub method except [set_role] {
     every group: GroupId {
@@ -97,6 +114,14 @@ pub fn Meter.new(config: Config) -> Meter {
   }
 
   claim result.watches.map(watched => watched.trigger) == config.triggers
+  claim result.now == 0 and result.sampled_at == 0 and result.ledger.core_count() == config.cores
+  claim every each in result.gauges {
+    every lost in each.lost_by_core { lost.partial == 0 and lost.total == 0 }
+  }
+
+  claim result.ledger.tasks.size == config.tasks
+  claim every task in result.ledger.tasks { task.state is :sleeping }
+  claim result.ledger.standings == config.groups.map(role => standing_of(role))
 
   Meter {
     ledger: Ledger.new(config.cores, config.tasks, config.groups.map(role => standing_of(role))),
@@ -123,6 +148,14 @@ pub fn Meter.record(
       and 0 <= Int(core) < old @ledger.core_count())
   claim if fails { identical(self, old self) }
 
+  // The task is just as it was reported, and no other task or group has changed.
+  claim if succeeds {
+    @now == now.micros()
+      and @has_task(task, group, core, state)
+      and @ledger.tasks == (old @ledger.tasks).with_item_at(Int(task), @ledger.tasks[Int(task)])
+      and @ledger.standings == old @ledger.standings
+  }
+
   // It updates the counters that the task leaves and the ones that it joins, and no more.
   claim ledger.count_tasks.calls.size <= 2
 
@@ -139,6 +172,9 @@ pub fn Meter.poll(edit self, now: Duration) -> Event? fails Problem {
   claim never allocates
   claim succeeds == (old self).accepts_time(now)
   claim if fails { identical(self, old self) }
+
+  // The readings have all the stall up to now.
+  claim if succeeds { @now == now.micros() and @sampled_at == @now }
 
   // Groups are frozen and thawed just as the event says, and none stays frozen past its time.
   claim if succeeds {
@@ -163,12 +199,16 @@ pub fn Meter.poll(edit self, now: Duration) -> Event? fails Problem {
 }
 
 fn Meter.thaw_next(edit self) -> GroupId? {
+  claim same_stalls(old self, self)
+
   group = try @ledger.standings.find_where(standing => standing is :frozen(until) and until <= @now)
   @ledger.set_standing(@now, group, :background)
   GroupId(group)
 }
 
 fn Meter.fire_next(edit self) -> Firing? {
+  claim same_stalls(old self, self)
+
   for trigger, edit watched in @watches {
     stalled = watched.try_fire(@now) else continue
     group = watched.culprit(@ledger.standings) else return Firing { trigger, stalled, frozen: none }
@@ -180,7 +220,15 @@ fn Meter.fire_next(edit self) -> Firing? {
 }
 
 fn Meter.take_sample(edit self) {
+  claim same_stalls(old self, self) and @sampled_at == @now
+
   for core in 0..@ledger.core_count() {
+    invariant @ledger.core_count() == old @ledger.core_count()
+      and @gauges.size == states.resource_count
+    invariant every each in @gauges { each.lost_by_core.size == @ledger.core_count() }
+    invariant every done in 0..core { @ledger.is_clear_at(@now, done) }
+    invariant same_stalls(old self, self)
+
     sample = @ledger.take_sample(@now, core)
     for resource in Resource.all {
       @gauges[Int(resource)].add_core(core, sample.lost_to(resource), sample.busy)
@@ -205,6 +253,7 @@ pub fn Meter.set_role(edit self, now: Duration, group: GroupId, role: Role) -> E
   claim if succeeds {
     only_changes(old @ledger.standings, @ledger.standings, Int(group))
       and @is_foreground(group) == (role is :foreground)
+      and @now == now.micros()
   }
 
   was_frozen = @is_frozen(group)
@@ -224,7 +273,12 @@ pub fn Meter.stall_time(self, resource: Resource) -> StallTime {
 
 // Returns the time that one core had lost by the last poll.
 pub fn Meter.core_stall_time(self, core: CoreId, resource: Resource) -> StallTime fails Problem {
+  claim succeeds == (0 <= Int(core) < @ledger.core_count())
   claim if succeeds { 0s <= result.total <= result.partial }
+  claim if succeeds {
+    result.partial.micros() == @reading(Int(core), resource, :partial)
+      and result.total.micros() == @reading(Int(core), resource, :total)
+  }
 
   @check_core(core)
   stall_time_of(@gauges[Int(resource)].lost_by_core[Int(core)])
@@ -254,8 +308,11 @@ fn Meter.check_core(self, core: CoreId) {
 }
 
 fn Meter.set_clock(edit self, now: Duration) {
+  claim counts_stalls(old self, self)
+
   micros = Micros.of(now.micros()) else fail Problem.clock_out_of_range
   if micros < @now { fail Problem.clock_went_back }
+  proof ledger.stall_follows_tasks(@ledger, @now, micros)
   @now = micros
 }
 
@@ -284,6 +341,49 @@ pub spec fn Meter.window_micros(self, trigger: Size) -> Int {
 
 pub spec fn Meter.last_fired(self, trigger: Size, micros: Int) -> Bool {
   trigger < @watches.size and @watches[trigger].fired_at is some(at) and at == micros
+}
+
+pub spec fn Meter.has_task(self, task: TaskId, group: GroupId, core: CoreId, state: State) -> Bool {
+  @ledger.tasks.get(Int(task)) is some(kept) and kept.is_in(Int(core), Int(group), state)
+}
+
+// A core's stall as of the last poll.
+spec fn Meter.reading(self, core: Int, resource: Resource, extent: Extent) -> Int {
+  readings = @gauges.get(Int(resource)) else return 0
+  lost = readings.lost_by_core.get(core) else return 0
+  lost.micros(extent)
+}
+
+// A core's stall up to the latest call, which is what a poll at that time makes the reading.
+spec fn Meter.stall_so_far(self, core: Int, resource: Resource, extent: Extent) -> Int {
+  @reading(core, resource, extent) + @ledger.stall_by(@now, core, resource, extent)
+}
+
+spec fn counts_stalls(before: Meter, after: Meter) -> Bool {
+  after.ledger.core_count() == before.ledger.core_count()
+    and every core in 0..before.ledger.core_count() {
+      every resource: Resource {
+        every extent: Extent {
+          after.stall_so_far(core, resource, extent) - before.stall_so_far(core, resource, extent)
+            == if before.ledger.is_stalled(core, resource, extent) {
+              after.now - before.now
+            } else {
+              0
+            }
+        }
+      }
+    }
+}
+
+spec fn same_stalls(before: Meter, after: Meter) -> Bool {
+  after.ledger.core_count() == before.ledger.core_count()
+    and every core in 0..before.ledger.core_count() {
+      every resource: Resource {
+        every extent: Extent {
+          after.stall_so_far(core, resource, extent) == before.stall_so_far(core, resource, extent)
+        }
+      }
+    }
 }
 
 spec fn is_due(standing: Standing, now: Int) -> Bool { standing is :frozen(until) and until <= now }

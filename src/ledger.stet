@@ -235,7 +235,7 @@ spec fn is_counted(task: Task, standings: [Standing], core: Int) -> Bool {
   task.core == core and standings.get(task.group) is not some(:frozen(_))
 }
 
-spec fn Task.is_in(self, core: Int, group: Int, state: State) -> Bool {
+pub spec fn Task.is_in(self, core: Int, group: Int, state: State) -> Bool {
   @core == core and @group == group and @state == state
 }
 
@@ -259,6 +259,50 @@ spec fn Counters.census(self, core: Int, group: Int, state: State) -> Int {
 spec fn keeps_stalls(before: [Core], after: [Core], now: Int) -> Bool {
   after.size == before.size
     and every core in 0..before.size { same_stalls(before[core], after[core], now) }
+}
+
+// The rule for a stall, in terms of the tasks themselves and not of any counter.
+pub spec fn Ledger.is_stalled(self, core: Int, resource: Resource, extent: Extent) -> Bool {
+  spec has_waiter = any task in @tasks {
+    is_counted(task, @standings, core) and task.state.waits_for(resource)
+  }
+
+  spec has_worker = any task in @tasks {
+    is_counted(task, @standings, core) and task.state is :running
+  }
+
+  has_waiter and (extent is :partial or not has_worker)
+}
+
+// The stall that a core's sample will have at a given time, if nothing changes.
+pub spec fn Ledger.stall_by(self, now: Int, core: Int, resource: Resource, extent: Extent) -> Int {
+  counted = @counters.cores.get(core) else return 0
+  counted.stall_by(now, resource, extent)
+}
+
+// A core's stall grows just as fast as time does while its tasks are stalled, and otherwise stands.
+pub proof fn stall_follows_tasks(ledger: Ledger, from: Int, to: Int) {
+  claim every core in 0..ledger.core_count() {
+    every resource: Resource {
+      every extent: Extent {
+        ledger.stall_by(to, core, resource, extent) - ledger.stall_by(from, core, resource, extent)
+          == if ledger.is_stalled(core, resource, extent) { to - from } else { 0 }
+      }
+    }
+  } by {
+    counters_show_stall(ledger, core, resource, extent)
+  }
+}
+
+proof fn counters_show_stall(ledger: Ledger, core: Int, resource: Resource, extent: Extent) {
+  require 0 <= core < ledger.counters.cores.size
+  claim ledger.counters.cores[core].is_stalled(resource, extent)
+    == ledger.is_stalled(core, resource, extent)
+  prove every state: State {
+    (ledger.counters.cores[core].tasks_in[Int(state)] > 0) == any task in ledger.tasks {
+      is_counted(task, ledger.standings, core) and task.state == state
+    }
+  }
 }
 
 pub spec fn Ledger.is_clear_at(self, now: Int, core: Int) -> Bool {
