@@ -22,6 +22,8 @@ pub type Watch {
   // This has a counter for each group.
   contributions: Window,
 }
+  claim @stall.length == @trigger.window.micros() and @contributions.length == @stall.length
+  claim @stall.counters == 1
 
 pub fn Watch.new(trigger: Trigger, groups: Size) -> Watch {
   Watch {

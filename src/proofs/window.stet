@@ -1,0 +1,69 @@
+// Why the ring gives the same answers as the whole history would.
+
+part of window
+
+spec fn is_one_per_slice(history: [Reading], slice: Int) -> Bool {
+  history.size > 0 and every later in 0..history.size {
+    every earlier in 0..later {
+      history[earlier].at < history[later].at
+        and slice_of(history[later].at, slice) - slice_of(history[earlier].at, slice)
+          >= later - earlier
+    }
+  }
+}
+
+// Where the reading in the oldest slot is in the history.
+spec fn Window.oldest_index(self) -> Int {
+  @history.size - 1 - (@newest - @oldest).floor_mod(ring_size)
+}
+
+spec fn Window.ring_matches(self) -> Bool {
+  every index in max(@oldest_index(), 0)..@history.size {
+    spec slot = index % ring_size
+    @times[slot] == @history[index].at and every counter in 0..@counters {
+      @readings.get(slot * @counters + counter) is some(value)
+        and value == @history[index].value(counter)
+    }
+  }
+}
+
+// A new reading never takes the slot of one that's still needed.
+proof fn ring_has_room(window: Window) {
+  claim (window.newest + 1) % ring_size != window.oldest
+
+  if window.history.size > 1 {
+    spec first = window.history[window.oldest_index() + 1].at
+    prove slice_of(window.latest().at, window.slice()) - slice_of(first, window.slice())
+      <= slices_per_window
+  }
+}
+
+// The growth that the history gives, in terms of the ring's slots.
+proof fn growth_from_ring(window: Window, counter: Size) {
+  require counter < window.counters
+
+  spec start = window.times[window.newest] - window.length
+  spec (before, after) = (window.oldest, (window.oldest + 1) % ring_size)
+  spec at_before = window.readings[before * window.counters + counter]
+  spec at_after = window.readings[after * window.counters + counter]
+  spec at_newest = window.readings[window.newest * window.counters + counter]
+  spec (part, whole) = (window.times[after] - start, window.times[after] - window.times[before])
+  claim if start <= 0 { window.grown(counter) == at_newest }
+  claim if start > 0 {
+    whole > 0
+      and window.grown(counter)
+        == share_of(at_after - at_before, part, whole) + at_newest - at_after
+  }
+
+  unfold window.grown(counter)
+  spec first = window.oldest_index()
+  prove before == first % ring_size and after == (first + 1) % ring_size
+  prove start == window.start() and at_newest == window.latest().value(counter)
+  if start > 0 {
+    prove window.history.find_where(reading => reading.at > start) == first + 1
+    prove window.times[before] == window.history[first].at
+      and at_before == window.history[first].value(counter)
+    prove window.times[after] == window.history[first + 1].at
+      and at_after == window.history[first + 1].value(counter)
+  }
+}
