@@ -91,6 +91,13 @@ pub type Meter {
   claim @gauges.size == states.resource_count
   claim every each in @gauges { each.lost_by_core.size == @ledger.core_count() }
 
+  // Each trigger has seen the last poll.
+  claim every watched in @watches {
+    watched.group_count() == @ledger.standings.size
+      and @gauges.get(Int(watched.trigger.resource)) is some(readings)
+      and watched.has_seen(@sampled_at, readings.lost)
+  }
+
   // A second poll at the same time has nothing to add.
   claim @sampled_at <= @now
   claim if @sampled_at == @now {
@@ -181,12 +188,16 @@ pub fn Meter.poll(edit self, now: Duration) -> Event? fails Problem {
     does_as_told(old @ledger.standings, @ledger.standings, now.micros(), result)
   }
 
+  // Triggers fire just when they're due, and each freezes the group that it blames most.
+  claim if succeeds { fires_when_due(old @ledger.standings, self, result) }
+
   // A trigger fires only when a whole window has passed since it last did.
   claim @watches.size == old @watches.size
   claim if succeeds {
     every index in 0..@watches.size {
       spec has_fired = result is some(:fired(firing)) and firing.trigger == index
       watch.keeps_pace((old @watches)[index], @watches[index], now.micros(), has_fired)
+        and @watches[index].follows((old @watches)[index])
     }
   }
 
@@ -207,9 +218,25 @@ fn Meter.thaw_next(edit self) -> GroupId? {
 }
 
 fn Meter.fire_next(edit self) -> Firing? {
-  claim same_stalls(old self, self)
+  spec before = old @ledger.standings
+  claim same_stalls(old self, self) and @watches.size == old @watches.size
+  claim if result is some(firing) { is_right_firing(before, self, firing) } else { @is_quiet() }
+  claim if result is some(firing) and firing.frozen is some(group) {
+    only_changes(before, @ledger.standings, Int(group))
+  } else {
+    @ledger.standings == before
+  }
+
+  claim every index, watched in @watches {
+    spec has_fired = result is some(firing) and firing.trigger == index
+    watch.keeps_pace((old @watches)[index], watched, @now, has_fired)
+      and watched.has_windows_of((old @watches)[index])
+  }
 
   for trigger, edit watched in @watches {
+    invariant identical(self, old self)
+    invariant every earlier in 0..trigger { not @watches[earlier].is_due(@now) }
+
     stalled = watched.try_fire(@now) else continue
     group = watched.culprit(@ledger.standings) else return Firing { trigger, stalled, frozen: none }
     @ledger.set_standing(@now, group, :frozen(@now + watched.trigger.freeze_for.micros()))
@@ -220,27 +247,40 @@ fn Meter.fire_next(edit self) -> Firing? {
 }
 
 fn Meter.take_sample(edit self) {
-  claim same_stalls(old self, self) and @sampled_at == @now
-
-  for core in 0..@ledger.core_count() {
-    invariant @ledger.core_count() == old @ledger.core_count()
-      and @gauges.size == states.resource_count
-    invariant every each in @gauges { each.lost_by_core.size == @ledger.core_count() }
-    invariant every done in 0..core { @ledger.is_clear_at(@now, done) }
-    invariant same_stalls(old self, self)
-
-    sample = @ledger.take_sample(@now, core)
-    for resource in Resource.all {
-      @gauges[Int(resource)].add_core(core, sample.lost_to(resource), sample.busy)
-    }
+  claim same_stalls(old self, self) and @sampled_at == @now and @watches.size == old @watches.size
+  claim every index, watched in @watches {
+    watch.keeps_pace((old @watches)[index], watched, @now, false)
+      and watched.follows((old @watches)[index])
   }
 
+  for core in 0..@ledger.core_count() {
+    invariant same_stalls(old self, self)
+      and every done in 0..core { @ledger.is_clear_at(@now, done) }
+
+    @sample_core(core)
+  }
+
+  spec sampled = self
   for edit gauge in @gauges { gauge.finish_sample(@now - @sampled_at) }
+  prove every index, each in @gauges { each.lost_by_core == sampled.gauges[index].lost_by_core }
+  prove same_stalls(sampled, self)
   for edit watched in @watches {
     watched.observe(@now, @gauges[Int(watched.trigger.resource)].lost, @ledger)
   }
 
   @sampled_at = @now
+}
+
+fn Meter.sample_core(edit self, core: Size) {
+  claim same_stalls(old self, self) and @ledger.is_clear_at(@now, core)
+  claim every other in 0..@ledger.core_count() {
+    if (old @ledger).is_clear_at(@now, other) { @ledger.is_clear_at(@now, other) }
+  }
+
+  sample = @ledger.take_sample(@now, core)
+  for resource in Resource.all {
+    @gauges[Int(resource)].add_core(core, sample.lost_to(resource), sample.busy)
+  }
 }
 
 // Changes a group's role, as when the student switches to another program. If that thaws the group,
@@ -256,6 +296,16 @@ pub fn Meter.set_role(edit self, now: Duration, group: GroupId, role: Role) -> E
       and @now == now.micros()
   }
 
+  // It never begins a freeze or changes a freeze's time, and it reports each one that it ends.
+  claim if succeeds {
+    spec before = (old @ledger.standings)[Int(group)]
+    spec thaws = before is :frozen(_) and role is :foreground
+    (if thaws { result == :thawed(group) } else { result is none })
+      and if role is :background {
+        @ledger.standings[Int(group)] == if before is :frozen(_) { before } else { :background }
+      }
+  }
+
   was_frozen = @is_frozen(group)
   @set_clock(now)
   if was_frozen and role is :background { return none }
@@ -267,6 +317,12 @@ pub fn Meter.set_role(edit self, now: Duration, group: GroupId, role: Role) -> E
 // cores lost since the one before, weighted by how long each was busy.
 pub fn Meter.stall_time(self, resource: Resource) -> StallTime {
   claim 0s <= result.total <= result.partial
+
+  // This is the figure that the resource's triggers go by.
+  claim every watched in @watches {
+    spec lost = if watched.trigger.extent is :partial { result.partial } else { result.total }
+    if watched.trigger.resource == resource { watched.latest_stall() == lost.micros() }
+  }
 
   stall_time_of(@gauges[Int(resource)].lost)
 }
@@ -293,6 +349,8 @@ pub fn Meter.pressure(self, resource: Resource, horizon: Horizon) -> Pressure {
 }
 
 pub fn Meter.is_frozen(self, group: GroupId) -> Bool fails Problem {
+  claim succeeds == (0 <= Int(group) < @ledger.group_count())
+  claim if succeeds { result == (@thaw_time(group) is not none) }
   claim if @is_foreground(group) { succeeds and not result }
 
   @check_group(group)
@@ -333,6 +391,11 @@ spec fn Meter.accepts_time(self, now: Duration) -> Bool { @now * 1us <= now <= 1
 
 pub spec fn Meter.is_foreground(self, group: GroupId) -> Bool {
   0 <= Int(group) < @ledger.standings.size and @ledger.standings[Int(group)] is :foreground
+}
+
+// When a frozen group is to thaw, in microseconds.
+pub spec fn Meter.thaw_time(self, group: GroupId) -> Int? {
+  if @ledger.standings.get(Int(group)) is some(:frozen(until)) { until } else { none }
 }
 
 pub spec fn Meter.window_micros(self, trigger: Size) -> Int {
@@ -408,4 +471,32 @@ spec fn does_as_told(before: [Standing], after: [Standing], now: Int, event: Eve
   }
 
   after == before and every standing in after { not is_due(standing, now) }
+}
+
+// Thaws come first, and then triggers. There's no event only when nothing is due.
+spec fn fires_when_due(before: [Standing], after: Meter, event: Event?) -> Bool {
+  if event is some(:thawed(_)) { return true }
+  (every standing in before { not is_due(standing, after.now) })
+    and if event is some(:fired(firing)) {
+      is_right_firing(before, after, firing)
+    } else {
+      after.is_quiet()
+    }
+}
+
+spec fn Meter.is_quiet(self) -> Bool {
+  every watched in @watches { not watched.is_due(@now) }
+}
+
+// Whether the trigger had reached its threshold, no earlier one was due, and the group that
+// contributed most is now frozen for as long as the trigger says.
+spec fn is_right_firing(before: [Standing], after: Meter, firing: Firing) -> Bool {
+  watched = after.watches.get(firing.trigger) else return false
+  (every earlier in 0..firing.trigger { not after.watches[earlier].is_due(after.now) })
+    and firing.stalled.micros() == watched.stall_in_window()
+    and firing.stalled >= watched.trigger.threshold
+    and watched.is_culprit(before, firing.frozen.map(group => Int(group)))
+    and if firing.frozen is some(group) {
+      after.thaw_time(group) == after.now + watched.trigger.freeze_for.micros()
+    }
 }

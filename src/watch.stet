@@ -35,6 +35,11 @@ pub fn Watch.new(trigger: Trigger, groups: Size) -> Watch {
 
 // Takes in a new sample. lost is what the machine has lost to the trigger's resource since boot.
 pub fn Watch.observe(edit self, now: Micros, lost: Lost, ledger: Ledger) {
+  claim @has_seen(now, lost) and @follows(old self)
+  claim every group in 0..@group_count() {
+    @contributions.latest().value(group) == ledger.contribution(group, @trigger.resource)
+  }
+
   stall = match @trigger.extent {
     :partial => lost.partial
     :total => lost.total
@@ -47,6 +52,9 @@ pub fn Watch.observe(edit self, now: Micros, lost: Lost, ledger: Ledger) {
 
 // Fires if the trigger is due, and then returns the stall within its window.
 pub fn Watch.try_fire(edit self, now: Micros) -> Duration? {
+  claim (result is not none) == (old self).is_due(now)
+  claim if result is some(stalled) { stalled.micros() == @stall_in_window() }
+
   if @fired_at is some(last) and now - last < @trigger.window.micros() { return none }
   stalled = Int(@stall.growth(0)) * 1us
   if stalled < @trigger.threshold { return none }
@@ -57,22 +65,24 @@ pub fn Watch.try_fire(edit self, now: Micros) -> Duration? {
 // Returns the group to freeze, which is the first in a tie. Freezing a group that contributed
 // nothing wouldn't help, so there may be none.
 pub fn Watch.culprit(self, standings: [Standing]) -> Size? {
-  claim if result is some(chosen) {
-    chosen < standings.size
-      and standings[chosen] is :background
-      and @contributions.growth(chosen) > 0
-  }
-
-  claim every group, standing in standings {
-    spec most = if result is some(chosen) { @contributions.growth(chosen) } else { 0 }
-    if standing is :background { @contributions.growth(group) <= most }
-  }
+  proved require standings.size == @group_count()
+  claim @is_culprit(standings, result)
 
   var worst: Size? = none, most = i128(0)
   for group, standing in standings {
-    invariant most == if worst is some(chosen) { @contributions.growth(chosen) } else { 0 }
+    invariant most == if worst is some(chosen) { @contributions.grown(chosen) } else { 0 }
+    invariant if worst is some(chosen) {
+      chosen < group and standings[chosen] is :background and most > 0
+    }
+
     invariant every earlier in 0..group {
-      if standings[earlier] is :background { @contributions.growth(earlier) <= most }
+      if standings[earlier] is :background and worst is some(chosen) and earlier < chosen {
+        @contributions.grown(earlier) < most
+      }
+    }
+
+    invariant every earlier in 0..group {
+      if standings[earlier] is :background { @contributions.grown(earlier) <= most }
     }
 
     if standing is not :background { continue }
@@ -81,6 +91,53 @@ pub fn Watch.culprit(self, standings: [Standing]) -> Size? {
   }
 
   worst
+}
+
+// The claims about triggers are written in terms of these definitions, which are never compiled.
+
+// A Duration stops at this limit, which is far past the latest time that a meter accepts.
+pub spec fn Watch.stall_in_window(self) -> Int { min(@stall.grown(0), 1 << 60) }
+
+pub spec fn Watch.latest_stall(self) -> Int { @stall.latest().value(0) }
+
+pub spec fn Watch.group_count(self) -> Int { @contributions.counters }
+
+// Whether both windows end at the given time, with the machine's stall as it was then.
+pub spec fn Watch.has_seen(self, time: Int, lost: Lost) -> Bool {
+  @stall.latest().at == time
+    and @contributions.latest().at == time
+    and @latest_stall() == lost.micros(@trigger.extent)
+}
+
+pub spec fn Watch.has_windows_of(self, other: Watch) -> Bool {
+  identical(@stall, other.stall) and identical(@contributions, other.contributions)
+}
+
+// Whether neither window has lost anything that it's meant to remember.
+pub spec fn Watch.follows(self, before: Watch) -> Bool {
+  @stall.follows(before.stall) and @contributions.follows(before.contributions)
+}
+
+pub spec fn Watch.is_due(self, now: Int) -> Bool {
+  spec is_resting = @fired_at is some(last) and now - last < @trigger.window.micros()
+  not is_resting and @stall_in_window() >= @trigger.threshold.micros()
+}
+
+// Whether this is the background group that contributed most in the window, and the first of them
+// in a tie. It has to be none just if none of them contributed.
+pub spec fn Watch.is_culprit(self, standings: [Standing], culprit: Int?) -> Bool {
+  chosen = culprit else return every group, standing in standings {
+    if standing is :background { @contributions.grown(group) <= 0 }
+  }
+
+  if standings.get(chosen) is not some(:background) { return false }
+  most = @contributions.grown(chosen)
+  most > 0 and every group, standing in standings {
+    if standing is :background {
+      @contributions.grown(group) < most
+        or (@contributions.grown(group) == most and group >= chosen)
+    }
+  }
 }
 
 // Whether a step obeys the limit of one firing per window, and keeps what's needed to obey it

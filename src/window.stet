@@ -52,7 +52,7 @@ pub fn Window.new(length: Duration, counters: Size) -> Window {
 // Moves the window's end to now, which is later than it was, and reads every counter.
 pub fn Window.slide(edit self, now: Micros, read_counter: fn(Size) -> i128) {
   require now > @times[@newest]
-  claim @history == remember(old @history, @latest(), @slice()) and @latest().at == now
+  claim @follows(old self) and @latest().at == now
   claim every counter in 0..@counters { @latest().value(counter) == read_counter(counter) }
 
   spec before = self
@@ -119,7 +119,7 @@ pub spec fn Window.latest(self) -> Reading { @history.last() else at_boot() }
 
 spec fn Window.start(self) -> Int { @latest().at - @length }
 
-pub spec fn Window.slice(self) -> Int { @length.ceil_div(slices_per_window) }
+spec fn Window.slice(self) -> Int { @length.ceil_div(slices_per_window) }
 
 // A counter's growth since the window's start, going by the history and not by the ring.
 pub spec fn Window.grown(self, counter: Int) -> Int {
@@ -139,8 +139,16 @@ spec fn share_of(amount: Int, part: Int, whole: Int) -> Int {
 
 spec fn slice_of(time: Int, slice: Int) -> Int { time.ceil_div(max(slice, 1)) }
 
+// Whether the history is as it was, or has taken in one more reading.
+pub spec fn Window.follows(self, before: Window) -> Bool {
+  @counters == before.counters
+    and (@history == before.history
+      or (@latest().at > before.latest().at
+        and @history == remember(before.history, @latest(), @slice())))
+}
+
 // A new reading takes the place of the last one if they're in the same slice.
-pub spec fn remember(history: [Reading], reading: Reading, slice: Int) -> [Reading] {
+spec fn remember(history: [Reading], reading: Reading, slice: Int) -> [Reading] {
   if history.last() is some(last) and slice_of(last.at, slice) == slice_of(reading.at, slice) {
     return history[..history.size - 1] + [reading]
   }
