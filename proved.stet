@@ -1,6 +1,6 @@
 // Laws about whole histories of calls. This file is only here for its proofs.
 
-import ./stall { CoreId, Event, GroupId, Meter, Role, State, TaskId }
+import ./stall { Config, CoreId, Event, GroupId, Meter, Resource, Role, StallTime, State, TaskId }
 
 pub type Call = record(TaskId, GroupId, CoreId, State) | poll | set_role(GroupId, Role)
 
@@ -34,6 +34,128 @@ pub fn is_told_to_freeze(edit meter: Meter, lesson: GroupId, calls: [(Duration, 
   }
 
   false
+}
+
+// What a kernel knows from its own calls and the events that it was given, without asking the
+// meter.
+data Kernel { tasks: List<Task>, is_stopped: List<Bool> }
+data Task { group: GroupId = 0, core: CoreId = 0, state: State = :sleeping }
+
+fn Kernel.new(config: Config) -> Kernel {
+  Kernel {
+    tasks: List.filled(config.tasks, Task {}),
+    is_stopped: List.filled(config.groups.size, false),
+  }
+}
+
+fn Kernel.is_on(self, task: Task, core: CoreId) -> Bool {
+  task.core == core and @is_stopped.get(Int(task.group)) != true
+}
+
+fn Kernel.has_waiter(self, core: CoreId, resource: Resource) -> Bool {
+  @tasks.any(task => @is_on(task, core) and task.state.waits_for(resource))
+}
+
+fn Kernel.has_worker(self, core: CoreId) -> Bool {
+  @tasks.any(task => @is_on(task, core) and task.state is :running)
+}
+
+fn Kernel.note(edit self, call: Call, event: Event?) {
+  if call is :record(task, group, core, state) { @tasks[Int(task)] = Task { group, core, state } }
+  if event is some(:thawed(group)) { @is_stopped[Int(group)] = false }
+  if event is some(:fired(firing)) and firing.frozen is some(group) {
+    @is_stopped[Int(group)] = true
+  }
+}
+
+spec fn agree(kernel: Kernel, meter: Meter, config: Config) -> Bool {
+  meter.has_sizes_of(config)
+    and kernel.tasks.size == config.tasks
+    and kernel.is_stopped.size == config.groups.size
+    and (every id, task in kernel.tasks {
+      meter.has_task(TaskId(id), task.group, task.core, task.state)
+    })
+    and every id, is_stopped in kernel.is_stopped {
+      is_stopped == (meter.thaw_time(GroupId(id)) is not none)
+    }
+}
+
+proof fn see_the_same_stall(
+  kernel: Kernel,
+  meter: Meter,
+  config: Config,
+  core: CoreId,
+  resource: Resource,
+) {
+  require agree(kernel, meter, config)
+  claim meter.is_stalled(Int(core), resource, :partial) == kernel.has_waiter(core, resource)
+  claim meter.is_stalled(Int(core), resource, :total)
+    == (kernel.has_waiter(core, resource) and not kernel.has_worker(core))
+}
+
+// After each poll, a core's reading is what a stopwatch shows that has run since boot whenever some
+// task there was waiting, other than those that the kernel had been told to stop.
+pub fn matches_a_stopwatch(
+  config: Config,
+  core: CoreId,
+  resource: Resource,
+  calls: [(Duration, Call)],
+) -> Bool {
+  require 0 <= Int(core) < config.cores
+  claim succeeds and result
+
+  var meter = Meter(config), kernel = Kernel(config), clock = 0, partial = 0, total = 0
+  for (now, call) in calls {
+    invariant agree(kernel, meter, config) and meter.clock() == clock
+    invariant meter.stall_so_far(Int(core), resource, :partial) == partial
+    invariant meter.stall_so_far(Int(core), resource, :total) == total
+
+    proof see_the_same_stall(kernel, meter, config, core, resource)
+    event = make(edit meter, now, call) catch _ { continue }
+    if kernel.has_waiter(core, resource) {
+      partial += now.micros() - clock
+      if not kernel.has_worker(core) { total += now.micros() - clock }
+    }
+
+    clock = now.micros()
+    kernel.note(call, event)
+    if call is not :poll { continue }
+    reading = meter.core_stall_time(core, resource)
+    if reading.partial.micros() != partial or reading.total.micros() != total { return false }
+  }
+
+  true
+}
+
+// A freeze that the kernel is told of lasts for its trigger's freeze_for, unless the group comes to
+// the foreground. No poll ends it sooner, and polls don't run out of events until they have ended
+// it. is_frozen is true for just that long.
+pub fn thaws_on_time(config: Config, group: GroupId, calls: [(Duration, Call)]) -> Bool {
+  require 0 <= Int(group) < config.groups.size
+  claim succeeds and result
+
+  var meter = Meter(config), due: Int? = none
+  for (now, call) in calls {
+    invariant meter.has_sizes_of(config)
+      and meter.has_triggers_of(config)
+      and meter.thaw_time(group) == due
+
+    event = make(edit meter, now, call) catch _ { continue }
+    is_due = due is some(time) and time <= now.micros()
+    if event == :thawed(group) {
+      if not is_due and call != :set_role(group, :foreground) { return false }
+      due = none
+    } else if event is some(:fired(firing)) and firing.frozen == group {
+      if due is not none { return false }
+      due = now.micros() + config.triggers[firing.trigger].freeze_for.micros()
+    } else if call is :poll and event is none and is_due {
+      return false
+    }
+
+    if meter.is_frozen(group) != (due is not none) { return false }
+  }
+
+  true
 }
 
 fn make(edit meter: Meter, now: Duration, call: Call) -> Event? {

@@ -127,7 +127,7 @@ pub fn Meter.new(config: Config) -> Meter {
   }
 
   claim result.ledger.tasks.size == config.tasks
-  claim every task in result.ledger.tasks { task.state is :sleeping }
+  claim every task in result.ledger.tasks { task.is_in(0, 0, :sleeping) }
   claim result.ledger.standings == config.groups.map(role => standing_of(role))
 
   Meter {
@@ -406,8 +406,25 @@ pub spec fn Meter.last_fired(self, trigger: Size, micros: Int) -> Bool {
   trigger < @watches.size and @watches[trigger].fired_at is some(at) and at == micros
 }
 
+pub spec fn Meter.clock(self) -> Int { @now }
+
+pub spec fn Meter.has_sizes_of(self, config: Config) -> Bool {
+  @ledger.core_count() == config.cores
+    and @ledger.tasks.size == config.tasks
+    and @ledger.standings.size == config.groups.size
+}
+
+pub spec fn Meter.has_triggers_of(self, config: Config) -> Bool {
+  @watches.size == config.triggers.size
+    and every index, watched in @watches { watched.trigger == config.triggers[index] }
+}
+
 pub spec fn Meter.has_task(self, task: TaskId, group: GroupId, core: CoreId, state: State) -> Bool {
   @ledger.tasks.get(Int(task)) is some(kept) and kept.is_in(Int(core), Int(group), state)
+}
+
+pub spec fn Meter.is_stalled(self, core: Int, resource: Resource, extent: Extent) -> Bool {
+  @ledger.is_stalled(core, resource, extent)
 }
 
 // A core's stall as of the last poll.
@@ -418,7 +435,7 @@ spec fn Meter.reading(self, core: Int, resource: Resource, extent: Extent) -> In
 }
 
 // A core's stall up to the latest call, which is what a poll at that time makes the reading.
-spec fn Meter.stall_so_far(self, core: Int, resource: Resource, extent: Extent) -> Int {
+pub spec fn Meter.stall_so_far(self, core: Int, resource: Resource, extent: Extent) -> Int {
   @reading(core, resource, extent) + @ledger.stall_by(@now, core, resource, extent)
 }
 
@@ -428,11 +445,7 @@ spec fn counts_stalls(before: Meter, after: Meter) -> Bool {
       every resource: Resource {
         every extent: Extent {
           after.stall_so_far(core, resource, extent) - before.stall_so_far(core, resource, extent)
-            == if before.ledger.is_stalled(core, resource, extent) {
-              after.now - before.now
-            } else {
-              0
-            }
+            == if before.is_stalled(core, resource, extent) { after.now - before.now } else { 0 }
         }
       }
     }

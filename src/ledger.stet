@@ -57,7 +57,7 @@ pub type Ledger {
 
 pub fn Ledger.new(cores: CoreCount, tasks: TaskCount, take standings: List<Standing>) -> Ledger {
   claim result.standings == standings and result.core_count() == cores
-  claim result.tasks.size == tasks and every task in result.tasks { task.state is :sleeping }
+  claim result.tasks.size == tasks and every task in result.tasks { task.is_in(0, 0, :sleeping) }
   claim every core in 0..cores { result.is_clear_at(0, core) }
 
   asleep = Task { group: 0, core: 0, state: :sleeping }
