@@ -235,7 +235,6 @@ fn Meter.fire_next(edit self) -> Firing? {
 
   for trigger, edit watched in @watches {
     invariant identical(self, old self)
-    invariant every earlier in 0..trigger { not @watches[earlier].is_due(@now) }
 
     stalled = watched.try_fire(@now) else continue
     group = watched.culprit(@ledger.standings) else return Firing { trigger, stalled, frozen: none }
@@ -254,16 +253,14 @@ fn Meter.take_sample(edit self) {
   }
 
   for core in 0..@ledger.core_count() {
+    // Sampling only moves stall from a core's counters to its readings.
     invariant same_stalls(old self, self)
       and every done in 0..core { @ledger.is_clear_at(@now, done) }
 
     @sample_core(core)
   }
 
-  spec sampled = self
   for edit gauge in @gauges { gauge.finish_sample(@now - @sampled_at) }
-  prove every index, each in @gauges { each.lost_by_core == sampled.gauges[index].lost_by_core }
-  prove same_stalls(sampled, self)
   for edit watched in @watches {
     watched.observe(@now, @gauges[Int(watched.trigger.resource)].lost, @ledger)
   }

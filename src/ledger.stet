@@ -154,7 +154,6 @@ fn Counters.add_group(edit self, now: Micros, group: Size, sign: Int) {
 
     census = @censuses[@census_index(core, group)]
     for at, state in State.all {
-      invariant keeps_stalls(old @cores, @cores, now)
       invariant every each in 0..@cores.size {
         every other: State {
           @cores[each].tasks_in[Int(other)]

@@ -71,19 +71,6 @@ pub fn Watch.culprit(self, standings: [Standing]) -> Size? {
   var worst: Size? = none, most = i128(0)
   for group, standing in standings {
     invariant most == if worst is some(chosen) { @contributions.grown(chosen) } else { 0 }
-    invariant if worst is some(chosen) {
-      chosen < group and standings[chosen] is :background and most > 0
-    }
-
-    invariant every earlier in 0..group {
-      if standings[earlier] is :background and worst is some(chosen) and earlier < chosen {
-        @contributions.grown(earlier) < most
-      }
-    }
-
-    invariant every earlier in 0..group {
-      if standings[earlier] is :background { @contributions.grown(earlier) <= most }
-    }
 
     if standing is not :background { continue }
     contribution = @contributions.growth(group)

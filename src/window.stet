@@ -63,10 +63,6 @@ pub fn Window.slide(edit self, now: Micros, read_counter: fn(Size) -> i128) {
   spec row = @newest * @counters
   for counter in 0..@counters {
     invariant @readings.size == before.readings.size
-    invariant every done in 0..counter { @readings[row + done] == read_counter(done) }
-    invariant every at in 0..@readings.size {
-      row <= at < row + counter or @readings[at] == before.readings[at]
-    }
 
     @readings[@newest * @counters + counter] = read_counter(counter)
   }

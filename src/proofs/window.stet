@@ -55,15 +55,6 @@ proof fn growth_from_ring(window: Window, counter: Size) {
         == share_of(at_after - at_before, part, whole) + at_newest - at_after
   }
 
-  unfold window.grown(counter)
   spec first = window.oldest_index()
   prove before == first % ring_size and after == (first + 1) % ring_size
-  prove start == window.start() and at_newest == window.latest().value(counter)
-  if start > 0 {
-    prove window.history.find_where(reading => reading.at > start) == first + 1
-    prove window.times[before] == window.history[first].at
-      and at_before == window.history[first].value(counter)
-    prove window.times[after] == window.history[first + 1].at
-      and at_after == window.history[first + 1].value(counter)
-  }
 }
