@@ -38,3 +38,26 @@ test "a frozen task isn't stalled, and counts again in the state that it has whe
   expect ledger.sample_all(25, :memory) == 5
   expect ledger.contribution(1, :storage) == 3 and ledger.contribution(1, :memory) == 5
 }
+
+test "contributions are exact with the most cores or groups, for the longest time" {
+  (cores, groups) = each((1, 1), (1 << 16, 1), (1, max_groups), (100, 100))
+  now = each(1_000_000, times.max_micros)
+  tasks = 3 << 16
+  var ledger = Ledger.new(cores, tasks, List.filled(groups, Standing.background))
+
+  // Each pair of tasks shares a core and a group, and one holds the core that the other waits for.
+  var pairs_in = List.filled(groups, 0)
+  for pair in 0..tasks / 2 {
+    (core, group) = (u16(pair % cores), u16(pair / cores % groups))
+    ledger.replace_task(7, 2 * pair, Task { group, core, state: :reclaiming })
+    ledger.replace_task(7, 2 * pair + 1, Task { group, core, state: :runnable })
+    pairs_in[group] += 1
+  }
+
+  for core in 0..cores { _ = ledger.take_sample(now, core) }
+  for group, pairs in pairs_in {
+    expect ledger.contribution(group, :memory) == i128(now - 7) * pairs
+    expect ledger.contribution(group, :processor) == i128(now - 7) * pairs * 2
+    expect ledger.contribution(group, :storage) == 0
+  }
+}

@@ -139,3 +139,33 @@ test "each resource has averages of its own" {
   expect meter.pressure(:memory, :ten_seconds) == Pressure { partial: 31.61, total: 12.64 }
   expect meter.pressure(:storage, :ten_seconds) == Pressure { partial: 18.96, total: 6.32 }
 }
+
+test "every one of the most cores has its weight in the mean, however long it was busy" {
+  cores = 1 << 16
+  unit = each(1us, 24h)
+  var meter = Meter(Config { cores, tasks: cores, groups: [:foreground] })
+  var weighted = i128(0), weight = i128(0)
+
+  // Core n is idle for n units, and then stalled for the rest of the time.
+  for n in 0..cores {
+    meter.record(n * unit, TaskId(n), 0, CoreId(n), :memory_wait)
+    busy = i128(((cores - n) * unit).micros())
+    weighted += busy * busy
+    weight += busy
+  }
+
+  expect meter.poll(cores * unit) is none
+  mean = Int(weighted / weight) * 1us
+  expect meter.stall_time(:memory) == StallTime { partial: mean, total: mean }
+}
+
+test "an average decays by the whole of a gap, from a microsecond to centuries" {
+  gap = (1 << each(0..55)) * 1us
+  var meter = two_cores()
+  meter.record(0s, 0, 0, 0, :memory_wait)
+  expect meter.poll(2h) is none
+  meter.record(2h, 0, 0, 0, :sleeping)
+  expect meter.poll(2h + gap) is none
+  expected = 100.0 * (-gap.float_seconds() / 300.0).exp()
+  expect (F64(meter.pressure(:memory, :five_minutes).total) - expected).abs() <= 0.005001
+}
