@@ -191,7 +191,8 @@ pub fn Meter.poll(edit self, now: Duration) -> Event? fails Problem {
   // Triggers fire just when they're due, and each freezes the group that it blames most.
   claim if succeeds { fires_when_due(old @ledger.standings, self, result) }
 
-  // A trigger fires only when a whole window has passed since it last did.
+  // A trigger fires only when a whole window has passed since it last did, and its windows
+  // keep their history.
   claim @watches.size == old @watches.size
   claim if succeeds {
     every index in 0..@watches.size {

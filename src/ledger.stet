@@ -2,6 +2,8 @@
 // a task's own change reads that task, and everything else works from counts. The callers check
 // ids and times.
 
+part proofs/ledger
+
 import ./core { Clocks, Core, CoreSample, same_stalls }
 import ./states { Resource, State, state_count }
 import ./times { Extent, Micros }
@@ -24,6 +26,8 @@ type Census = [u32; state_count]
 // has to visit the group in between.
 data Account { time_in: [i128; state_count] = [0; state_count], in_the_way: i128 = 0 }
 
+// These are apart from the tasks so that a method can do half of a change, during which the two
+// don't match.
 data Counters {
   // These count only the tasks that aren't frozen.
   cores: List<Core>,
@@ -279,49 +283,6 @@ pub spec fn Ledger.stall_by(self, now: Int, core: Int, resource: Resource, exten
   counted.stall_by(now, resource, extent)
 }
 
-// A core's stall grows just as fast as time does while its tasks are stalled, and otherwise stands.
-pub proof fn stall_follows_tasks(ledger: Ledger, from: Int, to: Int) {
-  claim every core in 0..ledger.core_count() {
-    every resource: Resource {
-      every extent: Extent {
-        ledger.stall_by(to, core, resource, extent) - ledger.stall_by(from, core, resource, extent)
-          == if ledger.is_stalled(core, resource, extent) { to - from } else { 0 }
-      }
-    }
-  } by {
-    counters_show_stall(ledger, core, resource, extent)
-  }
-}
-
-proof fn counters_show_stall(ledger: Ledger, core: Int, resource: Resource, extent: Extent) {
-  require 0 <= core < ledger.counters.cores.size
-  claim ledger.counters.cores[core].is_stalled(resource, extent)
-    == ledger.is_stalled(core, resource, extent)
-  prove every state: State {
-    (ledger.counters.cores[core].tasks_in[Int(state)] > 0) == any task in ledger.tasks {
-      is_counted(task, ledger.standings, core) and task.state == state
-    }
-  }
-}
-
 pub spec fn Ledger.is_clear_at(self, now: Int, core: Int) -> Bool {
   0 <= core < @counters.cores.size and @counters.cores[core].is_clear_at(now)
-}
-
-proof fn standing_moves_tasks(
-  tasks: [Task],
-  standings: [Standing],
-  group: Int,
-  standing: Standing,
-) {
-  require 0 <= group < standings.size
-
-  spec sign = Int(standings[group] is :frozen(_)) - Int(standing is :frozen(_))
-  claim every core: Int {
-    every state: State {
-      count_unfrozen(tasks, standings.with_item_at(group, standing), core, state)
-        == count_unfrozen(tasks, standings, core, state)
-          + sign * count_in(tasks, core, group, state)
-    }
-  }
 }
