@@ -83,16 +83,21 @@ A meter takes up to 65,536 cores, 65,536 groups and 2^32 - 1 tasks, and times up
 No call looks through the tasks. A state change updates a few counters for the core and group that the task leaves and the ones that it joins, a freeze visits each core, and a poll visits each pair of a group and a core. With 4 cores, 32 groups and 3 triggers, bench/main.stet measured about 3 µs for a poll, and 25 ns for a random change among up to 10,000 tasks. Among ten million, cache misses take a change to about 100 ns.
 
 ## What's proved
-These hold for every call that returns.
+These hold for every call that returns, on a machine of any size. proved.stet states the main ones as laws about whole histories of calls.
 - Total stall never exceeds partial stall, on a core, on the machine or in an average.
-- However many waits overlap, a core's sample never has more stall on a resource than the time that it covers.
+- After a poll, `core_stall_time` is exactly what a stopwatch would show that ran whenever some task on that core was waiting, and for total stall, while none was running too. So every wait is counted, waits that overlap are counted once, and a frozen task is neither stalled nor useful work. Combining the cores into `stall_time` and `pressure` is only tested.
 - A trigger's firings are at least a window apart, whatever is called and whenever.
+- A trigger fires only when the stall in its window has reached its threshold, and a poll never returns none while such a trigger is free to fire. The window is as long as the trigger says, and goes by `stall_time` at the polls that NOTES.md says it remembers.
+- A firing freezes the unfrozen background group whose contribution grew most in that window, and the first of them in a tie. It freezes none just if none grew. Adding up what each group has contributed is only tested.
+- A freeze lasts for its trigger's `freeze_for`, unless the group comes to the foreground. No poll ends it sooner, and from then on no poll returns none until it has ended.
+- Groups are frozen and thawed just as the events say, and `is_frozen` always agrees with them.
 - A foreground group is never frozen, and stays foreground until `set_role` moves it.
-- A poll freezes or thaws just the group that its event names. Once it returns none, no group is frozen past the thaw time that it was given.
-- The choice of a group to freeze takes an unfrozen background group with the largest figure for the window, if any is above 0. Working out those figures is only tested.
+- A state change updates a core's and a group's counters at most twice. That it does no other work that grows with the machine is only tested.
 - `record`, `poll` and `set_role` fail only for an unknown id, or a time that goes back or is out of range, and then change nothing. The compiler checks that they never allocate.
 
 ## What's only tested
-The exact stall times, and so that each wait is counted and that frozen tasks aren't; the contributions; that a trigger fires when its threshold is reached; and how long a freeze lasts. These are tested by examples, and on random histories against a plain version that looks at every task in every microsecond. The averages are compared with floating point. The cost of a state change is only measured.
+- **The machine's weighted mean, the moving averages and each group's contribution.** Random histories compare these, and every event, with a plain version that looks at every task and keeps its averages in floating point. They have windows from a microsecond to an hour, and up to 300 cores, 300 groups or 70,000 tasks. Examples go on to the most cores, the most groups and the longest time.
+- **How close a window comes to the true stall,** given that it forgets some polls.
+- **What a call costs.** test/cost.stet times state changes and polls with 8 to 100,000 tasks, and state changes with many cores, groups or triggers. It fails if any takes over twice as long as on the smallest machine. `stet test --scripts` runs it.
 
-Checked at run time, with a panic: the ranges in a `Config` and a `Trigger` (`0s < threshold <= window`, and `freeze_for > 0s`), and the package's own indexes and sums.
+Checked at run time, with a panic: the ranges in a `Config` and a `Trigger` (`0s < threshold <= window`, and `freeze_for > 0s`), and the package's own indexes and sums. Nothing proves that a call never panics.
