@@ -118,7 +118,7 @@ inline fn Counters.add_tasks(
     }
   }
 
-  edit count = @censuses[@census_index(like.core, like.group)][Int(like.state)]
+  edit count = @censuses[census_index(like.core, like.group, standings.size)][Int(like.state)]
   count = u32(Int(count) + tasks)
   if standings[like.group] is :frozen(_) { return }
   count_tasks(edit @cores[like.core], edit @accounts[like.group], now, like.state, tasks)
@@ -156,7 +156,7 @@ fn Counters.add_group(edit self, now: Micros, group: Size, sign: Int) {
       }
     }
 
-    census = @censuses[@census_index(core, group)]
+    census = @censuses[census_index(core, group, @accounts.size)]
     for at, state in State.all {
       invariant every each in 0..@cores.size {
         every other: State {
@@ -189,7 +189,7 @@ pub fn Ledger.take_sample(edit self, now: Micros, core: Size) -> CoreSample {
   // Each task is credited as if it left now, and came back when the new sample was still at 0.
   for group, standing in @standings {
     if standing is :frozen(_) { continue }
-    census = @counters.censuses[@counters.census_index(core, group)]
+    census = @counters.censuses[census_index(core, group, @standings.size)]
     for state in State.all {
       @counters.accounts[group].credit(sample.clocks, state, census[Int(state)])
     }
@@ -212,7 +212,7 @@ pub fn Ledger.contribution(self, group: Size, resource: Resource) -> i128 {
   sum
 }
 
-fn Counters.census_index(self, core: Size, group: Size) -> Int { core * @accounts.size + group }
+fn census_index(core: Size, group: Size, groups: Size) -> Int { core * groups + group }
 
 // Adds tasks to a core's counters and their group's, or removes them if the number is negative.
 inline fn count_tasks(
