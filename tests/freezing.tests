@@ -154,3 +154,12 @@ test "a long window blames the group that did most in all of it, and not the lat
 
   expect poll_all(edit meter, 900 * tick) == [fired(900 * tick, updates)]
 }
+
+test "a group that was frozen for the whole window isn't blamed for it" {
+  tick = each(1ms, 4ms, 10ms, 100ms)
+  var meter = laptop(:storage, freeze_for: 1s), events = List<Event>()
+  meter.record(100ms, 0, lesson, 0, :storage_wait)
+  meter.record(100ms, 1, backup, 0, :storage_wait)
+  for n in 1..=1500ms / tick { events.append(poll_all(edit meter, 100ms + n * tick)) }
+  expect events == [fired(500ms, backup), :thawed(backup), fired(1s, none)]
+}

@@ -44,3 +44,19 @@ test "a timer that's many windows late fires once" {
   expect poll_all(edit meter, 1h + 1s - 1us).is_empty()
   expect poll_all(edit meter, 1h + 1s).size == 1
 }
+
+test "one short stall doesn't fire a trigger again a window later" {
+  trigger = Trigger {
+    resource: :storage,
+    extent: :total,
+    threshold: 5ms,
+    window: 10s,
+    freeze_for: 1s,
+  }
+
+  var meter = Meter(Config { cores: 1, tasks: 1, groups: [:foreground], triggers: [trigger] })
+  meter.record(0s, 0, 0, 0, :storage_wait)
+  expect poll_all(edit meter, 10ms).size == 1
+  meter.record(10ms, 0, 0, 0, :sleeping)
+  for n in 2..=2000 { expect poll_all(edit meter, n * 10ms).is_empty() }
+}
