@@ -15,7 +15,7 @@
 
 ## Other rules
 - Any number of groups can be foreground. That's how a kernel protects its own services, such as the display.
-- A group that contributed nothing in the window is never frozen. If there's no group to freeze, the trigger still fires, and still waits a window before it fires again.
+- A group that has contributed nothing since the last poll before the window is never frozen, and a trigger doesn't fire if there's been no stall since then. If there's no group to freeze, the trigger still fires, and still waits a window before it fires again.
 - In a tie, the group with the lowest number is frozen.
 - A firing freezes one group, and passes over those that are already frozen. So two triggers that fire together can freeze two groups.
 - Thaws come before firings, and triggers fire in the Config's order. A group that has just thawed can be frozen again at once, if what it contributed earlier is still in some trigger's window.

@@ -2,7 +2,7 @@
 //
 // It keeps a ring of past readings. To fit any rate of polling in a fixed space, it cuts time into
 // slices, and keeps only the last reading in each. Between two readings, a counter is taken to have
-// grown evenly.
+// grown evenly, unless it's known to have stood still since before the window.
 
 part proofs/window
 
@@ -22,13 +22,15 @@ pub type Window {
   times: [Micros; ring_size] = [0; ring_size],
   // Each slot has a row of readings, one for each counter. All counters were 0 at boot.
   readings: List<i128>,
+  // For each counter, the time of the last reading that changed it, even if that one wasn't kept.
+  pub readonly changed_at: List<Micros>,
   // The last reading from before the window began, or the one from boot.
   oldest: Slot = 0,
   newest: Slot = 0,
   // Every reading that was kept, as if there were no limit on space.
   pub readonly history: ProofOnly<List<Reading>>,
 } where length > 0
-  claim @readings.size == ring_size * @counters
+  claim @readings.size == ring_size * @counters and @changed_at.size == @counters
   claim is_one_per_slice(@history, @slice()) and @history[0] == at_boot()
 
   // The ring has all of the history that the window reaches, and the reading before that.
@@ -39,12 +41,13 @@ pub type Window {
 
 pub fn Window.new(length: Duration, counters: Size) -> Window {
   claim result.length == length.micros() and result.counters == counters
-  claim result.history == [at_boot()]
+  claim result.history == [at_boot()] and every time in result.changed_at { time == 0 }
 
   Window {
     length: length.micros(),
     counters,
     readings: List.filled(ring_size * counters, i128(0)),
+    changed_at: List.filled(counters, 0),
     history: proof_only([at_boot()]),
   }
 }
@@ -57,14 +60,27 @@ pub fn Window.slide(edit self, now: Micros, read_counter: fn(Size) -> i128) {
 
   spec before = self
   proof ring_has_room(self)
+  previous = @newest
   slice = @length.ceil_div(slices_per_window)
   if now.ceil_div(slice) > @times[@newest].ceil_div(slice) { @newest = next(@newest) }
   @times[@newest] = now
   spec row = @newest * @counters
   for counter in 0..@counters {
-    invariant @readings.size == before.readings.size
+    invariant @readings.size == before.readings.size and @changed_at.size == @counters
+    invariant every each in 0..@counters {
+      spec was = before.latest().value(each)
+      if each < counter {
+        @changed_at[each]
+          == if @readings[row + each] != was { now } else { before.changed_at[each] }
+      } else {
+        @changed_at[each] == before.changed_at[each]
+          and @readings[previous * @counters + each] == was
+      }
+    }
 
-    @readings[@newest * @counters + counter] = read_counter(counter)
+    value = read_counter(counter)
+    if value != @readings[previous * @counters + counter] { @changed_at[counter] = now }
+    @readings[@newest * @counters + counter] = value
   }
 
   @history = proof_only(
@@ -86,16 +102,21 @@ pub fn Window.growth(self, counter: Size) -> i128 {
   claim if counter < @counters { result == @grown(counter) }
 
   start = @times[@newest] - @length
-  proof if counter < @counters { growth_from_ring(self, counter) }
+  if @changed_at[counter] <= start { return 0 }
+  proof growth_from_ring(self, counter)
   if start <= 0 { return @reading(@newest, counter) }
 
   // The window begins between these two readings.
   (before, after) = (@oldest, next(@oldest))
   between = @reading(after, counter) - @reading(before, counter)
-  inside = between.mul_div(@times[after] - start, @times[after] - @times[before], :floor)
-    else panic("a part of the growth fits where all of it does")
-  prove inside == share_of(between, @times[after] - start, @times[after] - @times[before])
+  inside = scale(between, @times[after] - start, @times[after] - @times[before])
   inside + @reading(@newest, counter) - @reading(after, counter)
+}
+
+fn scale(amount: i128, part: Int, whole: Int) -> i128 {
+  claim if whole > 0 { result == share_of(amount, part, whole) }
+
+  amount.mul_div(part, whole, :floor) else panic("a part of the growth fits where all of it does")
 }
 
 fn Window.reading(self, slot: Slot, counter: Size) -> i128 { @readings[slot * @counters + counter] }
@@ -120,6 +141,7 @@ spec fn Window.slice(self) -> Int { @length.ceil_div(slices_per_window) }
 // A counter's growth since the window's start, going by the history and not by the ring.
 pub spec fn Window.grown(self, counter: Int) -> Int {
   opaque
+  if @has_stood_still(counter) { return 0 }
   first_inside = @history.find_where(reading => reading.at > @start()) else 0
   if first_inside == 0 { return @latest().value(counter) }
   (before, after) = (@history[first_inside - 1], @history[first_inside])
@@ -127,6 +149,10 @@ pub spec fn Window.grown(self, counter: Int) -> Int {
   share_of(between, after.at - @start(), after.at - before.at)
     + @latest().value(counter)
     - after.value(counter)
+}
+
+spec fn Window.has_stood_still(self, counter: Int) -> Bool {
+  @changed_at.get(counter) is some(time) and time <= @start()
 }
 
 spec fn share_of(amount: Int, part: Int, whole: Int) -> Int {
@@ -138,9 +164,17 @@ spec fn slice_of(time: Int, slice: Int) -> Int { time.ceil_div(max(slice, 1)) }
 // Whether the history is as it was, or has taken in one more reading.
 pub spec fn Window.follows(self, before: Window) -> Bool {
   @counters == before.counters
-    and (@history == before.history
+    and ((@history == before.history and @changed_at == before.changed_at)
       or (@latest().at > before.latest().at
-        and @history == remember(before.history, @latest(), @slice())))
+        and @history == remember(before.history, @latest(), @slice())
+        and @notes_changes_since(before)))
+}
+
+spec fn Window.notes_changes_since(self, before: Window) -> Bool {
+  every counter in 0..@counters {
+    spec has_changed = @latest().value(counter) != before.latest().value(counter)
+    @changed_at[counter] == if has_changed { @latest().at } else { before.changed_at[counter] }
+  }
 }
 
 // A new reading takes the place of the last one if they're in the same slice.

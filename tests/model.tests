@@ -116,7 +116,13 @@ fn Model.remembered(self, window: Duration) -> List<Int> {
 }
 
 // Adds up each sample's growth, in proportion to how much of the sample is within the window.
+// There's none if the value is as it was at the last poll before the window.
 fn Model.within(self, window: Duration, value: fn(Sample) -> Int) -> Int {
+  if @samples.last_where(sample => sample.at <= @now - window.micros()) is some(before_window)
+      and value(before_window) == value(@samples[@samples.size - 1]) {
+    return 0
+  }
+
   remembered = @remembered(window)
   var sum = 0
   for n in 1..remembered.size {

@@ -40,7 +40,7 @@ proof fn ring_has_room(window: Window) {
 
 // The growth that the history gives, in terms of the ring's slots.
 proof fn growth_from_ring(window: Window, counter: Size) {
-  require counter < window.counters
+  require counter < window.counters, not window.has_stood_still(counter)
 
   spec start = window.times[window.newest] - window.length
   spec (before, after) = (window.oldest, (window.oldest + 1) % ring_size)
