@@ -60,3 +60,20 @@ test "one short stall doesn't fire a trigger again a window later" {
   meter.record(10ms, 0, 0, 0, :sleeping)
   for n in 2..=2000 { expect poll_all(edit meter, n * 10ms).is_empty() }
 }
+
+test "a stall just after the lid is opened fires the trigger" {
+  trigger = Trigger {
+    resource: :storage,
+    extent: :total,
+    threshold: 500ms,
+    window: 1m,
+    freeze_for: 1s,
+  }
+
+  var meter = Meter(Config { cores: 1, tasks: 1, groups: [:foreground], triggers: [trigger] })
+  opened = 1h + each(0ms, 1ms, 300ms)
+  expect poll_all(edit meter, opened).is_empty()
+  meter.record(opened, 0, 0, 0, :storage_wait)
+  for n in 1..5 { expect poll_all(edit meter, opened + n * 100ms).is_empty() }
+  expect poll_all(edit meter, opened + 500ms) is [:fired(firing)] and firing.stalled == 500ms
+}
