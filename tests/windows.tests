@@ -72,6 +72,16 @@ fn Kernel.poll_by(self, time: Int) -> Int {
   max(@polls.partition_point(poll => poll.at <= time) - 1, 0)
 }
 
+// Returns a total's growth in the last so many microseconds, taking it to be even between polls.
+fn Kernel.growth(self, micros: Int, total: fn(Totals) -> Int) -> Int {
+  start = max(@totals.at - micros, 0)
+  last_outside = @poll_by(start)
+  (before, after) = (@polls[last_outside], @polls[last_outside + 1])
+  (total(after) - total(before)) * (after.at - start) / (after.at - before.at)
+    + total(@totals)
+    - total(after)
+}
+
 test "nothing fires or is frozen for what polls showed to be over before the window" (seed: Int) {
   var rng = random.new(seed), kernel = Kernel(edit rng)
   kernel.play(edit rng, (seen, events) => {
@@ -82,6 +92,30 @@ test "nothing fires or is frozen for what polls showed to be over before the win
       if firing.frozen is some(group) {
         expect seen.totals.waited[Int(group)] > before.waited[Int(group)]
       }
+    }
+  })
+}
+
+test "whatever the pace of polls, a window is at most a 32nd too long or too short" (seed: Int) {
+  var rng = random.new(seed), kernel = Kernel(edit rng), rests_until = 0
+  (shortest, longest) =
+    (kernel.window() - kernel.window() / 32, kernel.window() + kernel.window() / 32)
+  kernel.play(edit rng, (seen, events) => {
+    least = seen.growth(shortest, totals => totals.stalled) * 1us
+    most = seen.growth(longest, totals => totals.stalled) * 1us
+    some(:fired(firing)) = events.last() else {
+      expect seen.totals.at < rests_until or least < seen.trigger.threshold
+      return
+    }
+
+    rests_until = seen.totals.at + seen.window()
+    expect least <= firing.stalled <= most
+
+    // No group that's left running has clearly done more than the one that was blamed.
+    blamed = firing.frozen.map(group => seen.growth(longest, totals => totals.waited[Int(group)]))
+    for group in [1, 2] {
+      if seen.meter.is_frozen(GroupId(group)) { continue }
+      expect seen.growth(shortest, totals => totals.waited[group]) <= (blamed else 0)
     }
   })
 }
