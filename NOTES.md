@@ -21,7 +21,7 @@
 - Thaws come before firings, and triggers fire in the Config's order. A group that has just thawed can be frozen again at once, if what it contributed earlier is still in some trigger's window.
 - A freeze ends at the first poll that's at or after its time.
 - The kernel can keep reporting a frozen group's tasks. They count neither as stalled nor as useful work, and count again in their latest states when the group thaws.
-- Stall and contributions are taken to be spread evenly between two polls, so a poll that's later than a window dilutes a short burst. A window remembers only the last poll in each 64th of its length.
+- Stall and contributions are taken to be spread evenly between two polls, so a poll that's later than a window dilutes a short burst. A window forgets a poll if those on either side are at most a 32nd of its length apart, so it can act as if it were that much longer or shorter.
 - Each poll rounds the machine's stall down to a microsecond. Percentages are rounded to the nearest hundredth.
 - All cores share one clock, which may stand still but can't go back.
 - The meter doesn't check that only one task runs on a core, so the two halves of a context switch can be reported in either order.

@@ -1,18 +1,19 @@
 // Says how much each of some counters has grown within a sliding window of time.
 //
-// It keeps a ring of past readings. To fit any rate of polling in a fixed space, it cuts time into
-// slices, and keeps only the last reading in each. Between two readings, a counter is taken to have
-// grown evenly, unless it's known to have stood still since before the window.
+// It keeps a ring of past readings. To fit any rate of polling in a fixed space, it drops a reading
+// if the ones on either side of it are close together, at most a slice of the window apart. Between
+// two readings, a counter is taken to have grown evenly, unless it's known to have stood still
+// since before the window.
 
 part proofs/window
 
 import ./times { Micros }
 
-const slices_per_window = 64
+const slices_per_window = 32
 
-// A window can overlap one more slice than it's long. The ring also holds the last reading from
+// A window has at most two readings for each slice. The ring also holds the last reading from
 // before the window, and a new one that comes in before that one is let go.
-const ring_size = slices_per_window + 3
+const ring_size = 2 * slices_per_window + 2
 
 type Slot = Int where 0 <= it < ring_size
 
@@ -31,7 +32,7 @@ pub type Window {
   pub readonly history: ProofOnly<List<Reading>>,
 } where length > 0
   claim @readings.size == ring_size * @counters and @changed_at.size == @counters
-  claim is_one_per_slice(@history, @slice()) and @history[0] == at_boot()
+  claim is_spread_out(@history, @slice()) and @history[0] == at_boot()
 
   // The ring has all of the history that the window reaches, and the reading before that.
   claim @oldest_index() >= 0 and @newest == (@history.size - 1) % ring_size
@@ -60,9 +61,9 @@ pub fn Window.slide(edit self, now: Micros, read_counter: fn(Size) -> i128) {
 
   spec before = self
   proof ring_has_room(self)
-  previous = @newest
-  slice = @length.ceil_div(slices_per_window)
-  if now.ceil_div(slice) > @times[@newest].ceil_div(slice) { @newest = next(@newest) }
+  last = @newest
+  slice = @length / slices_per_window
+  if last == @oldest or now - @times[previous(last)] > slice { @newest = next(last) }
   @times[@newest] = now
   spec row = @newest * @counters
   for counter in 0..@counters {
@@ -73,20 +74,19 @@ pub fn Window.slide(edit self, now: Micros, read_counter: fn(Size) -> i128) {
         @changed_at[each]
           == if @readings[row + each] != was { now } else { before.changed_at[each] }
       } else {
-        @changed_at[each] == before.changed_at[each]
-          and @readings[previous * @counters + each] == was
+        @changed_at[each] == before.changed_at[each] and @readings[last * @counters + each] == was
       }
     }
 
     value = read_counter(counter)
-    if value != @readings[previous * @counters + counter] { @changed_at[counter] = now }
+    if value != @readings[last * @counters + counter] { @changed_at[counter] = now }
     @readings[@newest * @counters + counter] = value
   }
 
   @history = proof_only(
     remember(@history, Reading { at: now, values: @readings[row..row + @counters] }, slice)
   )
-  prove is_one_per_slice(@history, slice)
+  prove is_spread_out(@history, slice)
   prove @oldest_index() == before.oldest_index()
   prove @ring_matches()
   while @times[next(@oldest)] <= now - @length {
@@ -123,6 +123,8 @@ fn Window.reading(self, slot: Slot, counter: Size) -> i128 { @readings[slot * @c
 
 fn next(slot: Slot) -> Slot { (slot + 1) % ring_size }
 
+fn previous(slot: Slot) -> Slot { (slot + ring_size - 1) % ring_size }
+
 // The claims above are written in terms of these definitions, which are never compiled.
 
 pub spec data Reading { at: Int, values: List<i128> }
@@ -136,7 +138,7 @@ pub spec fn Window.latest(self) -> Reading { @history.last() else at_boot() }
 
 spec fn Window.start(self) -> Int { @latest().at - @length }
 
-spec fn Window.slice(self) -> Int { @length.ceil_div(slices_per_window) }
+spec fn Window.slice(self) -> Int { @length / slices_per_window }
 
 // A counter's growth since the window's start, going by the history and not by the ring.
 pub spec fn Window.grown(self, counter: Int) -> Int {
@@ -159,8 +161,6 @@ spec fn share_of(amount: Int, part: Int, whole: Int) -> Int {
   (amount * part).floor_div(max(whole, 1))
 }
 
-spec fn slice_of(time: Int, slice: Int) -> Int { time.ceil_div(max(slice, 1)) }
-
 // Whether the history is as it was, or has taken in one more reading.
 pub spec fn Window.follows(self, before: Window) -> Bool {
   @counters == before.counters
@@ -177,9 +177,9 @@ spec fn Window.notes_changes_since(self, before: Window) -> Bool {
   }
 }
 
-// A new reading takes the place of the last one if they're in the same slice.
+// A new reading takes the place of the last one if it's within a slice of the one before that.
 spec fn remember(history: [Reading], reading: Reading, slice: Int) -> [Reading] {
-  if history.last() is some(last) and slice_of(last.at, slice) == slice_of(reading.at, slice) {
+  if history.get(history.size - 2) is some(earlier) and reading.at - earlier.at <= slice {
     return history[..history.size - 1] + [reading]
   }
 

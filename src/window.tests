@@ -28,7 +28,7 @@ test "a steady counter is exact at any rate of polling" {
   }
 }
 
-test "dropping readings costs at most one slice of accuracy" (bursts: List<(u8, Bool)>) {
+test "dropping readings costs at most a 64th of the window in accuracy" (bursts: List<(u8, Bool)>) {
   var window = Window.new(640us, 1), counts: List<Int> = [0]
   for (length, is_growing) in bursts {
     for _ in 0..length {
@@ -41,7 +41,7 @@ test "dropping readings costs at most one slice of accuracy" (bursts: List<(u8, 
   }
 }
 
-test "the ring keeps the reading from before the window, even when every slice has one" {
+test "the ring keeps the reading from before the window, however many come after it" {
   var window = Window.new(640us, 1)
   for now in 1..=2000 {
     window.slide(now, _ => if now > 1000 { 1_000_000 } else { 0 })
@@ -51,4 +51,18 @@ test "the ring keeps the reading from before the window, even when every slice h
   }
 
   expect window.growth(0) == 0
+}
+
+test "a window that has two readings for every slice loses none of them" {
+  // A slice is 20 µs, and readings come after 1 µs and 20 µs in turn.
+  var window = Window.new(671us, 1)
+  counts = List.filled_by(200, n => 20 * n * n)
+  for n in 1..200 {
+    window.slide(n / 2 * 21 + n % 2, _ => counts[n])
+    if n < 65 or n % 2 == 0 { continue }
+
+    // The window begins 1 µs into the 20 that follow the reading that's 64 back.
+    outside = counts[n - 64] + (counts[n - 63] - counts[n - 64]) / 20
+    expect window.growth(0) == counts[n] - outside
+  }
 }

@@ -99,7 +99,8 @@ fn any_trigger(edit rng: random.Rng, longest_window: Int) -> Trigger {
   }
 }
 
-// These windows keep every poll, and times are so short that ties and exact thresholds are common.
+// These windows keep nearly every poll, and times are so short that ties and exact thresholds are
+// common.
 test "the meter agrees with its plain version" (seed: Int) {
   var rng = random.new(seed)
   triggers = List.filled_by(rng.below(5), _ => any_trigger(edit rng, 64))

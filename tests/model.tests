@@ -106,13 +106,20 @@ fn Model.add_to_averages(edit self, resource: Resource, lost: Count, elapsed: In
   }
 }
 
-// Returns the positions of the samples that a window goes by, which are the last in each 64th of
-// its length.
+// Returns the positions of the samples that a window goes by. It forgets one if those on either
+// side are at most a 32nd of its length apart.
 fn Model.remembered(self, window: Duration) -> List<Int> {
-  slice = window.micros().ceil_div(64)
-  var last_in_slice = Map<Int, Int>()
-  for n, sample in @samples { last_in_slice[sample.at.ceil_div(slice)] = n }
-  last_in_slice.values()
+  var kept: List<Int> = [0]
+  for n in 1..@samples.size {
+    last_kept = @samples[kept[kept.size - 1]]
+    if @samples.get(n + 1) is some(next) and 32 * (next.at - last_kept.at) <= window.micros() {
+      continue
+    }
+
+    kept.push(n)
+  }
+
+  kept
 }
 
 // Adds up each sample's growth, in proportion to how much of the sample is within the window.

@@ -2,14 +2,21 @@
 
 part of window
 
-spec fn is_one_per_slice(history: [Reading], slice: Int) -> Bool {
+// The readings are in order, and no three of them are within a slice.
+spec fn is_spread_out(history: [Reading], slice: Int) -> Bool {
   history.size > 0 and every later in 0..history.size {
     every earlier in 0..later {
-      history[earlier].at < history[later].at
-        and slice_of(history[later].at, slice) - slice_of(history[earlier].at, slice)
-          >= later - earlier
+      history[later].at - history[earlier].at > if later - earlier >= 2 { slice } else { 0 }
     }
   }
+}
+
+proof fn pairs_take_slices(history: [Reading], slice: Int, first: Int, pairs: Int) {
+  require is_spread_out(history, slice), first >= 0, pairs >= 0, first + 2 * pairs < history.size
+  claim history[first + 2 * pairs].at - history[first].at >= pairs * (slice + 1)
+  decreases pairs
+
+  if pairs > 0 { pairs_take_slices(history, slice, first, pairs - 1) }
 }
 
 // Where the reading in the oldest slot is in the history.
@@ -31,10 +38,9 @@ spec fn Window.ring_matches(self) -> Bool {
 proof fn ring_has_room(window: Window) {
   claim (window.newest + 1) % ring_size != window.oldest
 
-  if window.history.size > 1 {
-    spec first = window.history[window.oldest_index() + 1].at
-    prove slice_of(window.latest().at, window.slice()) - slice_of(first, window.slice())
-      <= slices_per_window
+  spec first = window.oldest_index() + 1
+  if first + 2 * slices_per_window < window.history.size {
+    pairs_take_slices(window.history, window.slice(), first, slices_per_window)
   }
 }
 
