@@ -121,6 +121,7 @@ pub fn Meter.new(config: Config) -> Meter {
   }
 
   claim result.watches.map(watched => watched.trigger) == config.triggers
+  claim every watched in result.watches { watched.is_new() }
   claim result.now == 0 and result.sampled_at == 0 and result.ledger.core_count() == config.cores
   claim every each in result.gauges {
     every lost in each.lost_by_core { lost.partial == 0 and lost.total == 0 }
@@ -150,7 +151,7 @@ pub fn Meter.record(
   claim never allocates
   claim succeeds
     == ((old self).accepts_time(now)
-      and 0 <= Int(task) < old @ledger.task_count()
+      and 0 <= Int(task) < old @ledger.tasks.size
       and 0 <= Int(group) < old @ledger.group_count()
       and 0 <= Int(core) < old @ledger.core_count())
   claim if fails { identical(self, old self) }

@@ -89,6 +89,11 @@ pub spec fn Watch.latest_stall(self) -> Int { @stall.latest().value(0) }
 
 pub spec fn Watch.group_count(self) -> Int { @contributions.counters }
 
+// Whether it has never fired, and has seen nothing since boot.
+pub spec fn Watch.is_new(self) -> Bool {
+  @fired_at is none and @stall.is_new() and @contributions.is_new()
+}
+
 // Whether both windows end at the given time, with the machine's stall as it was then.
 pub spec fn Watch.has_seen(self, time: Int, lost: Lost) -> Bool {
   @stall.latest().at == time

@@ -24,7 +24,7 @@ pub type Window {
   // Each slot has a row of readings, one for each counter. All counters were 0 at boot.
   readings: List<i128>,
   // For each counter, the time of the last reading that changed it, even if that one wasn't kept.
-  pub readonly changed_at: List<Micros>,
+  changed_at: List<Micros>,
   // The last reading from before the window began, or the one from boot.
   oldest: Slot = 0,
   newest: Slot = 0,
@@ -42,7 +42,7 @@ pub type Window {
 
 pub fn Window.new(length: Duration, counters: Size) -> Window {
   claim result.length == length.micros() and result.counters == counters
-  claim result.history == [at_boot()] and every time in result.changed_at { time == 0 }
+  claim result.is_new()
 
   Window {
     length: length.micros(),
@@ -133,6 +133,10 @@ pub spec data Reading { at: Int, values: List<i128> }
 pub spec fn at_boot() -> Reading { Reading { at: 0, values: [] } }
 
 pub spec fn Reading.value(self, counter: Int) -> Int { @values.get(counter) else 0 }
+
+pub spec fn Window.is_new(self) -> Bool {
+  @history == [at_boot()] and every time in @changed_at { time == 0 }
+}
 
 pub spec fn Window.latest(self) -> Reading { @history.last() else at_boot() }
 
