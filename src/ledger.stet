@@ -148,13 +148,6 @@ fn Counters.add_group(edit self, now: Micros, group: Size, sign: Int) {
 
   for core in 0..@cores.size {
     invariant keeps_stalls(old @cores, @cores, now)
-    invariant every each in 0..@cores.size {
-      every state: State {
-        @cores[each].tasks_in[Int(state)]
-          == (old @cores)[each].tasks_in[Int(state)]
-            + if each < core { sign * @census(each, group, state) } else { 0 }
-      }
-    }
 
     census = @censuses[census_index(core, group, @accounts.size)]
     for at, state in State.all {

@@ -67,7 +67,6 @@ pub fn Window.slide(edit self, now: Micros, read_counter: fn(Size) -> i128) {
   @times[@newest] = now
   spec row = @newest * @counters
   for counter in 0..@counters {
-    invariant @readings.size == before.readings.size and @changed_at.size == @counters
     invariant every each in 0..@counters {
       spec was = before.latest().value(each)
       if each < counter {
@@ -103,7 +102,6 @@ pub fn Window.growth(self, counter: Size) -> i128 {
 
   start = @times[@newest] - @length
   if @changed_at[counter] <= start { return 0 }
-  proof growth_from_ring(self, counter)
   if start <= 0 { return @reading(@newest, counter) }
 
   // The window begins between these two readings.

@@ -43,24 +43,3 @@ proof fn ring_has_room(window: Window) {
     pairs_take_slices(window.history, window.slice(), first, slices_per_window)
   }
 }
-
-// The growth that the history gives, in terms of the ring's slots.
-proof fn growth_from_ring(window: Window, counter: Size) {
-  require counter < window.counters, not window.has_stood_still(counter)
-
-  spec start = window.times[window.newest] - window.length
-  spec (before, after) = (window.oldest, (window.oldest + 1) % ring_size)
-  spec at_before = window.readings[before * window.counters + counter]
-  spec at_after = window.readings[after * window.counters + counter]
-  spec at_newest = window.readings[window.newest * window.counters + counter]
-  spec (part, whole) = (window.times[after] - start, window.times[after] - window.times[before])
-  claim if start <= 0 { window.grown(counter) == at_newest }
-  claim if start > 0 {
-    whole > 0
-      and window.grown(counter)
-        == share_of(at_after - at_before, part, whole) + at_newest - at_after
-  }
-
-  spec first = window.oldest_index()
-  prove before == first % ring_size and after == (first + 1) % ring_size
-}
