@@ -1,0 +1,59 @@
+// Which group a firing freezes, if any.
+
+import stall { GroupId, Meter }
+import ./classroom { classroom, events_at_threshold, fired_at_threshold, lesson }
+import ./events { poll_all }
+
+test "a bystander isn't frozen for the lesson's own wait" {
+  var meter = classroom([:memory])
+  meter.record(0ms, 0, lesson, 0, :memory_wait)
+  meter.record(0ms, 1, 1, 0, :running)
+  meter.record(0ms, 2, 2, 0, :memory_wait)
+  meter.record(1ms, 2, 2, 0, :sleeping)
+  expect events_at_threshold(edit meter) == [fired_at_threshold(0, none)]
+
+  // The trigger rests for a window all the same.
+  expect poll_all(edit meter, 1300ms - 1us).is_empty()
+  expect poll_all(edit meter, 1300ms) is [:fired(_)]
+}
+
+// Group 1 swaps all along, and group 2 reads from the disk for a while.
+fn swapper_and_reader(reads_for: Duration) -> Meter {
+  var meter = classroom([:memory, :storage])
+  meter.record(0ms, 1, 1, 0, :swapping_in)
+  meter.record(0ms, 2, 2, 0, :storage_wait)
+  meter.record(reads_for, 2, 2, 0, :sleeping)
+  meter
+}
+
+test "when a swapping group fires two triggers, the second spares a bystander" {
+  var meter = swapper_and_reader(each(1ms, 29_999us))
+  expect events_at_threshold(edit meter) == [fired_at_threshold(0, 1), fired_at_threshold(1, none)]
+}
+
+test "exactly a tenth of the stall is enough to be frozen for" {
+  var meter = swapper_and_reader(30ms)
+  expect events_at_threshold(edit meter) == [fired_at_threshold(0, 1), fired_at_threshold(1, 2)]
+}
+
+test "small groups count together, and the largest of them is frozen" {
+  var meter = classroom([:storage])
+  meter.record(0ms, 0, lesson, 0, :storage_wait)
+  meter.record(0ms, 1, 1, 0, :storage_wait)
+  meter.record(0ms, 2, 2, 0, :storage_wait)
+  meter.record(0ms, 3, 3, 0, :storage_wait)
+  meter.record(9ms, 1, 1, 0, :sleeping)
+  meter.record(10ms, 3, 3, 0, :sleeping)
+  meter.record(11ms, 2, 2, 0, :sleeping)
+  expect events_at_threshold(edit meter) == [fired_at_threshold(0, 2)]
+}
+
+test "the tenth is of the stall that's reported, and not of the threshold or the window" {
+  waits_for = each(60ms, 60ms + 1us)
+  var meter = classroom([:storage])
+  meter.record(0ms, 0, lesson, 0, :storage_wait)
+  meter.record(0ms, 1, 1, 0, :storage_wait)
+  meter.record(waits_for, 1, 1, 0, :sleeping)
+  expect poll_all(edit meter, 600ms + 1us) is [:fired(firing)] and firing.stalled == 600ms + 1us
+  expect meter.is_frozen(1) == (waits_for > 60ms)
+}
