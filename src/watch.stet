@@ -65,7 +65,7 @@ pub fn Watch.try_fire(edit self, now: Micros) -> Duration? {
 // Returns the group to freeze, which is the first in a tie. Freezing a group that contributed
 // nothing wouldn't help, so there may be none.
 pub fn Watch.culprit(self, standings: [Standing]) -> Size? {
-  proved require standings.size == @group_count()
+  proved require standings.size == @group_count() and @stall_in_window() > 0
   claim @is_culprit(standings, result)
 
   var worst: Size? = none, most = i128(0)
@@ -115,13 +115,18 @@ pub spec fn Watch.is_due(self, now: Int) -> Bool {
   not is_resting and @stall_in_window() >= @trigger.threshold.micros()
 }
 
-// Whether this is the background group that contributed most in the window, and the first of them
-// in a tie. It has to be none just if none of them contributed.
-pub spec fn Watch.is_culprit(self, standings: [Standing], culprit: Int?) -> Bool {
-  chosen = culprit else return every group, standing in standings {
-    if standing is :background { @contributions.grown(group) <= 0 }
-  }
+// What the background groups that aren't frozen contributed in the window, added together.
+spec fn Watch.background_share(self, standings: [Standing]) -> Int {
+  range_list(0, standings.size).sum(group => {
+    if standings[group] is :background { @contributions.grown(group) } else { 0 }
+  })
+}
 
+// Whether this is the background group that contributed most in the window, and the first of them
+// in a tie. It has to be none just if they contributed less than a tenth of the stall between them.
+pub spec fn Watch.is_culprit(self, standings: [Standing], culprit: Int?) -> Bool {
+  if 10 * @background_share(standings) < @stall_in_window() { return culprit is none }
+  chosen = culprit else return false
   if standings.get(chosen) is not some(:background) { return false }
   most = @contributions.grown(chosen)
   most > 0 and every group, standing in standings {

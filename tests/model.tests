@@ -144,7 +144,7 @@ fn Model.within(self, window: Duration, value: fn(Sample) -> Int) -> Int {
   sum
 }
 
-fn Model.culprit(self, trigger: Trigger) -> Int? {
+fn Model.culprit(self, trigger: Trigger, stalled: Duration) -> Int? {
   var suspects = List<(Int, Int)>()
   for group, role in @config.groups {
     if not @contributions.has((group, trigger.resource)) { continue }
@@ -152,12 +152,11 @@ fn Model.culprit(self, trigger: Trigger) -> Int? {
       sample.contributions.get((group, trigger.resource)) else 0
     })
 
-    if role is :background and not @is_frozen(group) and amount > 0 {
-      suspects.push((-amount, group))
-    }
+    if role is :background and not @is_frozen(group) { suspects.push((group, amount)) }
   }
 
-  (try suspects.min()).1
+  if suspects.sum(((_, amount)) => i128(amount)) * 10 < stalled.micros() { return none }
+  (try suspects.min_by(((group, amount)) => (-amount, group))).0
 }
 
 // Returns all the events that are due.
@@ -180,7 +179,7 @@ pub fn Model.poll(edit self) -> List<Event> {
     is_resting = @fired_at.get(index) is some(at) and (@now - at) * 1us < trigger.window
     if is_resting or stalled < trigger.threshold { continue }
     @fired_at[index] = @now
-    frozen = @culprit(trigger)
+    frozen = @culprit(trigger, stalled)
     if frozen is some(group) { @thaws_at[group] = @now + trigger.freeze_for.micros() }
     events.push(:fired(Firing { trigger: index, stalled, frozen: frozen.map(n => GroupId(n)) }))
   }

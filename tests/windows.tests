@@ -82,6 +82,10 @@ fn Kernel.growth(self, micros: Int, total: fn(Totals) -> Int) -> Int {
     - total(after)
 }
 
+fn Kernel.waited(self, micros: Int, group: Int) -> Int {
+  @growth(micros, totals => totals.waited[group])
+}
+
 test "nothing fires or is frozen for what polls showed to be over before the window" (seed: Int) {
   var rng = random.new(seed), kernel = Kernel(edit rng)
   kernel.play(edit rng, (seen, events) => {
@@ -111,11 +115,17 @@ test "whatever the pace of polls, a window is at most a 32nd too long or too sho
     rests_until = seen.totals.at + seen.window()
     expect least <= firing.stalled <= most
 
-    // No group that's left running has clearly done more than the one that was blamed.
-    blamed = firing.frozen.map(group => seen.growth(longest, totals => totals.waited[Int(group)]))
-    for group in [1, 2] {
-      if seen.meter.is_frozen(GroupId(group)) { continue }
-      expect seen.growth(shortest, totals => totals.waited[group]) <= (blamed else 0)
+    // If nobody is frozen, the groups left running haven't clearly done a tenth of the stall.
+    spared = [1, 2].filter(group => not seen.meter.is_frozen(GroupId(group)))
+    frozen = firing.frozen else {
+      expect 10 * spared.sum(group => seen.waited(shortest, group)) < firing.stalled.micros()
+      return
     }
+
+    // Nobody is frozen for clearly less, or in place of a group that has clearly done more.
+    blamed = seen.waited(longest, Int(frozen))
+    others = spared.sum(group => seen.waited(longest, group))
+    expect 10 * (blamed + others) >= firing.stalled.micros()
+    for group in spared { expect seen.waited(shortest, group) <= blamed }
   })
 }
