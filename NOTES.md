@@ -1,10 +1,9 @@
 # Notes
 
 ## Open questions
-- **What does a group contribute?** SPEC.md doesn't say. Here it's the time that each of the group's tasks spent waiting for the resource, added up. For the processor, it's also the time that they held a core while another task waited for it. The meter sees only task states, so a group that fills memory and never waits for it isn't blamed, and a bystander that waited a microsecond is frozen in its place. A group with two tasks queued behind a hog is also frozen before the hog. The alternatives are a least share to be frozen for, and having the kernel report each group's use.
+- **What does a group contribute?** SPEC.md doesn't say. Here it's the time that each of the group's tasks spent waiting for the resource, added up. For the processor, it's also the time that they held a core while another task waited for it. The meter sees only task states, so a group that fills memory and never waits for it isn't blamed. A group with two tasks queued behind a hog is also frozen before the hog. The alternative is to have the kernel report each group's use.
 - **When is "later"?** A group thaws after a fixed time that its trigger gives, even if the laptop is still struggling. Waiting for calm could freeze it for good, perhaps while it holds a lock that the lesson needs.
 - **Should a trigger go by the mean of the cores, or by the worst one?** Here it's the mean. A lesson that's stuck on one of four busy cores reads 25%, and never fires a trigger set at 30%. So does a lone waiting task that visits all four cores between polls.
-- **Should one stall freeze two groups?** A group that swaps can fire a memory trigger and a storage trigger together. The first freezes it, and the second freezes the next group, however little that did. The alternative is to freeze nobody when the worst group is already frozen.
 - **Should a late poll go by an estimate?** Here it does: after 10 s of stall and 10 s of calm with no poll, a trigger fires and freezes a group. Counting only what must have been in the window would stop that, but would miss real stalls when the timer is late.
 - **Should a report that's slightly out of order be refused?** Here it is, even from another core and by a microsecond. If the kernel doesn't send it again with a later time, the task stays in its old state, and may count as stalled. The alternative is to take it as made at the latest time.
 
@@ -14,18 +13,18 @@
 3. A trigger fires at most once per window.
 4. The foreground lesson is never frozen.
 5. Frozen tasks don't count as stalled.
-6. A trigger freezes the background group that contributed most, and that group is thawed later.
+6. Nobody is frozen for a stall to which the unfrozen background groups, added together, contributed less than a tenth. Otherwise the one that contributed most is, and it's thawed later.
 7. A state change updates only a few counters, however many tasks exist.
 
 ## Other rules
 - Any number of groups can be foreground. That's how a kernel protects its own services, such as the display.
 - A group that has contributed nothing since the last poll before the window is never frozen, and a trigger doesn't fire if there's been no stall since then. If there's no group to freeze, the trigger still fires, and still waits a window before it fires again.
 - In a tie, the group with the lowest number is frozen.
-- A firing freezes one group, and passes over those that are already frozen. So two triggers that fire together can freeze two groups.
+- A firing freezes one group, and passes over those that are already frozen. So two triggers that fire together can freeze two groups, if the groups that the first leaves unfrozen still make up a tenth of the second's stall.
 - Thaws come before firings, and triggers fire in the Config's order. A group that has just thawed can be frozen again at once, if what it contributed earlier is still in some trigger's window.
 - A freeze ends at the first poll that's at or after its time.
 - The kernel can keep reporting a frozen group's tasks. They count neither as stalled nor as useful work, and count again in their latest states when the group thaws.
 - Stall and contributions are taken to be spread evenly between two polls, so a poll that's later than a window dilutes a short burst, and can count one that was over before the window. A window forgets a poll if those on either side are at most a 32nd of its length apart, so it can act as if it were that much longer or shorter.
-- Each poll rounds the machine's stall down to a microsecond. Percentages are rounded to the nearest hundredth.
+- Each poll rounds the machine's stall down to a microsecond. So does a window's estimate of the stall, and of each group's contribution before those are added together. Percentages are rounded to the nearest hundredth.
 - All cores share one clock, which may stand still but can't go back.
 - The meter doesn't check that only one task runs on a core, so the two halves of a context switch can be reported in either order.

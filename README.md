@@ -75,7 +75,7 @@ A core's stall on a resource is **partial** while any of its tasks waits for tha
 | `pressure(resource, horizon)` | The machine's stall as a percentage, in a moving average over `ten_seconds`, `one_minute` or `five_minutes`. |
 | `is_frozen(group)` | Whether the group is frozen now. |
 
-Stall times and averages are as of the last poll. A trigger fires when the machine's stall within its last `window` reaches its `threshold`. It freezes the background group that contributed most in that window, for `freeze_for`. NOTES.md says what counts as contributing, and has the finer rules.
+Stall times and averages are as of the last poll. A trigger fires when the machine's stall within its last `window` reaches its `threshold`. It freezes the background group that contributed most in that window, for `freeze_for`. But if the unfrozen background groups, added together, contributed less than a tenth of that stall, it freezes nobody. NOTES.md says what counts as contributing, and has the finer rules.
 
 Poll just before the laptop sleeps and again when it wakes, since a stall is taken to be spread evenly between two polls. Give the calls their times in order, across all cores. A call whose time goes back fails, and has to be made again with a later one.
 
@@ -90,7 +90,7 @@ These hold for every call that returns, on a machine of any size. proved.stet st
 - After a poll, `core_stall_time` is exactly what a stopwatch would show that ran whenever some task on that core was waiting, and for total stall, while none was running too. So every wait is counted, waits that overlap are counted once, and a frozen task is neither stalled nor useful work. Combining the cores into `stall_time` and `pressure` is only tested.
 - A trigger's firings are at least a window apart, whatever is called and whenever.
 - A trigger fires only when the stall in its window has reached its threshold, and a poll never returns none while such a trigger is free to fire. The window is as long as the trigger says. Its stall is an estimate from `stall_time` at the polls that it remembers, and is zero if that hasn't grown since a poll before the window.
-- A firing freezes the unfrozen background group whose contribution grew most in that window, and the first of them in a tie. It freezes none just if none grew. Adding up what each group has contributed is only tested.
+- A firing freezes the unfrozen background group whose contribution grew most in that window, and the first of them in a tie. It freezes none just if those groups' contributions, added together, grew by less than a tenth of the stall that it reports. Adding up what each group has contributed is only tested.
 - A freeze lasts for its trigger's `freeze_for`, unless the group comes to the foreground. No poll ends it sooner, and from then on no poll returns none until it has ended.
 - Groups are frozen and thawed just as the events say, and `is_frozen` always agrees with them.
 - A foreground group is never frozen, and stays foreground until `set_role` moves it.
@@ -99,7 +99,7 @@ These hold for every call that returns, on a machine of any size. proved.stet st
 
 ## What's only tested
 - **The machine's weighted mean, the moving averages and each group's contribution.** Random histories compare these, and every event, with a plain version that looks at every task and keeps its averages in floating point. They have windows from a microsecond to an hour, and up to 300 cores, 300 groups or 70,000 tasks. Examples go on to the most cores, the most groups and the longest time.
-- **How close a window comes to what every poll showed,** given that it forgets some. At any pace of polling, a trigger's stall and its choice of group lie between those of windows a 32nd shorter and a 32nd longer.
+- **How close a window comes to what every poll showed,** given that it forgets some. At any pace of polling, a trigger's stall, and its choice of a group or of none, lie between those of windows a 32nd shorter and a 32nd longer.
 - **What a call costs.** test/cost.stet times state changes and polls with 8 to 100,000 tasks, and state changes with many cores, groups or triggers. It fails if any takes over twice as long as on the smallest machine. `stet test --scripts` runs it.
 
 Checked at run time, with a panic: the ranges in a `Config` and a `Trigger` (`0s < threshold <= window`, and `freeze_for > 0s`), and the package's own indexes and sums. Nothing proves that a call never panics.

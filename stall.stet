@@ -38,7 +38,7 @@ pub data Config {
 } where 1 <= groups.size <= ledger.max_groups
 
 // The trigger is a position in the Config's list, and stalled is the stall within its window. No
-// group is frozen if none that could be has contributed.
+// group is frozen if those that could be contributed less than a tenth of that between them.
 pub data Firing { trigger: Size, stalled: Duration, frozen: GroupId? }
 
 // The meter treats a group as frozen or thawed from the call that returns the event. It's up to the
@@ -239,7 +239,8 @@ fn Meter.fire_next(edit self) -> Firing? {
     invariant identical(self, old self)
 
     stalled = watched.try_fire(@now) else continue
-    group = watched.culprit(@ledger.standings) else return Firing { trigger, stalled, frozen: none }
+    culprit = watched.culprit(@ledger.standings, stalled)
+    group = culprit else return Firing { trigger, stalled, frozen: none }
     @ledger.set_standing(@now, group, :frozen(@now + watched.trigger.freeze_for.micros()))
     return Firing { trigger, stalled, frozen: GroupId(group) }
   }

@@ -62,22 +62,34 @@ pub fn Watch.try_fire(edit self, now: Micros) -> Duration? {
   stalled
 }
 
-// Returns the group to freeze, which is the first in a tie. Freezing a group that contributed
-// nothing wouldn't help, so there may be none.
-pub fn Watch.culprit(self, standings: [Standing]) -> Size? {
-  proved require standings.size == @group_count() and @stall_in_window() > 0
+// Returns the group to freeze for the window's stall, which is the first in a tie. There's none if
+// the background had too small a part in it for a freeze to help. The groups count together, so
+// that a crowd of small ones can't escape.
+pub fn Watch.culprit(self, standings: [Standing], stalled: Duration) -> Size? {
+  proved require standings.size == @group_count()
+  proved require stalled > 0s and stalled.micros() == @stall_in_window()
   claim @is_culprit(standings, result)
 
-  var worst: Size? = none, most = i128(0)
+  var worst: Size? = none, most = i128(0), together = i128(0)
   for group, standing in standings {
     invariant most == if worst is some(chosen) { @contributions.grown(chosen) } else { 0 }
+    invariant if worst is some(chosen) { chosen < group and standings[chosen] is :background }
+    invariant together == @background_share(standings[..group]) and (most > 0 or together <= 0)
+    invariant every earlier in 0..group {
+      spec grown = @contributions.grown(earlier)
+      if standings[earlier] is :background {
+        grown <= most and if worst is some(chosen) and earlier < chosen { grown < most }
+      }
+    }
 
     if standing is not :background { continue }
     contribution = @contributions.growth(group)
+    together += contribution
     if contribution > most { (worst, most) = (group, contribution) }
   }
 
-  worst
+  prove together == @background_share(standings)
+  if 10 * together < stalled.micros() { none } else { worst }
 }
 
 // The claims about triggers are written in terms of these definitions, which are never compiled.
