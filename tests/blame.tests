@@ -57,3 +57,37 @@ test "the tenth is of the stall that's reported, and not of the threshold or the
   expect poll_all(edit meter, 600ms + 1us) is [:fired(firing)] and firing.stalled == 600ms + 1us
   expect meter.is_frozen(1) == (waits_for > 60ms)
 }
+
+test "the group that holds the core is frozen, and not the queue behind it" {
+  var meter = classroom([:processor])
+  meter.record(0ms, 0, lesson, 0, :runnable)
+  meter.record(0ms, 1, 1, 0, :running)
+  meter.record(0ms, 2, 2, 0, :runnable)
+  meter.record(0ms, 3, 2, 0, :runnable)
+  expect events_at_threshold(edit meter) == [fired_at_threshold(0, 1)]
+}
+
+test "a group isn't frozen for waiting behind the lesson" {
+  var meter = classroom([:processor])
+  meter.record(0ms, 0, lesson, 0, :running)
+  meter.record(0ms, 1, 1, 0, :runnable)
+  expect events_at_threshold(edit meter) == [fired_at_threshold(0, none)]
+}
+
+test "a group that keeps its own tasks from the core is frozen" {
+  var meter = classroom([:processor])
+  meter.record(0ms, 0, 1, 0, each(:running, :reclaiming))
+  meter.record(0ms, 1, 1, 0, each(:runnable, :reclaim_preempted))
+  expect events_at_threshold(edit meter) == [fired_at_threshold(0, 1)]
+}
+
+test "a group isn't blamed for holding a core that only a frozen task waits for" {
+  var meter = classroom([:storage, :processor])
+  meter.record(0ms, 2, 2, 0, :storage_wait)
+  expect events_at_threshold(edit meter) == [fired_at_threshold(0, 2)]
+  meter.record(300ms, 1, 1, 0, :running)
+  meter.record(300ms, 2, 2, 0, :runnable)
+  meter.record(600ms, 1, 1, 0, :runnable)
+  meter.record(600ms, 0, lesson, 0, :running)
+  expect poll_all(edit meter, 900ms) == [fired_at_threshold(1, none)]
+}
