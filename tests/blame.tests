@@ -1,6 +1,6 @@
 // Which group a firing freezes, if any.
 
-import stall { GroupId, Meter }
+import stall { Config, CoreId, GroupId, Meter, Role, State, TaskId, Trigger }
 import ./classroom { classroom, events_at_threshold, fired_at_threshold, lesson }
 import ./events { poll_all }
 
@@ -90,4 +90,36 @@ test "a group isn't blamed for holding a core that only a frozen task waits for"
   meter.record(600ms, 1, 1, 0, :runnable)
   meter.record(600ms, 0, lesson, 0, :running)
   expect poll_all(edit meter, 900ms) == [fired_at_threshold(1, none)]
+}
+
+type Id = Int where 0 <= it < 4
+data Task { group: Id, core: Id, state: State }
+
+test "a freeze for the processor always frees a core that's waited for" (tasks: List<Task>) {
+  groups: List<Role> = [:foreground, :background, :background, :background]
+  trigger = Trigger {
+    resource: :processor,
+    extent: :partial,
+    threshold: 1us,
+    window: 1s,
+    freeze_for: 1s,
+  }
+
+  var meter = Meter(Config { cores: 4, tasks: tasks.size, groups, triggers: [trigger] })
+  for id, task in tasks {
+    meter.record(0s, TaskId(id), GroupId(task.group), CoreId(task.core), task.state)
+  }
+
+  queue = tasks.filter(task => task.state is :runnable | :reclaim_preempted)
+  hogs = tasks.filter(task => {
+    groups[task.group] is :background
+      and task.state is :running | :reclaiming
+      and queue.any(waiter => waiter.core == task.core)
+  })
+
+  if meter.poll(1s) is some(:fired(firing)) and firing.frozen is some(frozen) {
+    expect hogs.any(hog => GroupId(hog.group) == frozen)
+  } else {
+    expect hogs.is_empty()
+  }
 }

@@ -59,8 +59,12 @@ pub fn Model.pass(edit self, micros: Int) {
       count.partial += micros
       if not tasks.any(task => task.state is :running) { count.total += micros }
       for task in tasks {
-        is_holding = resource is :processor and task.state is :running | :reclaiming
-        if is_holding or is_waiting(task.state, resource) {
+        contributes = match resource {
+          :processor => task.state is :running | :reclaiming
+          :memory | :storage => is_waiting(task.state, resource)
+        }
+
+        if contributes {
           @contributions.get_or_insert((task.group, resource), 0) += micros
         }
       }
