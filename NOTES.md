@@ -1,7 +1,6 @@
 # Notes
 
 ## Open questions
-- **What does a group contribute?** SPEC.md doesn't say. Here it's the time that each of the group's tasks spent waiting for the resource, added up. For the processor, it's also the time that they held a core while another task waited for it. The meter sees only task states, so a group that fills memory and never waits for it isn't blamed. A group with two tasks queued behind a hog is also frozen before the hog. The alternative is to have the kernel report each group's use.
 - **When is "later"?** A group thaws after a fixed time that its trigger gives, even if the laptop is still struggling. Waiting for calm could freeze it for good, perhaps while it holds a lock that the lesson needs.
 - **Should a trigger go by the mean of the cores, or by the worst one?** Here it's the mean. A lesson that's stuck on one of four busy cores reads 25%, and never fires a trigger set at 30%. So does a lone waiting task that visits all four cores between polls.
 - **Should a late poll go by an estimate?** Here it does: after 10 s of stall and 10 s of calm with no poll, a trigger fires and freezes a group. Counting only what must have been in the window would stop that, but would miss real stalls when the timer is late.
@@ -17,6 +16,7 @@
 7. A state change updates only a few counters, however many tasks exist.
 
 ## Other rules
+- A frozen group's tasks contribute nothing, even if they're still reported as holding a core.
 - Any number of groups can be foreground. That's how a kernel protects its own services, such as the display.
 - A group that has contributed nothing since the last poll before the window is never frozen, and a trigger doesn't fire if there's been no stall since then. If there's no group to freeze, the trigger still fires, and still waits a window before it fires again.
 - In a tie, the group with the lowest number is frozen.

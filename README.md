@@ -75,7 +75,11 @@ A core's stall on a resource is **partial** while any of its tasks waits for tha
 | `pressure(resource, horizon)` | The machine's stall as a percentage, in a moving average over `ten_seconds`, `one_minute` or `five_minutes`. |
 | `is_frozen(group)` | Whether the group is frozen now. |
 
-Stall times and averages are as of the last poll. A trigger fires when the machine's stall within its last `window` reaches its `threshold`. It freezes the background group that contributed most in that window, for `freeze_for`. But if the unfrozen background groups, added together, contributed less than a tenth of that stall, it freezes nobody. NOTES.md says what counts as contributing, and has the finer rules.
+Stall times and averages are as of the last poll. A trigger fires when the machine's stall within its last `window` reaches its `threshold`. It freezes the background group that contributed most in that window, for `freeze_for`. But if the unfrozen background groups, added together, contributed less than a tenth of that stall, it freezes nobody. NOTES.md has the finer rules.
+
+A group's contribution is added up over its tasks:
+- **To memory or storage,** it's the time that each waited for that resource. So a group that fills memory or the disk's queue, and never waits, isn't blamed. Task states can't show it.
+- **To the processor,** it's the time that each held a core, `running` or `reclaiming`, while another task waited for that core. The waiting task may be of the same group, but not of a frozen one. Waiting for the processor counts as stall, and contributes nothing.
 
 Poll just before the laptop sleeps and again when it wakes, since a stall is taken to be spread evenly between two polls. Give the calls their times in order, across all cores. A call whose time goes back fails, and has to be made again with a later one.
 

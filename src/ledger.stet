@@ -196,8 +196,10 @@ pub fn Ledger.take_sample(edit self, now: Micros, core: Size) -> CoreSample {
 pub fn Ledger.contribution(self, group: Size, resource: Resource) -> i128 {
   account = @counters.accounts[group]
 
-  // The processor is the one resource that a task can keep from others without waiting itself.
-  var sum = if resource is :processor { account.in_the_way } else { i128(0) }
+  // The states show who has the processor, so there's no need to blame those who wait for it.
+  if resource is :processor { return account.in_the_way }
+
+  var sum = i128(0)
   for state in State.all {
     if state.waits_for(resource) { sum += account.time_in[Int(state)] }
   }

@@ -26,6 +26,7 @@ test "a running task contributes only while another waits for its core" {
   ledger.replace_task(7, 2, Task { group: 0, core: 0, state: :runnable })
   expect ledger.sample_all(10, :processor) == 3
   expect ledger.contribution(1, :processor) == 3 and ledger.contribution(1, :storage) == 0
+  expect ledger.contribution(0, :processor) == 0
 }
 
 test "a frozen task isn't stalled, and counts again in the state that it has when it thaws" {
@@ -57,7 +58,7 @@ test "contributions are exact with the most cores or groups, for the longest tim
   for core in 0..cores { _ = ledger.take_sample(now, core) }
   for group, pairs in pairs_in {
     expect ledger.contribution(group, :memory) == i128(now - 7) * pairs
-    expect ledger.contribution(group, :processor) == i128(now - 7) * pairs * 2
+    expect ledger.contribution(group, :processor) == i128(now - 7) * pairs
     expect ledger.contribution(group, :storage) == 0
   }
 }
