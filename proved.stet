@@ -1,21 +1,56 @@
 // Laws about whole histories of calls. This file is only here for its proofs.
 
-import ./stall { Config, CoreId, Event, GroupId, Meter, Resource, Role, StallTime, State, TaskId }
+import ./stall {
+  Config, CoreId, Event, GroupId, Meter, Problem, Resource, Role, StallTime, State, TaskId,
+}
 
 pub type Call = record(TaskId, GroupId, CoreId, State) | poll | set_role(GroupId, Role)
 
+// A call that's up to a second late returns what it would have at the meter's latest time, or fails
+// in the same way, and leaves the meter just the same.
+pub fn forgives_lateness(
+  meter: Meter,
+  latest: Duration,
+  late: Duration,
+  call: Call,
+) -> ProofOnly<Bool> {
+  proved require latest.micros() == meter.clock()
+  require late >= 0s and latest - 1s <= late <= latest
+  claim result
+
+  var delayed = meter, punctual = meter
+  are_alike = outcome_of(edit delayed, late, call) == outcome_of(edit punctual, latest, call)
+  proof_only(are_alike and identical(delayed, punctual))
+}
+
+type Outcome = returned(Event?) | refused(Problem)
+
+fn outcome_of(edit meter: Meter, now: Duration, call: Call) -> Outcome {
+  event = make(edit meter, now, call) catch problem { return :refused(problem) }
+  :returned(event)
+}
+
 // Whatever the kernel calls, and at whatever times, a trigger's firings are a whole window apart.
-pub fn firing_micros(edit meter: Meter, trigger: Size, calls: [(Duration, Call)]) -> List<Int> {
+// Here and below, the clock is the latest time of a call that succeeded.
+pub fn firing_micros(
+  edit meter: Meter,
+  start: Int,
+  trigger: Size,
+  calls: [(Duration, Call)],
+) -> List<Int> {
+  proved require start == meter.clock()
   spec window = (old meter).window_micros(trigger)
 
   claim every n in 1..result.size { result[n] - result[n - 1] >= window }
 
-  var times = List<Int>()
+  var times = List<Int>(), clock = start
   for (now, call) in calls {
+    invariant meter.clock() == clock
     invariant if times.last() is some(last) { meter.last_fired(trigger, last) }
 
     event = make(edit meter, now, call) catch _ { continue }
-    if event is some(:fired(firing)) and firing.trigger == trigger { times.push(now.micros()) }
+    clock = max(clock, now.micros())
+    if event is some(:fired(firing)) and firing.trigger == trigger { times.push(clock) }
   }
 
   times
@@ -112,12 +147,13 @@ pub fn matches_a_stopwatch(
 
     proof see_the_same_stall(kernel, meter, config, core, resource)
     event = make(edit meter, now, call) catch _ { continue }
+    elapsed = max(now.micros() - clock, 0)
     if kernel.has_waiter(core, resource) {
-      partial += now.micros() - clock
-      if not kernel.has_worker(core) { total += now.micros() - clock }
+      partial += elapsed
+      if not kernel.has_worker(core) { total += elapsed }
     }
 
-    clock = now.micros()
+    clock += elapsed
     kernel.note(call, event)
     if call is not :poll { continue }
     reading = meter.core_stall_time(core, resource)
@@ -134,20 +170,22 @@ pub fn thaws_on_time(config: Config, group: GroupId, calls: [(Duration, Call)]) 
   require 0 <= Int(group) < config.groups.size
   claim succeeds and result
 
-  var meter = Meter(config), due: Int? = none
+  var meter = Meter(config), clock = 0, due: Int? = none
   for (now, call) in calls {
     invariant meter.has_sizes_of(config)
       and meter.has_triggers_of(config)
+      and meter.clock() == clock
       and meter.thaw_time(group) == due
 
     event = make(edit meter, now, call) catch _ { continue }
-    is_due = due is some(time) and time <= now.micros()
+    clock = max(clock, now.micros())
+    is_due = due is some(time) and time <= clock
     if event == :thawed(group) {
       if not is_due and call != :set_role(group, :foreground) { return false }
       due = none
     } else if event is some(:fired(firing)) and firing.frozen == group {
       if due is not none { return false }
-      due = now.micros() + config.triggers[firing.trigger].freeze_for.micros()
+      due = clock + config.triggers[firing.trigger].freeze_for.micros()
     } else if call is :poll and event is none and is_due {
       return false
     }

@@ -80,6 +80,9 @@ pub type Meter {
   gauges: List<Gauge>,
   watches: List<Watch>,
 }
+  // Time never goes back.
+  claim every pub method { @now >= old @now }
+
   // On every core, each call adds the time since the last one to a stall just if the tasks were
   // stalled then. So a wait is counted once however many overlap it, and a frozen task's isn't.
   claim every pub method { counts_stalls(old self, self) }
@@ -158,7 +161,7 @@ pub fn Meter.record(
 
   // The task is just as it was reported, and no other task or group has changed.
   claim if succeeds {
-    @now == now.micros()
+    @now == (old self).time_of_call(now)
       and @has_task(task, group, core, state)
       and @ledger.tasks == (old @ledger.tasks).with_item_at(Int(task), @ledger.tasks[Int(task)])
       and @ledger.standings == old @ledger.standings
@@ -182,11 +185,11 @@ pub fn Meter.poll(edit self, now: Duration) -> Event? fails Problem {
   claim if fails { identical(self, old self) }
 
   // The readings have all the stall up to now.
-  claim if succeeds { @now == now.micros() and @sampled_at == @now }
+  claim if succeeds { @now == (old self).time_of_call(now) and @sampled_at == @now }
 
   // Groups are frozen and thawed just as the event says, and none stays frozen past its time.
   claim if succeeds {
-    does_as_told(old @ledger.standings, @ledger.standings, now.micros(), result)
+    does_as_told(old @ledger.standings, @ledger.standings, @now, result)
   }
 
   // Triggers fire just when they're due, and each freezes the group that it blames most.
@@ -198,7 +201,7 @@ pub fn Meter.poll(edit self, now: Duration) -> Event? fails Problem {
   claim if succeeds {
     every index in 0..@watches.size {
       spec has_fired = result is some(:fired(firing)) and firing.trigger == index
-      watch.keeps_pace((old @watches)[index], @watches[index], now.micros(), has_fired)
+      watch.keeps_pace((old @watches)[index], @watches[index], @now, has_fired)
         and @watches[index].follows((old @watches)[index])
     }
   }
@@ -293,7 +296,7 @@ pub fn Meter.set_role(edit self, now: Duration, group: GroupId, role: Role) -> E
   claim if succeeds {
     only_changes(old @ledger.standings, @ledger.standings, Int(group))
       and @is_foreground(group) == (role is :foreground)
-      and @now == now.micros()
+      and @now == (old self).time_of_call(now)
   }
 
   // It never begins a freeze or changes a freeze's time, and it reports each one that it ends.
@@ -387,7 +390,12 @@ fn stall_time_of(lost: Lost) -> StallTime {
 
 // The claims above are written in terms of these definitions, which are never compiled.
 
-spec fn Meter.accepts_time(self, now: Duration) -> Bool { @now * 1us <= now <= 1000 * 366 * 24h }
+spec fn Meter.accepts_time(self, now: Duration) -> Bool {
+  0s <= now <= 1000 * 366 * 24h and now.micros() >= @now - 1_000_000
+}
+
+// The time at which a call takes effect, in microseconds.
+spec fn Meter.time_of_call(self, now: Duration) -> Int { max(now.micros(), @now) }
 
 pub spec fn Meter.is_foreground(self, group: GroupId) -> Bool {
   0 <= Int(group) < @ledger.standings.size and @ledger.standings[Int(group)] is :foreground

@@ -8,7 +8,15 @@ import ./events { poll_all }
 import ./model { Count, Model }
 
 // A history keeps to a few tasks, groups and cores, so that they meet even on a large machine.
-type Pair { meter: Meter, plain: Model, tasks: List<Int>, groups: List<Int>, cores: List<Int> }
+type Pair {
+  meter: Meter,
+  plain: Model,
+  tasks: List<Int>,
+  groups: List<Int>,
+  cores: List<Int>,
+  // The latest time that the meter has accepted.
+  latest: Duration = 0s,
+}
 
 fn Pair.new(edit rng: random.Rng, config: Config) -> Pair {
   Pair {
@@ -28,7 +36,13 @@ fn some_ids(edit rng: random.Rng, most: Int, count: Int) -> List<Int> {
 
 fn any_of<T: Plain>(edit rng: random.Rng, choices: [T]) -> T { choices[rng.below(choices.size)] }
 
-fn Pair.now(self) -> Duration { @plain.now * 1us }
+// Returns the time to give the meter for a call that the plain version takes now. If the meter has
+// seen this time already, that's often an earlier one, by up to a second.
+fn Pair.time_of_call(edit self, edit rng: random.Rng) -> Duration {
+  now = @plain.now * 1us
+  if replace(edit @latest, now) < now { return now }
+  max(now - any_of(edit rng, [0s, 0s, 1us, rng.below(1_000_000) * 1us, 1s]), 0s)
+}
 
 fn Pair.play(edit self, edit rng: random.Rng, steps: Int, longest_pause: Int) {
   for _ in 0..steps {
@@ -36,11 +50,11 @@ fn Pair.play(edit self, edit rng: random.Rng, steps: Int, longest_pause: Int) {
       0..=9 => @change_a_task(edit rng)
       10..=15 => @plain.pass(rng.below(longest_pause + 1))
       16 => @change_a_role(edit rng)
-      else => @poll()
+      else => @poll(edit rng)
     }
   }
 
-  @poll()
+  @poll(edit rng)
 }
 
 fn Pair.change_a_task(edit self, edit rng: random.Rng) {
@@ -48,18 +62,21 @@ fn Pair.change_a_task(edit self, edit rng: random.Rng) {
   group = any_of(edit rng, @groups)
   core = any_of(edit rng, @cores)
   state = any_of(edit rng, State.all)
-  @meter.record(@now(), TaskId(task), GroupId(group), CoreId(core), state)
+  now = @time_of_call(edit rng)
+  @meter.record(now, TaskId(task), GroupId(group), CoreId(core), state)
   @plain.tasks[task] = model.Task { group, core, state }
 }
 
 fn Pair.change_a_role(edit self, edit rng: random.Rng) {
   group = any_of(edit rng, @groups)
   role = any_role(edit rng)
-  expect @meter.set_role(@now(), GroupId(group), role) == @plain.set_role(group, role)
+  now = @time_of_call(edit rng)
+  expect @meter.set_role(now, GroupId(group), role) == @plain.set_role(group, role)
 }
 
-fn Pair.poll(edit self) {
-  expect poll_all(edit @meter, @now()) == @plain.poll()
+fn Pair.poll(edit self, edit rng: random.Rng) {
+  now = @time_of_call(edit rng)
+  expect poll_all(edit @meter, now) == @plain.poll()
   for group in @groups {
     expect @meter.is_frozen(GroupId(group)) == @plain.is_frozen(group)
   }
