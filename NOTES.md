@@ -4,7 +4,6 @@
 - **When is "later"?** A group thaws after a fixed time that its trigger gives, even if the laptop is still struggling. Waiting for calm could freeze it for good, perhaps while it holds a lock that the lesson needs.
 - **Should a trigger go by the mean of the cores, or by the worst one?** Here it's the mean. A lesson that's stuck on one of four busy cores reads 25%, and never fires a trigger set at 30%. So does a lone waiting task that visits all four cores between polls.
 - **Should a late poll go by an estimate?** Here it does: after 10 s of stall and 10 s of calm with no poll, a trigger fires and freezes a group. Counting only what must have been in the window would stop that, but would miss real stalls when the timer is late.
-- **Should a report that's slightly out of order be refused?** Here it is, even from another core and by a microsecond. If the kernel doesn't send it again with a later time, the task stays in its old state, and may count as stalled. The alternative is to take it as made at the latest time.
 
 ## Rules that must always hold
 1. Total stall time never exceeds partial stall time.
@@ -14,6 +13,7 @@
 5. Frozen tasks don't count as stalled.
 6. Nobody is frozen for a stall to which the unfrozen background groups, added together, contributed less than a tenth. Otherwise the one that contributed most is, and it's thawed later.
 7. A state change updates only a few counters, however many tasks exist.
+8. A call that's up to a second late does exactly what it would have done at the meter's latest time, so time never goes back.
 
 ## Other rules
 - A frozen group's tasks contribute nothing, even if they're still reported as holding a core.
@@ -26,5 +26,4 @@
 - The kernel can keep reporting a frozen group's tasks. They count neither as stalled nor as useful work, and count again in their latest states when the group thaws.
 - Stall and contributions are taken to be spread evenly between two polls, so a poll that's later than a window dilutes a short burst, and can count one that was over before the window. A window forgets a poll if those on either side are at most a 32nd of its length apart, so it can act as if it were that much longer or shorter.
 - Each poll rounds the machine's stall down to a microsecond. So does a window's estimate of the stall, and of each group's contribution before those are added together. Percentages are rounded to the nearest hundredth.
-- All cores share one clock, which may stand still but can't go back.
 - The meter doesn't check that only one task runs on a core, so the two halves of a context switch can be reported in either order.

@@ -81,7 +81,9 @@ A group's contribution is added up over its tasks:
 - **To memory or storage,** it's the time that each waited for that resource. So a group that fills memory or the disk's queue, and never waits, isn't blamed. Task states can't show it.
 - **To the processor,** it's the time that each held a core, `running` or `reclaiming`, while another task waited for that core. The waiting task may be of the same group, but not of a frozen one. Waiting for the processor counts as stall, and contributes nothing.
 
-Poll just before the laptop sleeps and again when it wakes, since a stall is taken to be spread evenly between two polls. Give the calls their times in order, across all cores. A call whose time goes back fails, and has to be made again with a later one.
+Poll just before the laptop sleeps and again when it wakes, since a stall is taken to be spread evenly between two polls.
+
+All cores share one clock, and calls take effect in the order that they're made. A call whose time is at most 1 s before the latest that the meter has accepted is taken as made at that latest time. A time that's earlier still means a broken clock, so the call fails.
 
 A meter takes up to 65,536 cores, 65,536 groups and 2^32 - 1 tasks, and times up to a thousand years after boot. It needs 6 bytes for each task, 32 for each pair of a group and a core, and about 1 KB for each pair of a group and a trigger.
 
@@ -89,7 +91,7 @@ A meter takes up to 65,536 cores, 65,536 groups and 2^32 - 1 tasks, and times up
 No call looks through the tasks. A state change updates a few counters for the core and group that the task leaves and the ones that it joins, a freeze visits each core, and a poll visits each group once for every core and every trigger. With 4 cores, 32 groups and 3 triggers, bench/main.stet measured about 3 µs for a poll, and 25 ns for a random change among up to 10,000 tasks. Among ten million, cache misses take a change to about 100 ns.
 
 ## What's proved
-These hold for every call that returns, on a machine of any size. proved.stet states the main ones as laws about whole histories of calls.
+These hold for every call that returns, on a machine of any size. They go by the meter's time, which is the latest that it has accepted. proved.stet states the main ones as laws about whole histories of calls.
 - Total stall never exceeds partial stall, on a core, on the machine or in an average.
 - After a poll, `core_stall_time` is exactly what a stopwatch would show that ran whenever some task on that core was waiting, and for total stall, while none was running too. So every wait is counted, waits that overlap are counted once, and a frozen task is neither stalled nor useful work. Combining the cores into `stall_time` and `pressure` is only tested.
 - A trigger's firings are at least a window apart, whatever is called and whenever.
@@ -99,7 +101,8 @@ These hold for every call that returns, on a machine of any size. proved.stet st
 - Groups are frozen and thawed just as the events say, and `is_frozen` always agrees with them.
 - A foreground group is never frozen, and stays foreground until `set_role` moves it.
 - A state change updates a core's and a group's counters at most twice. That it does no other work that grows with the machine is only tested.
-- `record`, `poll` and `set_role` fail only for an unknown id, or a time that goes back or is out of range, and then change nothing. The compiler checks that they never allocate.
+- A call that's up to a second late gives the same answer, and leaves the meter just the same, as if it had been made at the meter's time. That time never goes back.
+- `record`, `poll` and `set_role` fail just for an unknown id, or a time that's over a second late, before boot or past the limit, and then change nothing. The compiler checks that they never allocate.
 
 ## What's only tested
 - **The machine's weighted mean, the moving averages and each group's contribution.** Random histories compare these, and every event, with a plain version that looks at every task and keeps its averages in floating point. They have windows from a microsecond to an hour, and up to 300 cores, 300 groups or 70,000 tasks. Examples go on to the most cores, the most groups and the longest time.

@@ -59,7 +59,7 @@ Problem is Shown {
       :unknown_task(task) => "there's no task {task}"
       :unknown_group(group) => "there's no group {group}"
       :unknown_core(core) => "there's no core {core}"
-      :clock_went_back => "the time is earlier than one that the meter was given before"
+      :clock_went_back => "the time is over a second before the latest that the meter has accepted"
       :clock_out_of_range => "the time isn't between boot and a thousand years after it"
     }
   }
@@ -72,7 +72,7 @@ pub data StallTime { partial: Duration, total: Duration }
 pub data Pressure { partial: Percent, total: Percent }
 
 pub type Meter {
-  // The latest time that the kernel has given.
+  // The latest time of a call that succeeded.
   now: Micros = 0,
   sampled_at: Micros = 0,
   ledger: Ledger,
@@ -368,11 +368,18 @@ fn Meter.check_core(self, core: CoreId) {
   if not 0 <= Int(core) < @ledger.core_count() { fail Problem.unknown_core(core) }
 }
 
+// Cores can read the clock in one order and reach the meter in another, so a call may be this late.
+// Any more means a broken clock.
+const max_lateness = 1s
+
+// Moves the clock on to a call's time. A late call leaves it as it is, so the rest of a call has to
+// go by @now, and not by the time that it was given.
 fn Meter.set_clock(edit self, now: Duration) {
   claim counts_stalls(old self, self)
 
   micros = Micros.of(now.micros()) else fail Problem.clock_out_of_range
-  if micros < @now { fail Problem.clock_went_back }
+  if @now - micros > max_lateness.micros() { fail Problem.clock_went_back }
+  if micros <= @now { return }
   proof ledger.stall_follows_tasks(@ledger, @now, micros)
   @now = micros
 }

@@ -25,16 +25,16 @@ test "a task that moves takes its wait to the other core" {
 
 test "a call with a bad id or time is refused, and changes nothing" {
   var meter = two_cores()
-  meter.record(5ms, 0, 0, 0, :memory_wait)
-  expect meter.record(9ms, 4, 0, 0, :running) fails :unknown_task(4)
-  expect meter.record(9ms, -1, 0, 0, :running) fails :unknown_task(-1)
-  expect meter.record(9ms, 0, 0, 2, :running) fails :unknown_core(2)
-  expect meter.record(9ms, 0, 1, 0, :running) fails :unknown_group(1)
+  meter.record(1005ms, 0, 0, 0, :memory_wait)
+  expect meter.record(1009ms, 4, 0, 0, :running) fails :unknown_task(4)
+  expect meter.record(1009ms, -1, 0, 0, :running) fails :unknown_task(-1)
+  expect meter.record(1009ms, 0, 0, 2, :running) fails :unknown_core(2)
+  expect meter.record(1009ms, 0, 1, 0, :running) fails :unknown_group(1)
   expect meter.core_stall_time(-1, :memory) fails :unknown_core(-1)
   expect meter.record(4ms, 1, 0, 1, :running) fails :clock_went_back
   expect meter.poll(4ms) fails :clock_went_back
   expect meter.poll(each(-1us, 24h * 400_000)) fails :clock_out_of_range
-  expect meter.poll(6ms) is none
+  expect meter.poll(1006ms) is none
   expect meter.core_stall_time(0, :memory) == StallTime { partial: 1ms, total: 1ms }
 }
 
