@@ -1,9 +1,7 @@
 # Notes
 
 ## Open questions
-- **When is "later"?** A group thaws after a fixed time that its trigger gives, even if the laptop is still struggling. Waiting for calm could freeze it for good, perhaps while it holds a lock that the lesson needs.
-- **Should a trigger go by the mean of the cores, or by the worst one?** Here it's the mean. A lesson that's stuck on one of four busy cores reads 25%, and never fires a trigger set at 30%. So does a lone waiting task that visits all four cores between polls.
-- **Should a late poll go by an estimate?** Here it does: after 10 s of stall and 10 s of calm with no poll, a trigger fires and freezes a group. Counting only what must have been in the window would stop that, but would miss real stalls when the timer is late.
+None.
 
 ## Rules that must always hold
 1. Total stall time never exceeds partial stall time.
@@ -22,7 +20,8 @@
 - In a tie, the group with the lowest number is frozen.
 - A firing freezes one group, and passes over those that are already frozen. So two triggers that fire together can freeze two groups, if the groups that the first leaves unfrozen still make up a tenth of the second's stall.
 - Thaws come before firings, and triggers fire in the Config's order. A group that has just thawed can be frozen again at once, if what it contributed earlier is still in some trigger's window.
-- A freeze ends at the first poll that's at or after its time.
+- A freeze ends at the first poll that's at or after its time, even if the laptop is still struggling.
+- Triggers go by the machine's mean, so a lesson that's stuck on one of four busy cores reads 25%.
 - The kernel can keep reporting a frozen group's tasks. They count neither as stalled nor as useful work, and count again in their latest states when the group thaws.
 - Stall and contributions are taken to be spread evenly between two polls, so a poll that's later than a window dilutes a short burst, and can count one that was over before the window. A window forgets a poll if those on either side are at most a 32nd of its length apart, so it can act as if it were that much longer or shorter.
 - Each poll rounds the machine's stall down to a microsecond. So does a window's estimate of the stall, and of each group's contribution before those are added together. Percentages are rounded to the nearest hundredth.
