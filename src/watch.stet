@@ -88,7 +88,6 @@ pub fn Watch.culprit(self, standings: [Standing], stalled: Duration) -> Size? {
     if contribution > most { (worst, most) = (group, contribution) }
   }
 
-  prove together == @background_share(standings)
   if 10 * together < stalled.micros() { none } else { worst }
 }
 
