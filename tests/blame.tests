@@ -123,3 +123,26 @@ test "a freeze for the processor always frees a core that's waited for" (tasks: 
     expect hogs.is_empty()
   }
 }
+
+test "the largest crowd is held to the tenth, from microseconds to centuries" {
+  crowd = (1 << 16) - 1
+  (each_waits, excess) = (each(1us, 12h), each(0us, 1us))
+  stall = 10 * crowd * each_waits + excess
+  trigger = Trigger {
+    resource: :memory,
+    extent: :partial,
+    threshold: stall,
+    window: stall,
+    freeze_for: 1s,
+  }
+
+  groups = [Role.foreground] + List.filled(crowd, Role.background)
+  var meter = Meter(Config { cores: 1, tasks: groups.size, groups, triggers: [trigger] })
+  for n in 0..=crowd { meter.record(0s, TaskId(n), GroupId(n), 0, :memory_wait) }
+  for n in 1..=crowd {
+    meter.record(each_waits, TaskId(n), GroupId(n), 0, :sleeping)
+  }
+
+  expect poll_all(edit meter, stall) is [:fired(firing)] and firing.stalled == stall
+  expect meter.is_frozen(1) == (excess == 0us)
+}
