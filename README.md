@@ -101,7 +101,7 @@ These hold for every call that returns, on a machine of any size. They go by the
 - Groups are frozen and thawed just as the events say, and `is_frozen` always agrees with them.
 - A foreground group is never frozen, and stays foreground until `set_role` moves it.
 - A state change updates a core's and a group's counters at most twice. That it does no other work that grows with the machine is only tested.
-- A call that's up to a second late gives the same answer, and leaves the meter just the same, as if it had been made at the meter's time. That time never goes back.
+- A call that's up to a second late, and not before boot, gives the same answer, and leaves the meter just the same, as if it had been made at the meter's time. That time never goes back.
 - `record`, `poll` and `set_role` fail just for an unknown id, or a time that's over a second late, before boot or past the limit, and then change nothing. The compiler checks that they never allocate.
 
 ## What's only tested
