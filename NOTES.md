@@ -1,17 +1,19 @@
 # Notes
 
 ## Open questions
-None.
+- Is it acceptable that `Trigger` gains a field? A trigger says what it watches in `watches`, which defaults to the machine, so code that builds or reads triggers is unaffected. But a pattern that lists all five old fields without `..` no longer builds, and a printed trigger shows the new field. Stet has no way to add a field that avoids this.
 
 ## Rules that must always hold
-1. Total stall time never exceeds partial stall time.
+1. Total stall time never exceeds partial stall time, for a core, the machine, a group or the foreground.
 2. Waits that overlap on a core are counted once.
-3. A trigger fires at most once per window.
+3. A trigger of either kind fires at most once per window.
 4. The foreground lesson is never frozen.
 5. Frozen tasks don't count as stalled.
 6. Nobody is frozen for a stall to which the unfrozen background groups, added together, contributed less than a tenth. Otherwise the one that contributed most is, and it's thawed later.
-7. A state change updates only a few counters, however many tasks exist.
+7. A state change updates only a few counters, however many tasks, cores, groups or triggers there are.
 8. A call that's up to a second late does exactly what it would have done at the meter's latest time, so time never goes back.
+9. A group's stall, and the foreground's, is exactly what one stopwatch would show. It goes by each task's group, and each group's role, at each moment.
+10. A trigger on the foreground fires only if the foreground has waited, and never freezes a group that hasn't been in its way.
 
 ## Other rules
 - A frozen group's tasks contribute nothing, even if they're still reported as holding a core.
@@ -21,7 +23,9 @@ None.
 - A firing freezes one group, and passes over those that are already frozen. So two triggers that fire together can freeze two groups, if the groups that the first leaves unfrozen still make up a tenth of the second's stall.
 - Thaws come before firings, and triggers fire in the Config's order. A group that has just thawed can be frozen again at once, if what it contributed earlier is still in some trigger's window.
 - A freeze ends at the first poll that's at or after its time, even if the laptop is still struggling.
-- Triggers go by the machine's mean, so a lesson that's stuck on one of four busy cores reads 25%.
+- A trigger on the machine goes by the mean of the cores, so a lesson that's stuck on one of four busy cores reads 25%. It blames a background group for all that it did in the window, even while it was foreground.
+- A trigger on the foreground blames a group for being in the way of whatever was foreground at the time. That blame stays in the window when roles change, so a group that visits the foreground and goes back can still be frozen for what it did before the visit.
+- A trigger on the foreground's total stall blames groups for all the time that the foreground waited, even while another foreground task was running.
 - The kernel can keep reporting a frozen group's tasks. They count neither as stalled nor as useful work, and count again in their latest states when the group thaws.
 - Stall and contributions are taken to be spread evenly between two polls, so a poll that's later than a window dilutes a short burst, and can count one that was over before the window. A window forgets a poll if those on either side are at most a 32nd of its length apart, so it can act as if it were that much longer or shorter.
 - Each poll rounds the machine's stall down to a microsecond. So does a window's estimate of the stall, and of each group's contribution before those are added together. Percentages are rounded to the nearest hundredth.
