@@ -4,7 +4,7 @@
 
 part proofs/ledger
 
-import ./core { Clocks, Core, CoreSample, same_stalls }
+import ./stopwatch { Clocks, Stopwatch, Sample, same_stalls }
 import ./states { Resource, State, state_count }
 import ./times { Extent, Micros }
 
@@ -30,7 +30,7 @@ data Account { time_in: [i128; state_count] = [0; state_count], in_the_way: i128
 // don't match.
 data Counters {
   // These count only the tasks that aren't frozen.
-  cores: List<Core>,
+  cores: List<Stopwatch>,
   accounts: List<Account>,
   // Each core has a row, with an item for each group. These count frozen tasks too, so that they
   // can be put back.
@@ -66,7 +66,7 @@ pub fn Ledger.new(cores: CoreCount, tasks: TaskCount, take standings: List<Stand
 
   asleep = Task { group: 0, core: 0, state: :sleeping }
   var counters = Counters {
-    cores: List.filled(cores, Core.new()),
+    cores: List.filled(cores, Stopwatch.new()),
     accounts: List.filled(standings.size, Account {}),
     censuses: List.filled(cores * standings.size, [u32(0); state_count]),
   }
@@ -170,7 +170,7 @@ fn Counters.add_group(edit self, now: Micros, group: Size, sign: Int) {
 }
 
 // Ends a core's sample and returns it.
-pub fn Ledger.take_sample(edit self, now: Micros, core: Size) -> CoreSample {
+pub fn Ledger.take_sample(edit self, now: Micros, core: Size) -> Sample {
   claim @core_count() == old @core_count() and core < @core_count()
   claim result.holds_stalls_of((old @counters.cores)[core], now) and @is_clear_at(now, core)
   claim every other in 0..@core_count() {
@@ -211,7 +211,7 @@ fn census_index(core: Size, group: Size, groups: Size) -> Int { core * groups + 
 
 // Adds tasks to a core's counters and their group's, or removes them if the number is negative.
 inline fn count_tasks(
-  edit core: Core,
+  edit core: Stopwatch,
   edit account: Account,
   now: Micros,
   state: State,
@@ -254,7 +254,7 @@ spec fn Counters.census(self, core: Int, group: Int, state: State) -> Int {
   census[Int(state)]
 }
 
-spec fn keeps_stalls(before: [Core], after: [Core], now: Int) -> Bool {
+spec fn keeps_stalls(before: [Stopwatch], after: [Stopwatch], now: Int) -> Bool {
   after.size == before.size
     and every core in 0..before.size { same_stalls(before[core], after[core], now) }
 }

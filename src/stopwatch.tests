@@ -1,13 +1,13 @@
-fn core_with(states: [State]) -> Core {
-  var core = Core.new()
-  for state in states { core.add_tasks(0, state, 1) }
-  core
+fn stopwatch_with(states: [State]) -> Stopwatch {
+  var stopwatch = Stopwatch.new()
+  for state in states { stopwatch.add_tasks(0, state, 1) }
+  stopwatch
 }
 
-// Returns the partial and total stall of a core whose tasks stay as they are for 10 µs.
+// Returns the partial and total stall of tasks that stay as they are for 10 µs.
 fn lost_with(states: [State], resource: Resource) -> (Int, Int) {
-  var core = core_with(states)
-  lost = core.take_sample(10).lost_to(resource)
+  var stopwatch = stopwatch_with(states)
+  lost = stopwatch.take_sample(10).lost_to(resource)
   (lost.partial, lost.total)
 }
 
@@ -30,17 +30,17 @@ test "a task can wait for two resources at once" {
 }
 
 test "overlapping waits are counted once" {
-  var core = core_with([:storage_wait])
-  core.add_tasks(10, :storage_wait, 1)
-  core.add_tasks(30, :storage_wait, -1)
-  core.add_tasks(40, :storage_wait, -1)
-  sample = core.take_sample(100)
+  var stopwatch = stopwatch_with([:storage_wait])
+  stopwatch.add_tasks(10, :storage_wait, 1)
+  stopwatch.add_tasks(30, :storage_wait, -1)
+  stopwatch.add_tasks(40, :storage_wait, -1)
+  sample = stopwatch.take_sample(100)
   expect sample.lost_to(:storage).partial == 40
   expect sample.busy == 40
 }
 
 test "a wait that spans two samples is split between them" {
-  var core = core_with([:memory_wait])
-  expect core.take_sample(30).lost_to(:memory).partial == 30
-  expect core.take_sample(35).lost_to(:memory).partial == 5
+  var stopwatch = stopwatch_with([:memory_wait])
+  expect stopwatch.take_sample(30).lost_to(:memory).partial == 30
+  expect stopwatch.take_sample(35).lost_to(:memory).partial == 5
 }

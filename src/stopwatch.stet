@@ -1,6 +1,6 @@
-// One core's counters. Time is added to them only when the core's tasks change or a sample is
-// taken. Each microsecond goes to the one counter for the condition that the core was in, so it's
-// counted once however many tasks were waiting.
+// Times the stall of a set of tasks, such as those on one core. Time is added to its counters only
+// when the tasks change or a sample is taken. Each microsecond goes to the one counter for the
+// condition that the set was in, so it's counted once however many tasks were waiting.
 
 import ./states { Resource, State, resource_count, state_count }
 import ./times { Extent, Lost, Micros, nothing_lost }
@@ -10,7 +10,7 @@ const working = 1 << resource_count
 const condition_count = 2 * working
 type Condition = u8 where it < condition_count
 
-// The condition for each set of states that a core's tasks can be in.
+// The condition for each set of states that the tasks can be in.
 const conditions: List<Condition> =
   List.filled_by(1 << state_count, present => condition_of(present))
 
@@ -32,12 +32,12 @@ fn has_bit(bits: Int, position: Int) -> Bool { ((bits >> position) & 1) == 1 }
 // How long the sample has run, and for how much of that some task was waiting for the processor.
 pub data Clocks { elapsed: Int = 0, contended: Int = 0 }
 
-// What happened on a core between two samples. It's busy while any of its tasks works or waits.
-pub data CoreSample { clocks: Clocks, busy: Micros, lost: [Lost; resource_count] }
+// What happened between two samples. The set is busy while any of its tasks works or waits.
+pub data Sample { clocks: Clocks, busy: Micros, lost: [Lost; resource_count] }
 
-pub fn CoreSample.lost_to(self, resource: Resource) -> Lost { @lost[Int(resource)] }
+pub fn Sample.lost_to(self, resource: Resource) -> Lost { @lost[Int(resource)] }
 
-pub type Core {
+pub type Stopwatch {
   pub readonly tasks_in: [u32; state_count] = [0; state_count],
   // A bit for each state that has any tasks.
   present: u8 = 0,
@@ -52,15 +52,15 @@ pub type Core {
     ((@present >> Int(state)) & 1) == Int(@tasks_in[Int(state)] > 0)
   }
 
-pub fn Core.new() -> Core {
+pub fn Stopwatch.new() -> Stopwatch {
   claim every tasks in result.tasks_in { tasks == 0 }
   claim result.is_clear_at(0)
 
-  Core {}
+  Stopwatch {}
 }
 
 // Adds tasks in the given state from now on, or removes them if the number is negative.
-pub inline fn Core.add_tasks(edit self, now: Micros, state: State, tasks: Int) {
+pub inline fn Stopwatch.add_tasks(edit self, now: Micros, state: State, tasks: Int) {
   claim @clocks.elapsed == old @clocks.elapsed + now - old @counted_to and @counted_to == now
   claim every other: State {
     @tasks_in[Int(other)] == (old @tasks_in)[Int(other)] + if other == state { tasks } else { 0 }
@@ -74,8 +74,8 @@ pub inline fn Core.add_tasks(edit self, now: Micros, state: State, tasks: Int) {
   @present = (@present & ~(u8(1) << Int(state))) | (u8(count > 0) << Int(state))
 }
 
-// Counts the time up to now, during which the core's tasks didn't change.
-inline fn Core.advance(edit self, now: Micros) {
+// Counts the time up to now, during which the tasks didn't change.
+inline fn Stopwatch.advance(edit self, now: Micros) {
   require now >= @counted_to
   claim same_stalls(old self, self, now)
 
@@ -100,7 +100,7 @@ inline fn Core.advance(edit self, now: Micros) {
 }
 
 // Ends the sample and returns it, and begins the next one.
-pub fn Core.take_sample(edit self, now: Micros) -> CoreSample {
+pub fn Stopwatch.take_sample(edit self, now: Micros) -> Sample {
   claim result.clocks.elapsed == old @clocks.elapsed + now - old @counted_to
   claim @clocks.elapsed == 0 and @counted_to == now
   claim every lost in result.lost { lost.partial <= result.clocks.elapsed }
@@ -111,11 +111,7 @@ pub fn Core.take_sample(edit self, now: Micros) -> CoreSample {
   time_in = replace(edit @time_in, [0; condition_count])
   var lost = [nothing_lost; resource_count]
   for resource in Resource.all { lost[Int(resource)] = lost_in(time_in, resource) }
-  CoreSample {
-    clocks: replace(edit @clocks, Clocks {}),
-    busy: time_in[1..].sum(time => time),
-    lost,
-  }
+  Sample { clocks: replace(edit @clocks, Clocks {}), busy: time_in[1..].sum(time => time), lost }
 }
 
 fn lost_in(time_in: [Micros], resource: Resource) -> Lost {
@@ -134,19 +130,19 @@ fn lost_in(time_in: [Micros], resource: Resource) -> Lost {
 
 // The claims above are written in terms of these definitions, which are never compiled.
 
-pub spec fn Core.is_stalled(self, resource: Resource, extent: Extent) -> Bool {
+pub spec fn Stopwatch.is_stalled(self, resource: Resource, extent: Extent) -> Bool {
   (any state in State.all { state.waits_for(resource) and @tasks_in[Int(state)] > 0 })
     and (extent is :partial or @tasks_in[Int(State.running)] == 0)
 }
 
-// The stall that the sample will have at a given time, if the core's tasks stay as they are.
-pub spec fn Core.stall_by(self, now: Int, resource: Resource, extent: Extent) -> Int {
+// The stall that the sample will have at a given time, if the tasks stay as they are.
+pub spec fn Stopwatch.stall_by(self, now: Int, resource: Resource, extent: Extent) -> Int {
   stall_in(@time_in, resource, extent)
     + if @is_stalled(resource, extent) { now - @counted_to } else { 0 }
 }
 
 // Whether a change at the given time leaves the stall up to then as it was.
-pub spec fn same_stalls(before: Core, after: Core, now: Int) -> Bool {
+pub spec fn same_stalls(before: Stopwatch, after: Stopwatch, now: Int) -> Bool {
   every resource: Resource {
     every extent: Extent {
       after.stall_by(now, resource, extent) == before.stall_by(now, resource, extent)
@@ -154,16 +150,16 @@ pub spec fn same_stalls(before: Core, after: Core, now: Int) -> Bool {
   }
 }
 
-pub spec fn Core.is_clear_at(self, now: Int) -> Bool {
+pub spec fn Stopwatch.is_clear_at(self, now: Int) -> Bool {
   every resource: Resource {
     every extent: Extent { @stall_by(now, resource, extent) == 0 }
   }
 }
 
-pub spec fn CoreSample.holds_stalls_of(self, core: Core, now: Int) -> Bool {
+pub spec fn Sample.holds_stalls_of(self, stopwatch: Stopwatch, now: Int) -> Bool {
   every resource: Resource {
     every extent: Extent {
-      @lost[Int(resource)].micros(extent) == core.stall_by(now, resource, extent)
+      @lost[Int(resource)].micros(extent) == stopwatch.stall_by(now, resource, extent)
     }
   }
 }
@@ -178,11 +174,12 @@ spec fn stall_in(time_in: [Micros], resource: Resource, extent: Extent) -> Int {
   })
 }
 
-// The table's entry for a core says just what the core's tasks do.
-proof fn condition_is_right(core: Core) {
+// The table's entry for a stopwatch says just what its tasks do.
+proof fn condition_is_right(stopwatch: Stopwatch) {
   claim every resource: Resource {
     every extent: Extent {
-      means_stall(conditions[core.present], resource, extent) == core.is_stalled(resource, extent)
+      means_stall(conditions[stopwatch.present], resource, extent)
+        == stopwatch.is_stalled(resource, extent)
     }
   }
 }
