@@ -3,7 +3,7 @@
 
 pub module
 
-import ./src/average
+import ./src/average { Interval }
 import ./src/gauge { Gauge }
 import ./src/ledger { Ledger, Standing, Task }
 import ./src/states
@@ -98,7 +98,7 @@ pub type Meter {
   claim every watched in @watches {
     watched.group_count() == @ledger.standings.size
       and @gauges.get(Int(watched.trigger.resource)) is some(readings)
-      and watched.has_seen(@sampled_at, readings.lost)
+      and watched.has_seen(@sampled_at, readings.machine.lost)
   }
 
   // A second poll at the same time has nothing to add.
@@ -266,9 +266,10 @@ fn Meter.take_sample(edit self) {
     @sample_core(core)
   }
 
-  for edit gauge in @gauges { gauge.finish_sample(@now - @sampled_at) }
+  interval = Interval.new(@now - @sampled_at)
+  for edit gauge in @gauges { gauge.finish_sample(interval) }
   for edit watched in @watches {
-    watched.observe(@now, @gauges[Int(watched.trigger.resource)].lost, @ledger)
+    watched.observe(@now, @gauges[Int(watched.trigger.resource)].machine.lost, @ledger)
   }
 
   @sampled_at = @now
@@ -327,7 +328,7 @@ pub fn Meter.stall_time(self, resource: Resource) -> StallTime {
     if watched.trigger.resource == resource { watched.latest_stall() == lost.micros() }
   }
 
-  stall_time_of(@gauges[Int(resource)].lost)
+  stall_time_of(@gauges[Int(resource)].machine.lost)
 }
 
 // Returns the time that one core had lost by the last poll.
@@ -347,7 +348,7 @@ pub fn Meter.core_stall_time(self, core: CoreId, resource: Resource) -> StallTim
 pub fn Meter.pressure(self, resource: Resource, horizon: Horizon) -> Pressure {
   claim 0 <= result.total <= result.partial <= 100
 
-  recent = @gauges[Int(resource)].average(horizon)
+  recent = @gauges[Int(resource)].machine.average(horizon)
   Pressure { partial: recent.partial_percent(), total: recent.total_percent() }
 }
 

@@ -10,6 +10,8 @@ pub table Horizon | span: Duration {
   five_minutes    | 300s
 }
 
+pub const horizon_count = 3
+
 pub type Percent = Decimal(2)
 
 // A fixed-point number from 0 to 1.
@@ -35,18 +37,36 @@ fn kept_after(horizon: Horizon, elapsed: Micros) -> Fraction {
   kept
 }
 
+// The time between two samples, and the weight that each horizon's past keeps after it. That's slow
+// to work out, so all the averages share it.
+pub type Interval { pub readonly elapsed: Micros, kept: [Fraction; horizon_count] }
+  where elapsed > 0
+
+pub fn Interval.new(elapsed: Micros) -> Interval {
+  var kept: [Fraction; horizon_count] = [0; horizon_count]
+  for horizon in Horizon.all { kept[Int(horizon)] = kept_after(horizon, elapsed) }
+  Interval { elapsed, kept }
+}
+
 pub type Average { partial: Fraction = 0, total: Fraction = 0 }
   claim @total <= @partial
 
 pub fn Average.new() -> Average { Average {} }
 
-// Takes in a sample, whose stall is taken to be spread evenly over the time that it covers.
-pub fn Average.add_sample(edit self, horizon: Horizon, lost: Lost, elapsed: Micros) {
-  require elapsed > 0, lost.partial <= elapsed
+// The average over just one sample, whose stall is taken to be spread evenly over its interval.
+pub fn Average.of_sample(lost: Lost, interval: Interval) -> Average {
+  require lost.partial <= interval.elapsed
 
-  kept = kept_after(horizon, elapsed)
-  @partial = mix(@partial, share_of(lost.partial, elapsed), kept)
-  @total = mix(@total, share_of(lost.total, elapsed), kept)
+  Average {
+    partial: share_of(lost.partial, interval.elapsed),
+    total: share_of(lost.total, interval.elapsed),
+  }
+}
+
+pub fn Average.add_sample(edit self, horizon: Horizon, sample: Average, interval: Interval) {
+  kept = interval.kept[Int(horizon)]
+  @partial = mix(@partial, sample.partial, kept)
+  @total = mix(@total, sample.total, kept)
 }
 
 pub fn Average.partial_percent(self) -> Percent { percent_of(@partial) }

@@ -1,14 +1,13 @@
 // The readings for one resource, as of the last sample.
 
-import ./average { Average, Horizon }
+import ./average { Interval }
 import ./blend { Blend }
+import ./dial { Dial }
 import ./times { Lost, Micros, nothing_lost }
 
 pub type Gauge {
-  pub readonly lost: Lost = nothing_lost,
+  pub readonly machine: Dial = Dial.new(),
   pub readonly lost_by_core: List<Lost>,
-  // One for each horizon.
-  averages: List<Average> = Horizon.all.map(_ => Average.new()),
   // The cores that have been added to the sample that's being taken.
   blend: Blend = Blend.new(),
 }
@@ -21,10 +20,6 @@ pub fn Gauge.add_core(edit self, core: Size, lost: Lost, busy: Micros) {
 }
 
 // Call this once every core has been added.
-pub fn Gauge.finish_sample(edit self, elapsed: Micros) {
-  lost = replace(edit @blend, Blend.new()).mean()
-  @lost = @lost.plus(lost)
-  for horizon in Horizon.all { @averages[Int(horizon)].add_sample(horizon, lost, elapsed) }
+pub fn Gauge.finish_sample(edit self, interval: Interval) {
+  @machine.add_sample(replace(edit @blend, Blend.new()).mean(), interval)
 }
-
-pub fn Gauge.average(self, horizon: Horizon) -> Average { @averages[Int(horizon)] }
