@@ -3,7 +3,7 @@
 
 pub module
 
-import ./src/average { Interval }
+import ./src/average { Average, Interval }
 import ./src/gauge { Gauge }
 import ./src/ledger { Ledger, Standing, Task }
 import ./src/states
@@ -136,7 +136,7 @@ pub fn Meter.new(config: Config) -> Meter {
 
   Meter {
     ledger: Ledger.new(config.cores, config.tasks, config.groups.map(role => standing_of(role))),
-    gauges: Resource.all.map(_ => Gauge.new(config.cores)),
+    gauges: Resource.all.map(_ => Gauge.new(config.cores, config.groups.size)),
     watches: config.triggers.map(trigger => Watch.new(trigger, config.groups.size)),
   }
 }
@@ -168,7 +168,7 @@ pub fn Meter.record(
   }
 
   // It updates the counters that the task leaves and the ones that it joins, and no more.
-  claim ledger.count_tasks.calls.size <= 2
+  claim ledger.Counters.count_tasks.calls.size <= 2
 
   if not 0 <= Int(task) < @ledger.task_count() { fail Problem.unknown_task(task) }
   @check_group(group)
@@ -267,6 +267,7 @@ fn Meter.take_sample(edit self) {
   }
 
   interval = Interval.new(@now - @sampled_at)
+  for group in 0..@ledger.group_count() { @sample_group(group, interval) }
   for edit gauge in @gauges { gauge.finish_sample(interval) }
   for edit watched in @watches {
     watched.observe(@now, @gauges[Int(watched.trigger.resource)].machine.lost, @ledger)
@@ -284,6 +285,13 @@ fn Meter.sample_core(edit self, core: Size) {
   sample = @ledger.take_sample(@now, core)
   for resource in Resource.all {
     @gauges[Int(resource)].add_core(core, sample.lost_to(resource), sample.busy)
+  }
+}
+
+fn Meter.sample_group(edit self, group: Size, interval: Interval) {
+  sample = @ledger.take_group_sample(@now, group)
+  for resource in Resource.all {
+    @gauges[Int(resource)].add_group(group, sample.lost_to(resource), interval)
   }
 }
 
@@ -348,8 +356,27 @@ pub fn Meter.core_stall_time(self, core: CoreId, resource: Resource) -> StallTim
 pub fn Meter.pressure(self, resource: Resource, horizon: Horizon) -> Pressure {
   claim 0 <= result.total <= result.partial <= 100
 
-  recent = @gauges[Int(resource)].machine.average(horizon)
-  Pressure { partial: recent.partial_percent(), total: recent.total_percent() }
+  pressure_of(@gauges[Int(resource)].machine.average(horizon))
+}
+
+// Returns the time that a group had lost by the last poll. It's time on the clock, whichever cores
+// the group's tasks were on, and whatever other groups were doing.
+pub fn Meter.group_stall_time(self, group: GroupId, resource: Resource) -> StallTime fails Problem {
+  claim succeeds == (0 <= Int(group) < @ledger.group_count())
+  claim if succeeds { 0s <= result.total <= result.partial }
+
+  @check_group(group)
+  stall_time_of(@gauges[Int(resource)].groups[Int(group)].lost)
+}
+
+// Returns a moving average of a group's stall, as of the last poll.
+pub fn Meter.group_pressure(self, group: GroupId, resource: Resource, horizon: Horizon) -> Pressure
+    fails Problem {
+  claim succeeds == (0 <= Int(group) < @ledger.group_count())
+  claim if succeeds { 0 <= result.total <= result.partial <= 100 }
+
+  @check_group(group)
+  pressure_of(@gauges[Int(resource)].groups[Int(group)].average(horizon))
 }
 
 pub fn Meter.is_frozen(self, group: GroupId) -> Bool fails Problem {
@@ -394,6 +421,10 @@ fn standing_of(role: Role) -> Standing {
 
 fn stall_time_of(lost: Lost) -> StallTime {
   StallTime { partial: lost.partial * 1us, total: lost.total * 1us }
+}
+
+fn pressure_of(recent: Average) -> Pressure {
+  Pressure { partial: recent.partial_percent(), total: recent.total_percent() }
 }
 
 // The claims above are written in terms of these definitions, which are never compiled.

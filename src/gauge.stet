@@ -8,15 +8,22 @@ import ./times { Lost, Micros, nothing_lost }
 pub type Gauge {
   pub readonly machine: Dial = Dial.new(),
   pub readonly lost_by_core: List<Lost>,
+  pub readonly groups: List<Dial>,
   // The cores that have been added to the sample that's being taken.
   blend: Blend = Blend.new(),
 }
 
-pub fn Gauge.new(cores: Size) -> Gauge { Gauge { lost_by_core: List.filled(cores, nothing_lost) } }
+pub fn Gauge.new(cores: Size, groups: Size) -> Gauge {
+  Gauge { lost_by_core: List.filled(cores, nothing_lost), groups: List.filled(groups, Dial.new()) }
+}
 
 pub fn Gauge.add_core(edit self, core: Size, lost: Lost, busy: Micros) {
   @lost_by_core[core] = @lost_by_core[core].plus(lost)
   @blend.add_core(lost, busy)
+}
+
+pub fn Gauge.add_group(edit self, group: Size, lost: Lost, interval: Interval) {
+  @groups[group].add_sample(lost, interval)
 }
 
 // Call this once every core has been added.

@@ -31,6 +31,7 @@ data Account { time_in: [i128; state_count] = [0; state_count], in_the_way: i128
 data Counters {
   // These count only the tasks that aren't frozen.
   cores: List<Stopwatch>,
+  groups: List<Stopwatch>,
   accounts: List<Account>,
   // Each core has a row, with an item for each group. These count frozen tasks too, so that they
   // can be put back.
@@ -67,6 +68,7 @@ pub fn Ledger.new(cores: CoreCount, tasks: TaskCount, take standings: List<Stand
   asleep = Task { group: 0, core: 0, state: :sleeping }
   var counters = Counters {
     cores: List.filled(cores, Stopwatch.new()),
+    groups: List.filled(standings.size, Stopwatch.new()),
     accounts: List.filled(standings.size, Account {}),
     censuses: List.filled(cores * standings.size, [u32(0); state_count]),
   }
@@ -121,10 +123,10 @@ inline fn Counters.add_tasks(
   edit count = @censuses[census_index(like.core, like.group, standings.size)][Int(like.state)]
   count = u32(Int(count) + tasks)
   if standings[like.group] is :frozen(_) { return }
-  count_tasks(edit @cores[like.core], edit @accounts[like.group], now, like.state, tasks)
+  @count_tasks(now, like.core, like.group, like.state, tasks)
 }
 
-// Takes a group's tasks off their cores' counters if this freezes it, and puts them back if it
+// Takes a group's tasks off the stopwatches if this freezes it, and puts them back if it
 // thaws it.
 pub fn Ledger.set_standing(edit self, now: Micros, group: Size, standing: Standing) {
   claim @standings == (old @standings).with_item_at(group, standing)
@@ -136,7 +138,8 @@ pub fn Ledger.set_standing(edit self, now: Micros, group: Size, standing: Standi
   if sign != 0 { @counters.add_group(now, group, sign) }
 }
 
-// Adds a group's tasks to every core's counters if the sign is 1, and removes them if it's -1.
+// Adds a group's tasks on every core to the stopwatches if the sign is 1, and removes them if
+// it's -1.
 fn Counters.add_group(edit self, now: Micros, group: Size, sign: Int) {
   claim keeps_stalls(old @cores, @cores, now) and @accounts.size == old @accounts.size
   claim every core in 0..@cores.size {
@@ -164,7 +167,7 @@ fn Counters.add_group(edit self, now: Micros, group: Size, sign: Int) {
       }
 
       tasks = sign * census[Int(state)]
-      count_tasks(edit @cores[core], edit @accounts[group], now, state, tasks)
+      @count_tasks(now, core, group, state, tasks)
     }
   }
 }
@@ -191,6 +194,10 @@ pub fn Ledger.take_sample(edit self, now: Micros, core: Size) -> Sample {
   sample
 }
 
+pub fn Ledger.take_group_sample(edit self, now: Micros, group: Size) -> Sample {
+  @counters.groups[group].take_sample(now)
+}
+
 // Returns the microseconds that a group's tasks have contributed since boot. It's only right when
 // every core has just been sampled.
 pub fn Ledger.contribution(self, group: Size, resource: Resource) -> i128 {
@@ -210,15 +217,17 @@ pub fn Ledger.contribution(self, group: Size, resource: Resource) -> i128 {
 fn census_index(core: Size, group: Size, groups: Size) -> Int { core * groups + group }
 
 // Adds tasks to a core's counters and their group's, or removes them if the number is negative.
-inline fn count_tasks(
-  edit core: Stopwatch,
-  edit account: Account,
+inline fn Counters.count_tasks(
+  edit self,
   now: Micros,
+  core: Size,
+  group: Size,
   state: State,
   tasks: Int,
 ) {
-  core.add_tasks(now, state, tasks)
-  account.credit(core.clocks, state, -tasks)
+  @cores[core].add_tasks(now, state, tasks)
+  @groups[group].add_tasks(now, state, tasks)
+  @accounts[group].credit(@cores[core].clocks, state, -tasks)
 }
 
 inline fn Account.credit(edit self, clocks: Clocks, state: State, tasks: Int) {

@@ -2,10 +2,11 @@
 
 import random
 import stall {
-  Config, CoreId, GroupId, Horizon, Meter, Resource, Role, State, StallTime, TaskId, Trigger,
+  Config, CoreId, GroupId, Horizon, Meter, Pressure, Resource, Role, State, StallTime, TaskId,
+  Trigger,
 }
 import ./events { poll_all }
-import ./model { Count, Model }
+import ./model { Count, Model, Shares }
 
 // A history keeps to a few tasks, groups and cores, so that they meet even on a large machine.
 type Pair {
@@ -82,19 +83,33 @@ fn Pair.poll(edit self, edit rng: random.Rng) {
   }
 
   for resource in Resource.all {
-    expect @meter.stall_time(resource) == as_time(@plain.on_machine(resource))
+    expect @meter.stall_time(resource) == as_time(@plain.reading(:machine, resource))
     for core in @cores {
       expected = as_time(@plain.on_core(core, resource))
       expect @meter.core_stall_time(CoreId(core), resource) == expected
     }
 
-    // A reading is rounded to the nearest hundredth.
-    for horizon in Horizon.all {
-      (reading, exact) = (@meter.pressure(resource, horizon), @plain.average(resource, horizon))
-      expect (F64(reading.partial) - exact.partial).abs() <= 0.005001
-      expect (F64(reading.total) - exact.total).abs() <= 0.005001
+    for group in @groups {
+      expected = as_time(@plain.reading(:group(group), resource))
+      expect @meter.group_stall_time(GroupId(group), resource) == expected
     }
+
+    for horizon in Horizon.all { @compare_averages(resource, horizon) }
   }
+}
+
+fn Pair.compare_averages(self, resource: Resource, horizon: Horizon) {
+  expect_rounded(@meter.pressure(resource, horizon), @plain.average(:machine, resource, horizon))
+  for group in @groups {
+    exact = @plain.average(:group(group), resource, horizon)
+    expect_rounded(@meter.group_pressure(GroupId(group), resource, horizon), exact)
+  }
+}
+
+// A reading is rounded to the nearest hundredth.
+fn expect_rounded(reading: Pressure, exact: Shares) {
+  expect (F64(reading.partial) - exact.partial).abs() <= 0.005001
+  expect (F64(reading.total) - exact.total).abs() <= 0.005001
 }
 
 fn as_time(count: Count) -> StallTime {

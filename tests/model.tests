@@ -16,8 +16,15 @@ fn Count.add(edit self, other: Count) {
 // A moving average of each kind of stall, in percent.
 pub data Shares { partial: F64 = 0.0, total: F64 = 0.0 }
 
+// Whose stall a reading is of.
+pub type Party = machine | group(Int)
+
 // The figures since boot, at one poll.
-data Sample { at: Int, combined: Map<Resource, Count>, contributions: Map<(Int, Resource), Int> }
+data Sample {
+  at: Int,
+  stalls: Map<(Party, Resource), Count>,
+  contributions: Map<(Int, Resource), Int>,
+}
 
 pub type Model {
   pub readonly now: Int = 0,
@@ -26,13 +33,14 @@ pub type Model {
   config: Config,
   thaws_at: Map<Int, Int> = Map(),
   fired_at: Map<Int, Int> = Map(),
-  samples: List<Sample> = [Sample { at: 0, combined: Map(), contributions: Map() }],
+  samples: List<Sample> = [Sample { at: 0, stalls: Map(), contributions: Map() }],
   by_core: Map<(Int, Resource), Count> = Map(),
   busy_since_poll: Map<Int, Int> = Map(),
   since_poll: Map<(Int, Resource), Count> = Map(),
-  combined: Map<Resource, Count> = Map(),
+  // The machine's are up to the last poll, and the others up to now.
+  stalls: Map<(Party, Resource), Count> = Map(),
   contributions: Map<(Int, Resource), Int> = Map(),
-  averages: Map<(Resource, Horizon), Shares> = Map(),
+  averages: Map<(Party, Resource, Horizon), Shares> = Map(),
 }
 
 pub fn Model.new(config: Config) -> Model { Model { config } }
@@ -48,6 +56,7 @@ fn is_waiting(state: State, resource: Resource) -> Bool {
 pub fn Model.pass(edit self, micros: Int) {
   @now += micros
   unfrozen = @tasks.values().filter(task => not @is_frozen(task.group))
+  for group, tasks in unfrozen.group_by(task => task.group) { @time(:group(group), tasks, micros) }
   for core, tasks in unfrozen.group_by(task => task.core) {
     if tasks.any(task => task.state is not :sleeping) {
       @busy_since_poll.get_or_insert(core, 0) += micros
@@ -72,6 +81,15 @@ pub fn Model.pass(edit self, micros: Int) {
   }
 }
 
+fn Model.time(edit self, party: Party, tasks: [Task], micros: Int) {
+  for resource in Resource.all {
+    if not tasks.any(task => is_waiting(task.state, resource)) { continue }
+    edit count = @stalls.get_or_insert((party, resource), Count {})
+    count.partial += micros
+    if not tasks.any(task => task.state is :running) { count.total += micros }
+  }
+}
+
 fn Model.sample(edit self) {
   elapsed = @now - @samples[@samples.size - 1].at
   for resource in Resource.all {
@@ -85,18 +103,22 @@ fn Model.sample(edit self) {
 
     weight = max(@busy_since_poll.values().sum(), 1)
     mean = Count { partial: Int(partial / weight), total: Int(total / weight) }
-    @combined.get_or_insert(resource, Count {}).add(mean)
-    if elapsed > 0 { @add_to_averages(resource, mean, elapsed) }
+    @stalls.get_or_insert((Party.machine, resource), Count {}).add(mean)
   }
 
   @busy_since_poll.clear()
   @since_poll.clear()
-  if elapsed > 0 {
-    @samples.push(Sample { at: @now, combined: @combined, contributions: @contributions })
+  if elapsed == 0 { return }
+  for (party, resource), count in copy @stalls {
+    before = @reading(party, resource)
+    lost = Count { partial: count.partial - before.partial, total: count.total - before.total }
+    @add_to_averages(party, resource, lost, elapsed)
   }
+
+  @samples.push(Sample { at: @now, stalls: @stalls, contributions: @contributions })
 }
 
-fn Model.add_to_averages(edit self, resource: Resource, lost: Count, elapsed: Int) {
+fn Model.add_to_averages(edit self, party: Party, resource: Resource, lost: Count, elapsed: Int) {
   for (horizon, span) in [
     (Horizon.ten_seconds, 10e6),
     (:one_minute, 60e6),
@@ -104,7 +126,7 @@ fn Model.add_to_averages(edit self, resource: Resource, lost: Count, elapsed: In
   ] {
     kept = (-F64(elapsed) / span).exp()
     weight = 100.0 * (1.0 - kept) / F64(elapsed)
-    edit shares = @averages.get_or_insert((resource, horizon), Shares {})
+    edit shares = @averages.get_or_insert((party, resource, horizon), Shares {})
     shares.partial = shares.partial * kept + F64(lost.partial) * weight
     shares.total = shares.total * kept + F64(lost.total) * weight
   }
@@ -176,7 +198,7 @@ pub fn Model.poll(edit self) -> List<Event> {
 
   for index, trigger in copy @config.triggers {
     stalled = 1us * @within(trigger.window, sample => {
-      count = sample.combined.get(trigger.resource) else Count {}
+      count = sample.stalls.get((Party.machine, trigger.resource)) else Count {}
       if trigger.extent is :partial { count.partial } else { count.total }
     })
 
@@ -204,8 +226,10 @@ pub fn Model.on_core(self, core: Int, resource: Resource) -> Count {
   @by_core.get((core, resource)) else Count {}
 }
 
-pub fn Model.on_machine(self, resource: Resource) -> Count { @combined.get(resource) else Count {} }
+pub fn Model.reading(self, party: Party, resource: Resource) -> Count {
+  @samples[@samples.size - 1].stalls.get((party, resource)) else Count {}
+}
 
-pub fn Model.average(self, resource: Resource, horizon: Horizon) -> Shares {
-  @averages.get((resource, horizon)) else Shares {}
+pub fn Model.average(self, party: Party, resource: Resource, horizon: Horizon) -> Shares {
+  @averages.get((party, resource, horizon)) else Shares {}
 }

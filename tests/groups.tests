@@ -1,0 +1,81 @@
+// Each group's own stall.
+
+import stall { Config, CoreId, GroupId, Meter, Pressure, Resource, Role, TaskId }
+import ./classroom {
+  events_at_threshold, fired_at_threshold, laptop, lesson, poll_quietly, stalled, trigger_on,
+}
+import ./events { poll_all }
+
+test "a group's waits count once across cores, and only its own tasks are useful work to it" {
+  var meter = laptop([])
+  meter.record(0ms, 0, 2, 0, :running)
+  meter.record(0ms, 1, 1, 0, :storage_wait)
+  for ms in 100..=1000 by 100 {
+    now = ms * 1ms
+    match ms {
+      100 => meter.record(now, 2, 1, 1, :running)
+      300 => meter.record(now, 2, 1, 1, :sleeping)
+      400 => meter.record(now, 3, 1, 1, :swapping_in)
+      600 => meter.record(now, 1, 1, 0, :sleeping)
+      800 => meter.record(now, 3, 1, 1, :sleeping)
+      else => {}
+    }
+
+    expect meter.poll(now) is none
+    for resource in Resource.all {
+      expect meter.group_stall_time(2, resource) == stalled(0s, 0s)
+    }
+  }
+
+  expect meter.group_stall_time(1, :storage) == stalled(800ms, 600ms)
+  expect meter.group_pressure(1, :storage, :ten_seconds) == Pressure { partial: 7.54, total: 5.69 }
+  expect meter.group_stall_time(1, :memory) == stalled(400ms, 400ms)
+}
+
+test "an unknown group has no readings" {
+  meter = laptop([])
+  group = GroupId(each(4, -1))
+  expect meter.group_stall_time(group, :storage) fails :unknown_group(group)
+  expect meter.group_pressure(group, :storage, :ten_seconds) fails :unknown_group(group)
+}
+
+test "a task that changes group takes its wait with it, which shows at the next poll" {
+  var meter = laptop([])
+  meter.record(0ms, 0, lesson, 0, :storage_wait)
+  poll_quietly(edit meter, 100ms, 200ms)
+  meter.record(250ms, 0, 1, 1, :storage_wait)
+  expect meter.group_stall_time(lesson, :storage) == stalled(200ms, 200ms)
+  expect meter.group_stall_time(1, :storage) == stalled(0s, 0s)
+  poll_quietly(edit meter, 300ms, 400ms)
+  expect meter.group_stall_time(lesson, :storage) == stalled(250ms, 250ms)
+  expect meter.group_stall_time(1, :storage) == stalled(150ms, 150ms)
+}
+
+test "a frozen group's stall stands still and its averages decay, until it thaws" {
+  var meter = laptop([trigger_on(:storage)])
+  meter.record(0ms, 0, 1, 0, :storage_wait)
+  expect events_at_threshold(edit meter) == [fired_at_threshold(0, 1)]
+  expect meter.group_pressure(1, :storage, :ten_seconds).total == 2.96
+  meter.record(300ms, 1, 1, 1, :memory_wait)
+  poll_quietly(edit meter, 400ms, 4200ms)
+  expect poll_all(edit meter, 4300ms) == [:thawed(1)]
+  expect meter.group_pressure(1, :storage, :ten_seconds).total == 1.98
+  poll_quietly(edit meter, 4400ms, 4400ms)
+  expect meter.group_stall_time(1, :storage) == stalled(400ms, 400ms)
+  expect meter.group_stall_time(1, :memory) == stalled(100ms, 100ms)
+}
+
+test "each of the most groups has a reading of its own, for the longest time" {
+  (groups, ages) = (1 << 16, 24h * 366_000)
+  var meter =
+    Meter(Config { cores: 2, tasks: groups, groups: List.filled(groups, Role.background) })
+  for n in 0..groups {
+    meter.record(n * 1us, TaskId(n), GroupId(n), CoreId(n % 2), :memory_wait)
+  }
+
+  expect meter.poll(ages) is none
+  for n in 0..groups {
+    expect meter.group_stall_time(GroupId(n), :memory) == stalled(ages - n * 1us, ages - n * 1us)
+    expect meter.group_pressure(GroupId(n), :memory, :five_minutes).total == 100
+  }
+}
