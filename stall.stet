@@ -268,6 +268,7 @@ fn Meter.take_sample(edit self) {
 
   interval = Interval.new(@now - @sampled_at)
   for group in 0..@ledger.group_count() { @sample_group(group, interval) }
+  @sample_foreground(interval)
   for edit gauge in @gauges { gauge.finish_sample(interval) }
   for edit watched in @watches {
     watched.observe(@now, @gauges[Int(watched.trigger.resource)].machine.lost, @ledger)
@@ -292,6 +293,13 @@ fn Meter.sample_group(edit self, group: Size, interval: Interval) {
   sample = @ledger.take_group_sample(@now, group)
   for resource in Resource.all {
     @gauges[Int(resource)].add_group(group, sample.lost_to(resource), interval)
+  }
+}
+
+fn Meter.sample_foreground(edit self, interval: Interval) {
+  sample = @ledger.take_foreground_sample(@now)
+  for resource in Resource.all {
+    @gauges[Int(resource)].add_foreground(sample.lost_to(resource), interval)
   }
 }
 
@@ -377,6 +385,21 @@ pub fn Meter.group_pressure(self, group: GroupId, resource: Resource, horizon: H
 
   @check_group(group)
   pressure_of(@gauges[Int(resource)].groups[Int(group)].average(horizon))
+}
+
+// Returns the time that the foreground had lost by the last poll. The foreground is the tasks of
+// all the groups that have that role at each moment, taken as one group.
+pub fn Meter.foreground_stall_time(self, resource: Resource) -> StallTime {
+  claim 0s <= result.total <= result.partial
+
+  stall_time_of(@gauges[Int(resource)].foreground.lost)
+}
+
+// Returns a moving average of the foreground's stall, as of the last poll.
+pub fn Meter.foreground_pressure(self, resource: Resource, horizon: Horizon) -> Pressure {
+  claim 0 <= result.total <= result.partial <= 100
+
+  pressure_of(@gauges[Int(resource)].foreground.average(horizon))
 }
 
 pub fn Meter.is_frozen(self, group: GroupId) -> Bool fails Problem {

@@ -9,6 +9,7 @@ pub type Gauge {
   pub readonly machine: Dial = Dial.new(),
   pub readonly lost_by_core: List<Lost>,
   pub readonly groups: List<Dial>,
+  pub readonly foreground: Dial = Dial.new(),
   // The cores that have been added to the sample that's being taken.
   blend: Blend = Blend.new(),
 }
@@ -24,6 +25,10 @@ pub fn Gauge.add_core(edit self, core: Size, lost: Lost, busy: Micros) {
 
 pub fn Gauge.add_group(edit self, group: Size, lost: Lost, interval: Interval) {
   @groups[group].add_sample(lost, interval)
+}
+
+pub fn Gauge.add_foreground(edit self, lost: Lost, interval: Interval) {
+  @foreground.add_sample(lost, interval)
 }
 
 // Call this once every core has been added.

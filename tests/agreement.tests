@@ -84,6 +84,7 @@ fn Pair.poll(edit self, edit rng: random.Rng) {
 
   for resource in Resource.all {
     expect @meter.stall_time(resource) == as_time(@plain.reading(:machine, resource))
+    expect @meter.foreground_stall_time(resource) == as_time(@plain.reading(:foreground, resource))
     for core in @cores {
       expected = as_time(@plain.on_core(core, resource))
       expect @meter.core_stall_time(CoreId(core), resource) == expected
@@ -100,6 +101,8 @@ fn Pair.poll(edit self, edit rng: random.Rng) {
 
 fn Pair.compare_averages(self, resource: Resource, horizon: Horizon) {
   expect_rounded(@meter.pressure(resource, horizon), @plain.average(:machine, resource, horizon))
+  foreground = @plain.average(:foreground, resource, horizon)
+  expect_rounded(@meter.foreground_pressure(resource, horizon), foreground)
   for group in @groups {
     exact = @plain.average(:group(group), resource, horizon)
     expect_rounded(@meter.group_pressure(GroupId(group), resource, horizon), exact)

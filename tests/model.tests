@@ -17,7 +17,7 @@ fn Count.add(edit self, other: Count) {
 pub data Shares { partial: F64 = 0.0, total: F64 = 0.0 }
 
 // Whose stall a reading is of.
-pub type Party = machine | group(Int)
+pub type Party = machine | foreground | group(Int)
 
 // The figures since boot, at one poll.
 data Sample {
@@ -57,6 +57,8 @@ pub fn Model.pass(edit self, micros: Int) {
   @now += micros
   unfrozen = @tasks.values().filter(task => not @is_frozen(task.group))
   for group, tasks in unfrozen.group_by(task => task.group) { @time(:group(group), tasks, micros) }
+  foreground = unfrozen.filter(task => @config.groups[task.group] is :foreground)
+  @time(:foreground, foreground, micros)
   for core, tasks in unfrozen.group_by(task => task.core) {
     if tasks.any(task => task.state is not :sleeping) {
       @busy_since_poll.get_or_insert(core, 0) += micros
