@@ -17,6 +17,7 @@ pub type State = states.State
 pub type Horizon = average.Horizon
 pub type Percent = average.Percent
 pub type Trigger = watch.Trigger
+pub type Subject = ledger.Subject
 pub type Extent = times.Extent
 
 // The kernel numbers its tasks and its cores from 0, and may reuse the number of a task that has
@@ -98,7 +99,7 @@ pub type Meter {
   claim every watched in @watches {
     watched.group_count() == @ledger.standings.size
       and @gauges.get(Int(watched.trigger.resource)) is some(readings)
-      and watched.has_seen(@sampled_at, readings.machine.lost)
+      and watched.has_seen(@sampled_at, readings.lost_by(watched.trigger.watches))
   }
 
   // A second poll at the same time has nothing to add.
@@ -271,7 +272,8 @@ fn Meter.take_sample(edit self) {
   @sample_foreground(interval)
   for edit gauge in @gauges { gauge.finish_sample(interval) }
   for edit watched in @watches {
-    watched.observe(@now, @gauges[Int(watched.trigger.resource)].machine.lost, @ledger)
+    lost = @gauges[Int(watched.trigger.resource)].lost_by(watched.trigger.watches)
+    watched.observe(@now, lost, @ledger)
   }
 
   @sampled_at = @now
@@ -337,12 +339,7 @@ pub fn Meter.set_role(edit self, now: Duration, group: GroupId, role: Role) -> E
 // cores lost since the one before, weighted by how long each was busy.
 pub fn Meter.stall_time(self, resource: Resource) -> StallTime {
   claim 0s <= result.total <= result.partial
-
-  // This is the figure that the resource's triggers go by.
-  claim every watched in @watches {
-    spec lost = if watched.trigger.extent is :partial { result.partial } else { result.total }
-    if watched.trigger.resource == resource { watched.latest_stall() == lost.micros() }
-  }
+  claim @is_watched(:machine, resource, result)
 
   stall_time_of(@gauges[Int(resource)].machine.lost)
 }
@@ -391,6 +388,7 @@ pub fn Meter.group_pressure(self, group: GroupId, resource: Resource, horizon: H
 // all the groups that have that role at each moment, taken as one group.
 pub fn Meter.foreground_stall_time(self, resource: Resource) -> StallTime {
   claim 0s <= result.total <= result.partial
+  claim @is_watched(:foreground, resource, result)
 
   stall_time_of(@gauges[Int(resource)].foreground.lost)
 }
@@ -495,6 +493,16 @@ pub spec fn Meter.has_task(self, task: TaskId, group: GroupId, core: CoreId, sta
 
 pub spec fn Meter.is_stalled(self, core: Int, resource: Resource, extent: Extent) -> Bool {
   @ledger.is_stalled(core, resource, extent)
+}
+
+// Whether this is the figure that the triggers on a subject and a resource go by.
+spec fn Meter.is_watched(self, subject: Subject, resource: Resource, stall: StallTime) -> Bool {
+  every watched in @watches {
+    spec lost = if watched.trigger.extent is :partial { stall.partial } else { stall.total }
+    if watched.trigger.watches == subject and watched.trigger.resource == resource {
+      watched.latest_stall() == lost.micros()
+    }
+  }
 }
 
 // A core's stall as of the last poll.

@@ -3,6 +3,7 @@
 import ./average { Interval }
 import ./blend { Blend }
 import ./dial { Dial }
+import ./ledger { Subject }
 import ./times { Lost, Micros, nothing_lost }
 
 pub type Gauge {
@@ -34,4 +35,11 @@ pub fn Gauge.add_foreground(edit self, lost: Lost, interval: Interval) {
 // Call this once every core has been added.
 pub fn Gauge.finish_sample(edit self, interval: Interval) {
   @machine.add_sample(replace(edit @blend, Blend.new()).mean(), interval)
+}
+
+pub fn Gauge.lost_by(self, subject: Subject) -> Lost {
+  match subject {
+    :machine => @machine.lost
+    :foreground => @foreground.lost
+  }
 }

@@ -5,7 +5,7 @@
 part proofs/ledger
 
 import ./stopwatch { Clocks, Stopwatch, Sample, same_stalls }
-import ./states { Resource, State, state_count }
+import ./states { Resource, State, resource_count, state_count }
 import ./times { Extent, Micros }
 
 // The limits come from the widths of a Task's fields and of the counters.
@@ -21,10 +21,18 @@ pub type Standing = foreground | background | frozen(Int)
 // How many tasks are in each state.
 type Census = [u32; state_count]
 
-// The time that a group's tasks have spent in each state, and holding a core that another task was
-// waiting for. A core's clocks are subtracted when a task comes and added when it goes, so nothing
-// has to visit the group in between.
-data Account { time_in: [i128; state_count] = [0; state_count], in_the_way: i128 = 0 }
+// Whose stall a trigger goes by, and so whose way a group is blamed for being in.
+pub type Subject = machine | foreground
+
+// What a group's tasks have contributed to stalls. A clock is subtracted when a task comes and
+// added when it goes, so nothing has to visit the group in between.
+data Account {
+  // The time in each state, and holding a core that another task was waiting for.
+  time_in: [i128; state_count] = [0; state_count],
+  in_the_way: i128 = 0,
+  // For each resource, the time in the foreground's way while the group was in the background.
+  in_foreground_way: [i128; resource_count] = [0; resource_count],
+}
 
 // These are apart from the tasks so that a method can do half of a change, during which the two
 // don't match.
@@ -33,6 +41,7 @@ data Counters {
   cores: List<Stopwatch>,
   groups: List<Stopwatch>,
   foreground: Stopwatch = Stopwatch.new(),
+  foreground_by_core: List<Stopwatch>,
   accounts: List<Account>,
   // Each core has a row, with an item for each group. These count frozen tasks too, so that they
   // can be put back.
@@ -70,6 +79,7 @@ pub fn Ledger.new(cores: CoreCount, tasks: TaskCount, take standings: List<Stand
   var counters = Counters {
     cores: List.filled(cores, Stopwatch.new()),
     groups: List.filled(standings.size, Stopwatch.new()),
+    foreground_by_core: List.filled(cores, Stopwatch.new()),
     accounts: List.filled(standings.size, Account {}),
     censuses: List.filled(cores * standings.size, [u32(0); state_count]),
   }
@@ -168,13 +178,17 @@ pub fn Ledger.take_sample(edit self, now: Micros, core: Size) -> Sample {
   }
 
   sample = @counters.cores[core].take_sample(now)
+  waits = @counters.foreground_waits(now, core)
+  _ = @counters.foreground_by_core[core].take_sample(now)
 
   // Each task is credited as if it left now, and came back when the new sample was still at 0.
   for group, standing in @standings {
     if standing is :frozen(_) { continue }
     census = @counters.censuses[census_index(core, group, @standings.size)]
+    edit account = @counters.accounts[group]
     for state in State.all {
-      @counters.accounts[group].credit(sample.clocks, state, census[Int(state)])
+      account.credit(sample.clocks, state, census[Int(state)])
+      if standing is :background { account.credit_waits(waits, state, census[Int(state)]) }
     }
   }
 
@@ -185,14 +199,16 @@ pub fn Ledger.take_group_sample(edit self, now: Micros, group: Size) -> Sample {
   @counters.groups[group].take_sample(now)
 }
 
+// Call this only once every core has been sampled, since they need the clocks that it resets.
 pub fn Ledger.take_foreground_sample(edit self, now: Micros) -> Sample {
   @counters.foreground.take_sample(now)
 }
 
 // Returns the microseconds that a group's tasks have contributed since boot. It's only right when
 // every core has just been sampled.
-pub fn Ledger.contribution(self, group: Size, resource: Resource) -> i128 {
+pub fn Ledger.contribution(self, group: Size, subject: Subject, resource: Resource) -> i128 {
   account = @counters.accounts[group]
+  if subject is :foreground { return account.in_foreground_way[Int(resource)] }
 
   // The states show who has the processor, so there's no need to blame those who wait for it.
   if resource is :processor { return account.in_the_way }
@@ -213,12 +229,35 @@ inline fn Counters.count_tasks(edit self, now: Micros, like: Task, tasks: Int, s
   @cores[like.core].add_tasks(now, like.state, tasks)
   @groups[like.group].add_tasks(now, like.state, tasks)
   @accounts[like.group].credit(@cores[like.core].clocks, like.state, -tasks)
-  if standing is :foreground { @foreground.add_tasks(now, like.state, tasks) }
+  if standing is :foreground {
+    @foreground.add_tasks(now, like.state, tasks)
+    @foreground_by_core[like.core].add_tasks(now, like.state, tasks)
+  } else {
+    waits = @foreground_waits(now, like.core)
+    @accounts[like.group].credit_waits(waits, like.state, -tasks)
+  }
+}
+
+// For each resource, how long the foreground has waited in this sample where a core's tasks could
+// be in its way. That's on the same core for the processor, and on any core for the others.
+inline fn Counters.foreground_waits(self, now: Micros, core: Size) -> [Int; resource_count] {
+  [
+    @foreground_by_core[core].waited_by(now, :processor),
+    @foreground.waited_by(now, :memory),
+    @foreground.waited_by(now, :storage),
+  ]
 }
 
 inline fn Account.credit(edit self, clocks: Clocks, state: State, tasks: Int) {
   @time_in[Int(state)] += i128(clocks.elapsed) * tasks
-  @in_the_way += i128(clocks.contended * Int(state.holds_core())) * tasks
+  @in_the_way += i128(clocks.waited[Int(Resource.processor)] * Int(state.holds_core())) * tasks
+}
+
+inline fn Account.credit_waits(edit self, waits: [Int; resource_count], state: State, tasks: Int) {
+  for resource in Resource.all {
+    blamed = waits[Int(resource)] * Int(state.is_blamed_for(resource))
+    @in_foreground_way[Int(resource)] += i128(blamed) * tasks
+  }
 }
 
 // The claims above are written in terms of these definitions, which are never compiled.

@@ -16,7 +16,8 @@ test "each of a group's waiting tasks contributes" {
   ledger.replace_task(4, 1, Task { group: 1, core: 0, state: :storage_wait })
   ledger.replace_task(4, 2, Task { group: 1, core: 0, state: :storage_wait })
   expect ledger.sample_all(10, :storage) == 10
-  expect ledger.contribution(0, :storage) == 10 and ledger.contribution(1, :storage) == 12
+  expect ledger.contribution(0, :machine, :storage) == 10
+    and ledger.contribution(1, :machine, :storage) == 12
 }
 
 test "a running task contributes only while another waits for its core" {
@@ -25,8 +26,9 @@ test "a running task contributes only while another waits for its core" {
   ledger.replace_task(0, 1, Task { group: 1, core: 1, state: :running })
   ledger.replace_task(7, 2, Task { group: 0, core: 0, state: :runnable })
   expect ledger.sample_all(10, :processor) == 3
-  expect ledger.contribution(1, :processor) == 3 and ledger.contribution(1, :storage) == 0
-  expect ledger.contribution(0, :processor) == 0
+  expect ledger.contribution(1, :machine, :processor) == 3
+    and ledger.contribution(1, :machine, :storage) == 0
+  expect ledger.contribution(0, :machine, :processor) == 0
 }
 
 test "a frozen task isn't stalled, and counts again in the state that it has when it thaws" {
@@ -37,7 +39,8 @@ test "a frozen task isn't stalled, and counts again in the state that it has whe
   ledger.replace_task(15, 0, Task { group: 1, core: 0, state: :memory_wait })
   ledger.set_standing(20, 1, :background)
   expect ledger.sample_all(25, :memory) == 5
-  expect ledger.contribution(1, :storage) == 3 and ledger.contribution(1, :memory) == 5
+  expect ledger.contribution(1, :machine, :storage) == 3
+    and ledger.contribution(1, :machine, :memory) == 5
 }
 
 test "contributions are exact with the most cores or groups, for the longest time" {
@@ -57,8 +60,8 @@ test "contributions are exact with the most cores or groups, for the longest tim
 
   for core in 0..cores { _ = ledger.take_sample(now, core) }
   for group, pairs in pairs_in {
-    expect ledger.contribution(group, :memory) == i128(now - 7) * pairs
-    expect ledger.contribution(group, :processor) == i128(now - 7) * pairs
-    expect ledger.contribution(group, :storage) == 0
+    expect ledger.contribution(group, :machine, :memory) == i128(now - 7) * pairs
+    expect ledger.contribution(group, :machine, :processor) == i128(now - 7) * pairs
+    expect ledger.contribution(group, :machine, :storage) == 0
   }
 }

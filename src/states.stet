@@ -31,3 +31,9 @@ pub fn State.waits_for(self, resource: Resource) -> Bool {
 }
 
 pub fn State.holds_core(self) -> Bool { self is :running | :reclaiming }
+
+// Whether a task in this state can be in the way of another that waits for the resource. The states
+// show who has the processor, so there's no need to blame those who wait for it.
+pub fn State.is_blamed_for(self, resource: Resource) -> Bool {
+  if resource is :processor { @holds_core() } else { @waits_for(resource) }
+}

@@ -29,8 +29,8 @@ fn condition_of(present: Int) -> Condition {
 
 fn has_bit(bits: Int, position: Int) -> Bool { ((bits >> position) & 1) == 1 }
 
-// How long the sample has run, and for how much of that some task was waiting for the processor.
-pub data Clocks { elapsed: Int = 0, contended: Int = 0 }
+// How long the sample has run, and for how much of that some task was waiting for each resource.
+pub data Clocks { elapsed: Int = 0, waited: [Int; resource_count] = [0; resource_count] }
 
 // What happened between two samples. The set is busy while any of its tasks works or waits.
 pub data Sample { clocks: Clocks, busy: Micros, lost: [Lost; resource_count] }
@@ -96,7 +96,15 @@ inline fn Stopwatch.advance(edit self, now: Micros) {
   @clocks.elapsed += elapsed
 
   // This multiplies where it could branch, since a scheduler's next state is hard to predict.
-  @clocks.contended += elapsed * Int(has_bit(condition, Int(Resource.processor)))
+  for resource in 0..resource_count {
+    @clocks.waited[resource] += elapsed * Int(has_bit(condition, resource))
+  }
+}
+
+// Returns how long some task has waited for the resource in this sample, up to now.
+pub inline fn Stopwatch.waited_by(self, now: Micros, resource: Resource) -> Int {
+  is_waiting = has_bit(conditions[@present], Int(resource))
+  @clocks.waited[Int(resource)] + (now - @counted_to) * Int(is_waiting)
 }
 
 // Ends the sample and returns it, and begins the next one.

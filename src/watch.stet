@@ -1,18 +1,19 @@
 // Triggers, and what each has to remember to know when to fire and which group to freeze.
 
-import ./ledger { Ledger, Standing }
+import ./ledger { Ledger, Standing, Subject }
 import ./states { Resource }
 import ./times { Extent, Lost, Micros }
 import ./window { Window }
 
-// Fires when the machine's stall within the last window reaches the threshold, and freezes the
-// background group that contributed most to that resource's stall in the same window.
+// Fires when the stall of what it watches reaches the threshold within the last window, and freezes
+// the background group that contributed most to that stall in the same window.
 pub data Trigger {
   resource: Resource,
   extent: Extent,
   threshold: Duration,
   window: Duration,
   freeze_for: Duration,
+  watches: Subject = :machine,
 } where 0s < threshold <= window and freeze_for > 0s
 
 pub type Watch {
@@ -33,11 +34,12 @@ pub fn Watch.new(trigger: Trigger, groups: Size) -> Watch {
   }
 }
 
-// Takes in a new sample. lost is what the machine has lost to the trigger's resource since boot.
+// Takes in a new sample. lost is what the trigger's subject has lost to its resource since boot.
 pub fn Watch.observe(edit self, now: Micros, lost: Lost, ledger: Ledger) {
   claim @has_seen(now, lost) and @follows(old self)
   claim every group in 0..@group_count() {
-    @contributions.latest().value(group) == ledger.contribution(group, @trigger.resource)
+    @contributions.latest().value(group)
+      == ledger.contribution(group, @trigger.watches, @trigger.resource)
   }
 
   stall = match @trigger.extent {
@@ -45,9 +47,9 @@ pub fn Watch.observe(edit self, now: Micros, lost: Lost, ledger: Ledger) {
     :total => lost.total
   }
 
-  resource = @trigger.resource
+  (subject, resource) = (@trigger.watches, @trigger.resource)
   @stall.slide(now, _ => stall)
-  @contributions.slide(now, group => ledger.contribution(group, resource))
+  @contributions.slide(now, group => ledger.contribution(group, subject, resource))
 }
 
 // Fires if the trigger is due, and then returns the stall within its window.
@@ -105,7 +107,7 @@ pub spec fn Watch.is_new(self) -> Bool {
   @fired_at is none and @stall.is_new() and @contributions.is_new()
 }
 
-// Whether both windows end at the given time, with the machine's stall as it was then.
+// Whether both windows end at the given time, with the subject's stall as it was then.
 pub spec fn Watch.has_seen(self, time: Int, lost: Lost) -> Bool {
   @stall.latest().at == time
     and @contributions.latest().at == time

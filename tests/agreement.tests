@@ -131,6 +131,7 @@ fn any_trigger(edit rng: random.Rng, longest_window: Int) -> Trigger {
     threshold: (1 + rng.below(window)) * 1us,
     window: window * 1us,
     freeze_for: (1 + rng.below(longest_window * 5 / 4)) * 1us,
+    watches: if rng.below(2) == 0 { :machine } else { :foreground },
   }
 }
 

@@ -1,7 +1,7 @@
 // A plain version of the meter, which looks at every task whenever time passes, and remembers every
 // poll. It calls none of the package's code.
 
-import stall { Config, Event, Firing, GroupId, Horizon, Resource, Role, State, Trigger }
+import stall { Config, Event, Firing, GroupId, Horizon, Resource, Role, State, Subject, Trigger }
 
 pub data Task { group: Int, core: Int, state: State }
 
@@ -23,7 +23,7 @@ pub type Party = machine | foreground | group(Int)
 data Sample {
   at: Int,
   stalls: Map<(Party, Resource), Count>,
-  contributions: Map<(Int, Resource), Int>,
+  contributions: Map<(Int, Subject, Resource), Int>,
 }
 
 pub type Model {
@@ -39,7 +39,7 @@ pub type Model {
   since_poll: Map<(Int, Resource), Count> = Map(),
   // The machine's are up to the last poll, and the others up to now.
   stalls: Map<(Party, Resource), Count> = Map(),
-  contributions: Map<(Int, Resource), Int> = Map(),
+  contributions: Map<(Int, Subject, Resource), Int> = Map(),
   averages: Map<(Party, Resource, Horizon), Shares> = Map(),
 }
 
@@ -53,12 +53,27 @@ fn is_waiting(state: State, resource: Resource) -> Bool {
   }
 }
 
+fn is_in_the_way(task: Task, waiter: Task, resource: Resource) -> Bool {
+  is_waiting(waiter.state, resource) and match resource {
+    :processor => task.core == waiter.core and task.state is :running | :reclaiming
+    :memory | :storage => is_waiting(task.state, resource)
+  }
+}
+
 pub fn Model.pass(edit self, micros: Int) {
   @now += micros
   unfrozen = @tasks.values().filter(task => not @is_frozen(task.group))
   for group, tasks in unfrozen.group_by(task => task.group) { @time(:group(group), tasks, micros) }
   foreground = unfrozen.filter(task => @config.groups[task.group] is :foreground)
   @time(:foreground, foreground, micros)
+  for task in unfrozen.filter(task => @config.groups[task.group] is :background) {
+    for resource in Resource.all {
+      if foreground.any(waiter => is_in_the_way(task, waiter, resource)) {
+        @contributions.get_or_insert((task.group, Subject.foreground, resource), 0) += micros
+      }
+    }
+  }
+
   for core, tasks in unfrozen.group_by(task => task.core) {
     if tasks.any(task => task.state is not :sleeping) {
       @busy_since_poll.get_or_insert(core, 0) += micros
@@ -76,7 +91,7 @@ pub fn Model.pass(edit self, micros: Int) {
         }
 
         if contributes {
-          @contributions.get_or_insert((task.group, resource), 0) += micros
+          @contributions.get_or_insert((task.group, Subject.machine, resource), 0) += micros
         }
       }
     }
@@ -175,11 +190,9 @@ fn Model.within(self, window: Duration, value: fn(Sample) -> Int) -> Int {
 fn Model.culprit(self, trigger: Trigger, stalled: Duration) -> Int? {
   var suspects = List<(Int, Int)>()
   for group, role in @config.groups {
-    if not @contributions.has((group, trigger.resource)) { continue }
-    amount = @within(trigger.window, sample => {
-      sample.contributions.get((group, trigger.resource)) else 0
-    })
-
+    key = (group, trigger.watches, trigger.resource)
+    if not @contributions.has(key) { continue }
+    amount = @within(trigger.window, sample => sample.contributions.get(key) else 0)
     if role is :background and not @is_frozen(group) { suspects.push((group, amount)) }
   }
 
@@ -199,8 +212,9 @@ pub fn Model.poll(edit self) -> List<Event> {
   }
 
   for index, trigger in copy @config.triggers {
+    party: Party = if trigger.watches is :machine { :machine } else { :foreground }
     stalled = 1us * @within(trigger.window, sample => {
-      count = sample.stalls.get((Party.machine, trigger.resource)) else Count {}
+      count = sample.stalls.get((party, trigger.resource)) else Count {}
       if trigger.extent is :partial { count.partial } else { count.total }
     })
 
