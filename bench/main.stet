@@ -5,6 +5,7 @@ import stall { Config, CoreId, GroupId, Meter, Resource, Role, State, TaskId, Tr
 
 const change_count = 20_000_000
 const poll_count = 100_000
+const switch_count = 1_000_000
 const cores = 4
 const groups = 32
 
@@ -47,12 +48,19 @@ fn time_calls(tasks: Int) {
     while meter.poll(now) is not none { events += 1 }
   }
 
+  polled = Clock.monotonic()
+  for n in 0..switch_count {
+    now += 3us
+    _ = meter.set_role(now, 0, Role.all[n % 2])
+  }
+
   end = Clock.monotonic()
   change_ns = F64((middle - start).micros()) * 1000.0 / F64(change_count)
-  poll_us = F64((end - middle).micros()) / F64(poll_count)
+  poll_us = F64((polled - middle).micros()) / F64(poll_count)
+  role_us = F64((end - polled).micros()) / F64(switch_count)
   Console.print(
     "{tasks.with_commas().pad_start(10)} tasks: {change_ns.to_fixed(1)} ns a change, "
-      + "{poll_us.to_fixed(1)} us a poll, {events} events"
+      + "{poll_us.to_fixed(1)} us a poll, {role_us.to_fixed(2)} us a change of role, {events} events"
   )
 }
 

@@ -65,3 +65,34 @@ test "contributions are exact with the most cores or groups, for the longest tim
     expect ledger.contribution(group, :machine, :storage) == 0
   }
 }
+
+test "time in the foreground's way is exact with the most cores or groups, for the longest time" {
+  (cores, groups) = each((1, 2), (1 << 16, 2), (1, max_groups), (100, 100))
+  now = each(1_000_000, times.max_micros)
+  rivals = 3 << 16
+  var ledger = Ledger.new(cores, rivals + cores, List.filled(groups, Standing.background))
+
+  // Group 0 waits for every core and for memory, but only counts once it's foreground.
+  var rivals_in = List.filled(groups, 0)
+  for core in 0..cores {
+    ledger.replace_task(3, rivals + core, Task {
+      group: 0,
+      core: u16(core),
+      state: :reclaim_preempted,
+    })
+  }
+
+  for rival in 0..rivals {
+    (core, group) = (u16(rival % cores), u16(1 + rival / cores % (groups - 1)))
+    ledger.replace_task(3, rival, Task { group, core, state: :reclaiming })
+    rivals_in[group] += 1
+  }
+
+  ledger.set_standing(7, 0, :foreground)
+  for core in 0..cores { _ = ledger.take_sample(now, core) }
+  for group, count in rivals_in {
+    expect ledger.contribution(group, :foreground, :memory) == i128(now - 7) * count
+    expect ledger.contribution(group, :foreground, :processor) == i128(now - 7) * count
+    expect ledger.contribution(group, :foreground, :storage) == 0
+  }
+}

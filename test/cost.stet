@@ -2,7 +2,7 @@
 // doesn't depend on the cores, groups or triggers either. It compares machines with each other, and
 // not with a fixed time, so it means the same on a slow computer.
 
-import stall { Config, CoreId, GroupId, Meter, Role, State, TaskId, Trigger }
+import stall { Config, CoreId, GroupId, Meter, Role, State, Subject, TaskId, Trigger }
 
 // Equal work measures within a few percent. Looking through a thousand tasks is far past this.
 const most_ratio = 2.0
@@ -13,7 +13,7 @@ const turns = 60
 // Every machine has this many tasks that change, so that they all stay in the cache.
 const busy_tasks = 8
 
-data Machine { tasks: Int = busy_tasks, cores: Int = 4, groups: Int = 4, triggers: Int = 1 }
+data Machine { tasks: Int = busy_tasks, cores: Int = 4, groups: Int = 4, triggers: Int = 2 }
 
 type Work = changes | polls
 
@@ -31,8 +31,15 @@ fn Run.new(machine: Machine) -> Run {
   config = Config {
     cores: machine.cores,
     tasks: machine.tasks,
-    groups: List.filled(machine.groups, Role.background),
-    triggers: List.filled(machine.triggers, trigger),
+    groups: List.filled_by(machine.groups, n => if n % 4 == 0 {
+      Role.foreground
+    } else {
+      :background
+    }),
+    triggers: List.filled_by(machine.triggers, n => Trigger {
+      ..trigger,
+      watches: Subject.all[n % 2],
+    }),
   }
 
   // The tasks that don't change are awake too, and share cores and groups with those that do.
@@ -69,12 +76,12 @@ fn Run.change_tasks(edit self) {
   }
 }
 
-// Each round thaws a group and freezes one.
+// Each round thaws groups and freezes them, and changes a role twice.
 fn Run.freeze_and_thaw(edit self) {
   for _ in 0..100 {
     @now += 1ms
     while @meter.poll(@now) is not none {}
-    _ = @meter.set_role(@now, 3, :background)
+    for role in Role.all { _ = @meter.set_role(@now, 3, role) }
   }
 }
 

@@ -1,6 +1,8 @@
 // Triggers that watch the foreground.
 
-import stall { CoreId, Firing, GroupId, Pressure, Resource, TaskId, Trigger }
+import stall {
+  Config, CoreId, Firing, GroupId, Meter, Pressure, Resource, Role, State, TaskId, Trigger,
+}
 import ./classroom {
   events_at_threshold, fired_at_threshold, laptop, lesson, poll_quietly, stalled, trigger_on,
 }
@@ -92,4 +94,58 @@ test "a trigger on total stall blames waits beside the foreground's partial stal
   meter.record(400ms, 2, 1, 1, :sleeping)
   poll_quietly(edit meter, 500ms, 600ms)
   expect poll_all(edit meter, 700ms) == [fired_at_threshold(0, 1)]
+}
+
+test "an update that waits alone is never frozen, whether or not there's a foreground" {
+  var meter = laptop([on_foreground(:storage)])
+  expect meter.set_role(0ms, lesson, each(Role.all)) is none
+  meter.record(0ms, 0, lesson, 0, :running)
+  meter.record(0ms, 1, 1, 1, :storage_wait)
+  poll_quietly(edit meter, 100ms, 10s)
+}
+
+test "a visit to the foreground doesn't clear a group of what it did before" {
+  var meter = laptop([on_foreground(:storage)])
+  meter.record(0ms, 0, lesson, 0, :storage_wait)
+  meter.record(0ms, 1, 1, 1, :storage_wait)
+  expect meter.set_role(30ms, 1, :foreground) is none
+  meter.record(40ms, 1, 1, 1, :sleeping)
+  expect meter.set_role(50ms, 1, :background) is none
+  expect events_at_threshold(edit meter) == [fired_at_threshold(0, 1)]
+}
+
+type Id = Int where 0 <= it < 4
+data Task { group: Id, core: Id, state: State }
+
+test "a freeze always takes a rival away from a waiting foreground task" (
+  tasks: List<Task>,
+  roles: [Role; 4],
+  resource: Resource,
+) {
+  triggers: List<Trigger> = [on_foreground(resource)]
+  var meter = Meter(Config { cores: 4, tasks: tasks.size, groups: copy roles[..], triggers })
+  for id, task in tasks {
+    meter.record(0s, TaskId(id), GroupId(task.group), CoreId(task.core), task.state)
+  }
+
+  victims =
+    tasks.filter(task => roles[task.group] is :foreground and task.state.waits_for(resource))
+  rivals = tasks.filter(task => {
+    roles[task.group] is :background and victims.any(victim => {
+      if resource is not :processor { return task.state.waits_for(resource) }
+      task.core == victim.core and task.state is :running | :reclaiming
+    })
+  })
+
+  some(:fired(firing)) = meter.poll(1s) else {
+    expect victims.is_empty()
+    return
+  }
+
+  expect not victims.is_empty()
+  expect if firing.frozen is some(frozen) {
+    rivals.any(rival => GroupId(rival.group) == frozen)
+  } else {
+    rivals.is_empty()
+  }
 }

@@ -2,12 +2,13 @@
 // meter chooses to forget.
 
 import random
-import stall { Config, Event, GroupId, Meter, Role, State, TaskId, Trigger }
+import stall { Config, Event, GroupId, Meter, Role, State, Subject, TaskId, Trigger }
 import ./events { poll_all }
 
 const roles: List<Role> = [:foreground, :background, :background]
 
-// The microseconds since boot, and for how many of them anything, and each group, has waited.
+// The microseconds since boot, for how many of them what the trigger watches has waited, and for
+// how many of those each group has.
 data Totals { at: Int = 0, stalled: Int = 0, waited: [Int; 3] = [0; 3] }
 
 // It has one core, and each group has one task, which sleeps or waits for storage.
@@ -19,7 +20,7 @@ type Kernel {
   polls: List<Totals> = [Totals {}],
 }
 
-fn Kernel.new(edit rng: random.Rng) -> Kernel {
+fn Kernel.new(edit rng: random.Rng, watches: Subject) -> Kernel {
   window = (1 + rng.below(10.pow(2 + rng.below(7)))) * 1us
   trigger = Trigger {
     resource: :storage,
@@ -27,6 +28,7 @@ fn Kernel.new(edit rng: random.Rng) -> Kernel {
     threshold: max(window / (1 << rng.below(12)), 1us),
     window,
     freeze_for: max(window * rng.below(3) / 2, 1us),
+    watches,
   }
 
   Kernel {
@@ -40,7 +42,13 @@ fn Kernel.window(self) -> Int { @trigger.window.micros() }
 fn Kernel.pass(edit self, micros: Int) {
   waiting = [0, 1, 2].filter(group => @is_waiting[group] and not @meter.is_frozen(GroupId(group)))
   @totals.at += micros
-  if not waiting.is_empty() { @totals.stalled += micros }
+  is_stalled = match @trigger.watches {
+    :machine => not waiting.is_empty()
+    :foreground => waiting.has(0)
+  }
+
+  if not is_stalled { return }
+  @totals.stalled += micros
   for group in waiting { @totals.waited[group] += micros }
 }
 
@@ -87,7 +95,7 @@ fn Kernel.waited(self, micros: Int, group: Int) -> Int {
 }
 
 test "nothing fires or is frozen for what polls showed to be over before the window" (seed: Int) {
-  var rng = random.new(seed), kernel = Kernel(edit rng)
+  var rng = random.new(seed), kernel = Kernel(edit rng, each(Subject.all))
   kernel.play(edit rng, (seen, events) => {
     before = seen.polls[seen.poll_by(seen.totals.at - seen.window())]
     for event in events {
@@ -101,7 +109,7 @@ test "nothing fires or is frozen for what polls showed to be over before the win
 }
 
 test "whatever the pace of polls, a window is at most a 32nd too long or too short" (seed: Int) {
-  var rng = random.new(seed), kernel = Kernel(edit rng), rests_until = 0
+  var rng = random.new(seed), kernel = Kernel(edit rng, each(Subject.all)), rests_until = 0
   (shortest, longest) =
     (kernel.window() - kernel.window() / 32, kernel.window() + kernel.window() / 32)
   kernel.play(edit rng, (seen, events) => {
