@@ -1,5 +1,6 @@
 // Laws about whole histories of calls. This file is only here for its proofs.
 
+import ./src/ledger { Party }
 import ./stall {
   Config, CoreId, Event, GroupId, Meter, Problem, Resource, Role, StallTime, State, TaskId,
 }
@@ -73,29 +74,35 @@ pub fn is_told_to_freeze(edit meter: Meter, lesson: GroupId, calls: [(Duration, 
 
 // What a kernel knows from its own calls and the events that it was given, without asking the
 // meter.
-data Kernel { tasks: List<Task>, is_stopped: List<Bool> }
+data Kernel { tasks: List<Task>, roles: List<Role>, is_stopped: List<Bool> }
 data Task { group: GroupId = 0, core: CoreId = 0, state: State = :sleeping }
 
 fn Kernel.new(config: Config) -> Kernel {
   Kernel {
     tasks: List.filled(config.tasks, Task {}),
+    roles: config.groups,
     is_stopped: List.filled(config.groups.size, false),
   }
 }
 
-fn Kernel.is_on(self, task: Task, core: CoreId) -> Bool {
-  task.core == core and @is_stopped.get(Int(task.group)) != true
+fn Kernel.is_in(self, task: Task, party: Party) -> Bool {
+  @is_stopped.get(Int(task.group)) != true and match party {
+    :core(core) => Int(task.core) == core
+    :group(group) => Int(task.group) == group
+    :foreground => @roles.get(Int(task.group)) is some(:foreground)
+  }
 }
 
-fn Kernel.has_waiter(self, core: CoreId, resource: Resource) -> Bool {
-  @tasks.any(task => @is_on(task, core) and task.state.waits_for(resource))
+fn Kernel.has_waiter(self, party: Party, resource: Resource) -> Bool {
+  @tasks.any(task => @is_in(task, party) and task.state.waits_for(resource))
 }
 
-fn Kernel.has_worker(self, core: CoreId) -> Bool {
-  @tasks.any(task => @is_on(task, core) and task.state is :running)
+fn Kernel.has_worker(self, party: Party) -> Bool {
+  @tasks.any(task => @is_in(task, party) and task.state is :running)
 }
 
 fn Kernel.note(edit self, call: Call, event: Event?) {
+  if call is :set_role(group, role) { @roles[Int(group)] = role }
   if call is :record(task, group, core, state) { @tasks[Int(task)] = Task { group, core, state } }
   if event is some(:thawed(group)) { @is_stopped[Int(group)] = false }
   if event is some(:fired(firing)) and firing.frozen is some(group) {
@@ -106,9 +113,13 @@ fn Kernel.note(edit self, call: Call, event: Event?) {
 spec fn agree(kernel: Kernel, meter: Meter, config: Config) -> Bool {
   meter.has_sizes_of(config)
     and kernel.tasks.size == config.tasks
+    and kernel.roles.size == config.groups.size
     and kernel.is_stopped.size == config.groups.size
     and (every id, task in kernel.tasks {
       meter.has_task(TaskId(id), task.group, task.core, task.state)
+    })
+    and (every id, role in kernel.roles {
+      (role is :foreground) == meter.is_foreground(GroupId(id))
     })
     and every id, is_stopped in kernel.is_stopped {
       is_stopped == (meter.thaw_time(GroupId(id)) is not none)
@@ -119,44 +130,51 @@ proof fn see_the_same_stall(
   kernel: Kernel,
   meter: Meter,
   config: Config,
-  core: CoreId,
+  party: Party,
   resource: Resource,
 ) {
   require agree(kernel, meter, config)
-  claim meter.is_stalled(Int(core), resource, :partial) == kernel.has_waiter(core, resource)
-  claim meter.is_stalled(Int(core), resource, :total)
-    == (kernel.has_waiter(core, resource) and not kernel.has_worker(core))
+  claim meter.is_party_stalled(party, resource, :partial) == kernel.has_waiter(party, resource)
+  claim meter.is_party_stalled(party, resource, :total)
+    == (kernel.has_waiter(party, resource) and not kernel.has_worker(party))
 }
 
-// After each poll, a core's reading is what a stopwatch shows that has run since boot whenever some
-// task there was waiting, other than those that the kernel had been told to stop.
+// After each poll, the reading of a core, a group or the foreground is what a stopwatch shows that
+// has run since boot whenever one of its tasks was waiting, other than those that the kernel had
+// been told to stop.
 pub fn matches_a_stopwatch(
   config: Config,
-  core: CoreId,
+  party: Party,
   resource: Resource,
   calls: [(Duration, Call)],
 ) -> Bool {
-  require 0 <= Int(core) < config.cores
+  require if party is :core(core) { 0 <= core < config.cores }
+  require if party is :group(group) { 0 <= group < config.groups.size }
   claim succeeds and result
 
   var meter = Meter(config), kernel = Kernel(config), clock = 0, partial = 0, total = 0
   for (now, call) in calls {
     invariant agree(kernel, meter, config) and meter.clock() == clock
-    invariant meter.stall_so_far(Int(core), resource, :partial) == partial
-    invariant meter.stall_so_far(Int(core), resource, :total) == total
+    invariant meter.party_stall(party, resource, :partial) == partial
+    invariant meter.party_stall(party, resource, :total) == total
 
-    proof see_the_same_stall(kernel, meter, config, core, resource)
+    proof see_the_same_stall(kernel, meter, config, party, resource)
     event = make(edit meter, now, call) catch _ { continue }
     elapsed = max(now.micros() - clock, 0)
-    if kernel.has_waiter(core, resource) {
+    if kernel.has_waiter(party, resource) {
       partial += elapsed
-      if not kernel.has_worker(core) { total += elapsed }
+      if not kernel.has_worker(party) { total += elapsed }
     }
 
     clock += elapsed
     kernel.note(call, event)
     if call is not :poll { continue }
-    reading = meter.core_stall_time(core, resource)
+    reading = match party {
+      :core(core) => meter.core_stall_time(CoreId(core), resource)
+      :group(group) => meter.group_stall_time(GroupId(group), resource)
+      :foreground => meter.foreground_stall_time(resource)
+    }
+
     if reading.partial.micros() != partial or reading.total.micros() != total { return false }
   }
 

@@ -5,8 +5,9 @@ pub module
 
 import ./src/average { Average, Interval }
 import ./src/gauge { Gauge }
-import ./src/ledger { Ledger, Standing, Task }
+import ./src/ledger { Ledger, Party, Standing, Task }
 import ./src/states
+import ./src/stopwatch
 import ./src/times { Lost, Micros }
 import ./src/watch { Watch }
 
@@ -84,8 +85,9 @@ pub type Meter {
   // Time never goes back.
   claim every pub method { @now >= old @now }
 
-  // On every core, each call adds the time since the last one to a stall just if the tasks were
-  // stalled then. So a wait is counted once however many overlap it, and a frozen task's isn't.
+  // For every core, every group and the foreground, each call adds the time since the last one to a
+  // stall just if the tasks were stalled then. So a wait is counted once however many overlap it,
+  // and a frozen task's isn't.
   claim every pub method { counts_stalls(old self, self) }
 
   // Only poll changes the readings, and only record changes the tasks.
@@ -93,7 +95,9 @@ pub type Meter {
   claim every pub method except [record] { @ledger.tasks == old @ledger.tasks }
 
   claim @gauges.size == states.resource_count
-  claim every each in @gauges { each.lost_by_core.size == @ledger.core_count() }
+  claim every each in @gauges {
+    each.lost_by_core.size == @ledger.core_count() and each.groups.size == @ledger.group_count()
+  }
 
   // Each trigger has seen the last poll.
   claim every watched in @watches {
@@ -105,7 +109,7 @@ pub type Meter {
   // A second poll at the same time has nothing to add.
   claim @sampled_at <= @now
   claim if @sampled_at == @now {
-    every core in 0..@ledger.core_count() { @ledger.is_clear_at(@now, core) }
+    every party: Party { @ledger.is_clear_at(@now, party) }
   }
 
   // Only set_role takes a group out of the foreground, and no group there is frozen.
@@ -127,8 +131,10 @@ pub fn Meter.new(config: Config) -> Meter {
   claim result.watches.map(watched => watched.trigger) == config.triggers
   claim every watched in result.watches { watched.is_new() }
   claim result.now == 0 and result.sampled_at == 0 and result.ledger.core_count() == config.cores
-  claim every each in result.gauges {
-    every lost in each.lost_by_core { lost.partial == 0 and lost.total == 0 }
+  claim every party: Party {
+    every resource: Resource {
+      every extent: Extent { result.party_stall(party, resource, extent) == 0 }
+    }
   }
 
   claim result.ledger.tasks.size == config.tasks
@@ -168,8 +174,10 @@ pub fn Meter.record(
       and @ledger.standings == old @ledger.standings
   }
 
-  // It updates the counters that the task leaves and the ones that it joins, and no more.
+  // It updates the counters that the task leaves and the ones that it joins, and no more. Each
+  // time, that's a stopwatch for the core, one for the group, and two for the foreground.
   claim ledger.Counters.count_tasks.calls.size <= 2
+  claim stopwatch.Stopwatch.add_tasks.calls.size <= 8
 
   if not 0 <= Int(task) < @ledger.task_count() { fail Problem.unknown_task(task) }
   @check_group(group)
@@ -260,17 +268,27 @@ fn Meter.take_sample(edit self) {
   }
 
   for core in 0..@ledger.core_count() {
-    // Sampling only moves stall from a core's counters to its readings.
     invariant same_stalls(old self, self)
-      and every done in 0..core { @ledger.is_clear_at(@now, done) }
+      and every done in 0..core { @ledger.is_clear_at(@now, :core(done)) }
 
     @sample_core(core)
   }
 
   interval = Interval.new(@now - @sampled_at)
-  for group in 0..@ledger.group_count() { @sample_group(group, interval) }
-  @sample_foreground(interval)
-  for edit gauge in @gauges { gauge.finish_sample(interval) }
+  for group in 0..@ledger.group_count() {
+    invariant same_stalls(old self, self)
+      and (every core: Int { @ledger.is_clear_at(@now, :core(core)) })
+      and every done in 0..group { @ledger.is_clear_at(@now, :group(done)) }
+
+    @sample_group(group, interval)
+  }
+
+  foreground = @ledger.take_foreground_sample(@now)
+  for resource in Resource.all {
+    @gauges[Int(resource)].finish_sample(foreground.lost_to(resource), interval)
+  }
+
+  prove same_stalls(old self, self)
   for edit watched in @watches {
     lost = @gauges[Int(watched.trigger.resource)].lost_by(watched.trigger.watches)
     watched.observe(@now, lost, @ledger)
@@ -280,10 +298,7 @@ fn Meter.take_sample(edit self) {
 }
 
 fn Meter.sample_core(edit self, core: Size) {
-  claim same_stalls(old self, self) and @ledger.is_clear_at(@now, core)
-  claim every other in 0..@ledger.core_count() {
-    if (old @ledger).is_clear_at(@now, other) { @ledger.is_clear_at(@now, other) }
-  }
+  claim samples(old self, self, :core(core))
 
   sample = @ledger.take_sample(@now, core)
   for resource in Resource.all {
@@ -292,16 +307,11 @@ fn Meter.sample_core(edit self, core: Size) {
 }
 
 fn Meter.sample_group(edit self, group: Size, interval: Interval) {
+  claim samples(old self, self, :group(group))
+
   sample = @ledger.take_group_sample(@now, group)
   for resource in Resource.all {
     @gauges[Int(resource)].add_group(group, sample.lost_to(resource), interval)
-  }
-}
-
-fn Meter.sample_foreground(edit self, interval: Interval) {
-  sample = @ledger.take_foreground_sample(@now)
-  for resource in Resource.all {
-    @gauges[Int(resource)].add_foreground(sample.lost_to(resource), interval)
   }
 }
 
@@ -348,10 +358,7 @@ pub fn Meter.stall_time(self, resource: Resource) -> StallTime {
 pub fn Meter.core_stall_time(self, core: CoreId, resource: Resource) -> StallTime fails Problem {
   claim succeeds == (0 <= Int(core) < @ledger.core_count())
   claim if succeeds { 0s <= result.total <= result.partial }
-  claim if succeeds {
-    result.partial.micros() == @reading(Int(core), resource, :partial)
-      and result.total.micros() == @reading(Int(core), resource, :total)
-  }
+  claim if succeeds { @is_reading(:core(Int(core)), resource, result) }
 
   @check_core(core)
   stall_time_of(@gauges[Int(resource)].lost_by_core[Int(core)])
@@ -369,6 +376,7 @@ pub fn Meter.pressure(self, resource: Resource, horizon: Horizon) -> Pressure {
 pub fn Meter.group_stall_time(self, group: GroupId, resource: Resource) -> StallTime fails Problem {
   claim succeeds == (0 <= Int(group) < @ledger.group_count())
   claim if succeeds { 0s <= result.total <= result.partial }
+  claim if succeeds { @is_reading(:group(Int(group)), resource, result) }
 
   @check_group(group)
   stall_time_of(@gauges[Int(resource)].groups[Int(group)].lost)
@@ -388,7 +396,7 @@ pub fn Meter.group_pressure(self, group: GroupId, resource: Resource, horizon: H
 // all the groups that have that role at each moment, taken as one group.
 pub fn Meter.foreground_stall_time(self, resource: Resource) -> StallTime {
   claim 0s <= result.total <= result.partial
-  claim @is_watched(:foreground, resource, result)
+  claim @is_reading(:foreground, resource, result) and @is_watched(:foreground, resource, result)
 
   stall_time_of(@gauges[Int(resource)].foreground.lost)
 }
@@ -492,7 +500,21 @@ pub spec fn Meter.has_task(self, task: TaskId, group: GroupId, core: CoreId, sta
 }
 
 pub spec fn Meter.is_stalled(self, core: Int, resource: Resource, extent: Extent) -> Bool {
-  @ledger.is_stalled(core, resource, extent)
+  @is_party_stalled(:core(core), resource, extent)
+}
+
+// A core's stall up to the latest call, which is what a poll at that time makes the reading.
+pub spec fn Meter.stall_so_far(self, core: Int, resource: Resource, extent: Extent) -> Int {
+  @party_stall(:core(core), resource, extent)
+}
+
+internal spec fn Meter.is_party_stalled(
+  self,
+  party: Party,
+  resource: Resource,
+  extent: Extent,
+) -> Bool {
+  @ledger.is_stalled(party, resource, extent)
 }
 
 // Whether this is the figure that the triggers on a subject and a resource go by.
@@ -505,39 +527,52 @@ spec fn Meter.is_watched(self, subject: Subject, resource: Resource, stall: Stal
   }
 }
 
-// A core's stall as of the last poll.
-spec fn Meter.reading(self, core: Int, resource: Resource, extent: Extent) -> Int {
+// A party's stall as of the last poll.
+spec fn Meter.reading(self, party: Party, resource: Resource, extent: Extent) -> Int {
   readings = @gauges.get(Int(resource)) else return 0
-  lost = readings.lost_by_core.get(core) else return 0
-  lost.micros(extent)
+  readings.reading(party, extent)
 }
 
-// A core's stall up to the latest call, which is what a poll at that time makes the reading.
-pub spec fn Meter.stall_so_far(self, core: Int, resource: Resource, extent: Extent) -> Int {
-  @reading(core, resource, extent) + @ledger.stall_by(@now, core, resource, extent)
+spec fn Meter.is_reading(self, party: Party, resource: Resource, stall: StallTime) -> Bool {
+  stall.partial.micros() == @reading(party, resource, :partial)
+    and stall.total.micros() == @reading(party, resource, :total)
+}
+
+// A party's stall up to the latest call.
+internal spec fn Meter.party_stall(self, party: Party, resource: Resource, extent: Extent) -> Int {
+  @reading(party, resource, extent) + @ledger.stall_by(@now, party, resource, extent)
 }
 
 spec fn counts_stalls(before: Meter, after: Meter) -> Bool {
-  after.ledger.core_count() == before.ledger.core_count()
-    and every core in 0..before.ledger.core_count() {
-      every resource: Resource {
-        every extent: Extent {
-          after.stall_so_far(core, resource, extent) - before.stall_so_far(core, resource, extent)
-            == if before.is_stalled(core, resource, extent) { after.now - before.now } else { 0 }
-        }
+  after.ledger.core_count() == before.ledger.core_count() and every party: Party {
+    every resource: Resource {
+      every extent: Extent {
+        after.party_stall(party, resource, extent) - before.party_stall(party, resource, extent)
+          == if before.is_party_stalled(party, resource, extent) {
+            after.now - before.now
+          } else {
+            0
+          }
       }
     }
+  }
 }
 
 spec fn same_stalls(before: Meter, after: Meter) -> Bool {
-  after.ledger.core_count() == before.ledger.core_count()
-    and every core in 0..before.ledger.core_count() {
-      every resource: Resource {
-        every extent: Extent {
-          after.stall_so_far(core, resource, extent) == before.stall_so_far(core, resource, extent)
-        }
+  after.ledger.core_count() == before.ledger.core_count() and every party: Party {
+    every resource: Resource {
+      every extent: Extent {
+        after.party_stall(party, resource, extent) == before.party_stall(party, resource, extent)
       }
     }
+  }
+}
+
+// Sampling only moves stall from a party's stopwatch to its readings.
+spec fn samples(before: Meter, after: Meter, party: Party) -> Bool {
+  same_stalls(before, after) and after.ledger.is_clear_at(after.now, party) and every other: Party {
+    if before.ledger.is_clear_at(after.now, other) { after.ledger.is_clear_at(after.now, other) }
+  }
 }
 
 spec fn is_due(standing: Standing, now: Int) -> Bool { standing is :frozen(until) and until <= now }

@@ -3,8 +3,8 @@
 import ./average { Interval }
 import ./blend { Blend }
 import ./dial { Dial }
-import ./ledger { Subject }
-import ./times { Lost, Micros, nothing_lost }
+import ./ledger { Party, Subject }
+import ./times { Extent, Lost, Micros, nothing_lost }
 
 pub type Gauge {
   pub readonly machine: Dial = Dial.new(),
@@ -20,20 +20,23 @@ pub fn Gauge.new(cores: Size, groups: Size) -> Gauge {
 }
 
 pub fn Gauge.add_core(edit self, core: Size, lost: Lost, busy: Micros) {
+  claim adds(old self, self, :core(core), lost)
+
   @lost_by_core[core] = @lost_by_core[core].plus(lost)
   @blend.add_core(lost, busy)
 }
 
 pub fn Gauge.add_group(edit self, group: Size, lost: Lost, interval: Interval) {
+  claim adds(old self, self, :group(group), lost)
+
   @groups[group].add_sample(lost, interval)
 }
 
-pub fn Gauge.add_foreground(edit self, lost: Lost, interval: Interval) {
-  @foreground.add_sample(lost, interval)
-}
+// Call this once every core has been added, with what the foreground lost in the sample.
+pub fn Gauge.finish_sample(edit self, foreground: Lost, interval: Interval) {
+  claim adds(old self, self, :foreground, foreground)
 
-// Call this once every core has been added.
-pub fn Gauge.finish_sample(edit self, interval: Interval) {
+  @foreground.add_sample(foreground, interval)
   @machine.add_sample(replace(edit @blend, Blend.new()).mean(), interval)
 }
 
@@ -41,5 +44,25 @@ pub fn Gauge.lost_by(self, subject: Subject) -> Lost {
   match subject {
     :machine => @machine.lost
     :foreground => @foreground.lost
+  }
+}
+
+// The claims above are written in terms of these definitions, which are never compiled.
+
+pub spec fn Gauge.reading(self, party: Party, extent: Extent) -> Int {
+  match party {
+    :core(core) => if @lost_by_core.get(core) is some(lost) { lost.micros(extent) } else { 0 }
+    :group(group) => if @groups.get(group) is some(dial) { dial.lost.micros(extent) } else { 0 }
+    :foreground => @foreground.lost.micros(extent)
+  }
+}
+
+// Whether one party's reading has grown by what it lost, and no other's has changed.
+spec fn adds(before: Gauge, after: Gauge, party: Party, lost: Lost) -> Bool {
+  every other: Party {
+    every extent: Extent {
+      after.reading(other, extent)
+        == before.reading(other, extent) + if other == party { lost.micros(extent) } else { 0 }
+    }
   }
 }

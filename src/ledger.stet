@@ -4,8 +4,8 @@
 
 part proofs/ledger
 
-import ./stopwatch { Clocks, Stopwatch, Sample, same_stalls }
 import ./states { Resource, State, resource_count, state_count }
+import ./stopwatch { Clocks, Sample, Stopwatch }
 import ./times { Extent, Micros }
 
 // The limits come from the widths of a Task's fields and of the counters.
@@ -20,6 +20,9 @@ pub type Standing = foreground | background | frozen(Int)
 
 // How many tasks are in each state.
 type Census = [u32; state_count]
+
+// A set of tasks that has a stall of its own. The claims use it to cover all three kinds at once.
+pub type Party = core(Int) | group(Int) | foreground
 
 // Whose stall a trigger goes by, and so whose way a group is blamed for being in.
 pub type Subject = machine | foreground
@@ -41,6 +44,7 @@ data Counters {
   cores: List<Stopwatch>,
   groups: List<Stopwatch>,
   foreground: Stopwatch = Stopwatch.new(),
+  // The foreground's tasks on each core, which say when holding that core is in their way.
   foreground_by_core: List<Stopwatch>,
   accounts: List<Account>,
   // Each core has a row, with an item for each group. These count frozen tasks too, so that they
@@ -54,11 +58,14 @@ pub type Ledger {
   counters: Counters,
 }
   claim @counters.has_groups(@standings.size)
+  claim every task in @tasks {
+    task.core < @counters.cores.size and task.group < @standings.size
+  }
 
-  // The counters always match the tasks, and a core's leave out the ones that are frozen.
-  claim every core in 0..@counters.cores.size {
+  // The counters always match the tasks, and a stopwatch leaves out the ones that are frozen.
+  claim every party: Party {
     every state: State {
-      @counters.cores[core].tasks_in[Int(state)] == count_unfrozen(@tasks, @standings, core, state)
+      @counters.count(party, state) == count_timed(@tasks, @standings, party, state)
     }
   }
 
@@ -73,7 +80,7 @@ pub type Ledger {
 pub fn Ledger.new(cores: CoreCount, tasks: TaskCount, take standings: List<Standing>) -> Ledger {
   claim result.standings == standings and result.core_count() == cores
   claim result.tasks.size == tasks and every task in result.tasks { task.is_in(0, 0, :sleeping) }
-  claim every core in 0..cores { result.is_clear_at(0, core) }
+  claim every party: Party { result.is_clear_at(0, party) }
 
   asleep = Task { group: 0, core: 0, state: :sleeping }
   var counters = Counters {
@@ -94,10 +101,12 @@ pub fn Ledger.group_count(self) -> Size { @standings.size }
 
 pub fn Ledger.core_count(self) -> Size { @counters.cores.size }
 
-// Touches only the core and the group that the task leaves, and the ones that it joins.
+// Touches only the core and the group that the task leaves, the ones that it joins, and the
+// foreground.
 pub fn Ledger.replace_task(edit self, now: Micros, index: Size, task: Task) {
+  proved require task.core < @core_count() and task.group < @group_count()
   claim @tasks == (old @tasks).with_item_at(index, task)
-  claim keeps_stalls(old @counters.cores, @counters.cores, now)
+  claim keeps_stalls(old @counters, @counters, now)
 
   before = replace(edit @tasks[index], task)
   @counters.add_tasks(now, before, -1, @standings)
@@ -112,15 +121,9 @@ inline fn Counters.add_tasks(
   standings: [Standing],
 ) {
   proved require @has_groups(standings.size)
-  claim @has_groups(standings.size) and keeps_stalls(old @cores, @cores, now)
-  claim every core in 0..@cores.size {
-    every state: State {
-      @cores[core].tasks_in[Int(state)]
-        == (old @cores)[core].tasks_in[Int(state)]
-          + if is_counted(like, standings, core) and like.state == state { tasks } else { 0 }
-    }
-  }
-
+  claim keeps_stalls(old self, self, now)
+  claim standings.get(like.group) is some(standing)
+    and adds_tasks(old self, self, like, tasks, standing)
   claim every core in 0..@cores.size {
     every group in 0..standings.size {
       every state: State {
@@ -140,28 +143,48 @@ inline fn Counters.add_tasks(
 // one.
 pub fn Ledger.set_standing(edit self, now: Micros, group: Size, standing: Standing) {
   claim @standings == (old @standings).with_item_at(group, standing)
-  claim keeps_stalls(old @counters.cores, @counters.cores, now)
+  claim keeps_stalls(old @counters, @counters, now)
 
   before = replace(edit @standings[group], standing)
   if standing == before { return }
+  proof standing_moves_tasks(old self, group, standing)
   @counters.add_group(now, group, before, -1)
   @counters.add_group(now, group, standing, 1)
 }
 
 // Counts a group's tasks on every core if the sign is 1, and stops counting them if it's -1.
 fn Counters.add_group(edit self, now: Micros, group: Size, standing: Standing, sign: Int) {
-  claim keeps_stalls(old @cores, @cores, now) and @accounts.size == old @accounts.size
-  claim every core in 0..@cores.size {
+  claim keeps_stalls(old self, self, now) and @censuses == old @censuses
+  claim every party: Party {
     every state: State {
-      @cores[core].tasks_in[Int(state)]
-        == (old @cores)[core].tasks_in[Int(state)]
-          + if standing is :frozen(_) { 0 } else { sign * @census(core, group, state) }
+      @count(party, state)
+        == (old self).count(party, state)
+          + sign * (old self).timed_of_group(party, group, standing, state, @cores.size)
     }
   }
 
   for core in 0..@cores.size {
+    invariant keeps_stalls(old self, self, now)
+    invariant every party: Party {
+      every state: State {
+        @count(party, state)
+          == (old self).count(party, state)
+            + sign * (old self).timed_of_group(party, group, standing, state, core)
+      }
+    }
+
     census = @censuses[census_index(core, group, @accounts.size)]
-    for state in State.all {
+    spec before = self
+    for at, state in State.all {
+      invariant keeps_stalls(old self, self, now)
+      invariant every party: Party {
+        every other: State {
+          spec is_done = Int(other) < at and party.times(core, group, standing)
+          @count(party, other)
+            == before.count(party, other) + if is_done { sign * census[Int(other)] } else { 0 }
+        }
+      }
+
       like = Task { group: u16(group), core: u16(core), state }
       tasks = sign * census[Int(state)]
       if tasks != 0 { @count_tasks(now, like, tasks, standing) }
@@ -172,10 +195,7 @@ fn Counters.add_group(edit self, now: Micros, group: Size, standing: Standing, s
 // Ends a core's sample and returns it.
 pub fn Ledger.take_sample(edit self, now: Micros, core: Size) -> Sample {
   claim @core_count() == old @core_count() and core < @core_count()
-  claim result.holds_stalls_of((old @counters.cores)[core], now) and @is_clear_at(now, core)
-  claim every other in 0..@core_count() {
-    other == core or @counters.cores[other] == (old @counters.cores)[other]
-  }
+  claim takes_sample(old self, self, now, :core(core), result)
 
   sample = @counters.cores[core].take_sample(now)
   waits = @counters.foreground_waits(now, core)
@@ -196,11 +216,15 @@ pub fn Ledger.take_sample(edit self, now: Micros, core: Size) -> Sample {
 }
 
 pub fn Ledger.take_group_sample(edit self, now: Micros, group: Size) -> Sample {
+  claim takes_sample(old self, self, now, :group(group), result)
+
   @counters.groups[group].take_sample(now)
 }
 
 // Call this only once every core has been sampled, since they need the clocks that it resets.
 pub fn Ledger.take_foreground_sample(edit self, now: Micros) -> Sample {
+  claim takes_sample(old self, self, now, :foreground, result)
+
   @counters.foreground.take_sample(now)
 }
 
@@ -225,6 +249,8 @@ fn census_index(core: Size, group: Size, groups: Size) -> Int { core * groups + 
 
 // Adds tasks to the counters that they belong in, or removes them if the number is negative.
 inline fn Counters.count_tasks(edit self, now: Micros, like: Task, tasks: Int, standing: Standing) {
+  claim keeps_stalls(old self, self, now) and adds_tasks(old self, self, like, tasks, standing)
+
   if standing is :frozen(_) { return }
   @cores[like.core].add_tasks(now, like.state, tasks)
   @groups[like.group].add_tasks(now, like.state, tasks)
@@ -262,17 +288,25 @@ inline fn Account.credit_waits(edit self, waits: [Int; resource_count], state: S
 
 // The claims above are written in terms of these definitions, which are never compiled.
 
-// Whether a task is on a core and isn't frozen.
-spec fn is_counted(task: Task, standings: [Standing], core: Int) -> Bool {
-  task.core == core and standings.get(task.group) is not some(:frozen(_))
+// Whether a party's stopwatch times a task that's on this core and in this group.
+spec fn Party.times(self, core: Int, group: Int, standing: Standing) -> Bool {
+  standing is not :frozen(_) and match self {
+    :core(its) => core == its
+    :group(its) => group == its
+    :foreground => standing is :foreground
+  }
+}
+
+spec fn is_timed(task: Task, standings: [Standing], party: Party) -> Bool {
+  standings.get(task.group) is some(standing) and party.times(task.core, task.group, standing)
 }
 
 pub spec fn Task.is_in(self, core: Int, group: Int, state: State) -> Bool {
   @core == core and @group == group and @state == state
 }
 
-spec fn count_unfrozen(tasks: [Task], standings: [Standing], core: Int, state: State) -> Int {
-  tasks.count(task => is_counted(task, standings, core) and task.state == state)
+spec fn count_timed(tasks: [Task], standings: [Standing], party: Party, state: State) -> Int {
+  tasks.count(task => is_timed(task, standings, party) and task.state == state)
 }
 
 spec fn count_in(tasks: [Task], core: Int, group: Int, state: State) -> Int {
@@ -280,7 +314,7 @@ spec fn count_in(tasks: [Task], core: Int, group: Int, state: State) -> Int {
 }
 
 spec fn Counters.has_groups(self, groups: Int) -> Bool {
-  @accounts.size == groups and @censuses.size == @cores.size * groups
+  @groups.size == groups and @accounts.size == groups and @censuses.size == @cores.size * groups
 }
 
 spec fn Counters.census(self, core: Int, group: Int, state: State) -> Int {
@@ -288,30 +322,111 @@ spec fn Counters.census(self, core: Int, group: Int, state: State) -> Int {
   census[Int(state)]
 }
 
-spec fn keeps_stalls(before: [Stopwatch], after: [Stopwatch], now: Int) -> Bool {
-  after.size == before.size
-    and every core in 0..before.size { same_stalls(before[core], after[core], now) }
+spec fn Counters.stopwatch(self, party: Party) -> Stopwatch? {
+  match party {
+    :core(core) => @cores.get(core)
+    :group(group) => @groups.get(group)
+    :foreground => @foreground
+  }
+}
+
+spec fn Counters.count(self, party: Party, state: State) -> Int {
+  counted = @stopwatch(party) else return 0
+  counted.tasks_in[Int(state)]
+}
+
+spec fn Counters.stall_by(self, now: Int, party: Party, resource: Resource, extent: Extent) -> Int {
+  counted = @stopwatch(party) else return 0
+  counted.stall_by(now, resource, extent)
+}
+
+// How many of a group's tasks on the first few cores a party would time, given the group's
+// standing.
+spec fn Counters.timed_of_group(
+  self,
+  party: Party,
+  group: Int,
+  standing: Standing,
+  state: State,
+  cores: Int,
+) -> Int {
+  if cores <= 0 { return 0 }
+  @timed_of_group(party, group, standing, state, cores - 1)
+    + if party.times(cores - 1, group, standing) { @census(cores - 1, group, state) } else { 0 }
+}
+
+spec fn adds_tasks(
+  before: Counters,
+  after: Counters,
+  like: Task,
+  tasks: Int,
+  standing: Standing,
+) -> Bool {
+  every party: Party {
+    every state: State {
+      spec is_added = party.times(like.core, like.group, standing) and state == like.state
+      after.count(party, state) == before.count(party, state) + if is_added { tasks } else { 0 }
+    }
+  }
+}
+
+spec fn keeps_stalls(before: Counters, after: Counters, now: Int) -> Bool {
+  after.cores.size == before.cores.size
+    and after.groups.size == before.groups.size
+    and after.accounts.size == before.accounts.size
+    and after.censuses.size == before.censuses.size
+    and every party: Party {
+      every resource: Resource {
+        every extent: Extent {
+          after.stall_by(now, party, resource, extent)
+            == before.stall_by(now, party, resource, extent)
+        }
+      }
+    }
+}
+
+// Whether all of a party's stall has moved to the sample, and no other stopwatch has changed.
+spec fn takes_sample(
+  before: Ledger,
+  after: Ledger,
+  now: Int,
+  party: Party,
+  sample: Sample,
+) -> Bool {
+  before.counters.stopwatch(party) is some(taken)
+    and sample.holds_stalls_of(taken, now)
+    and after.is_clear_at(now, party)
+    and every other: Party {
+      other == party or after.counters.stopwatch(other) == before.counters.stopwatch(other)
+    }
 }
 
 // The rule for a stall, in terms of the tasks themselves and not of any counter.
-pub spec fn Ledger.is_stalled(self, core: Int, resource: Resource, extent: Extent) -> Bool {
+pub spec fn Ledger.is_stalled(self, party: Party, resource: Resource, extent: Extent) -> Bool {
   spec has_waiter = any task in @tasks {
-    is_counted(task, @standings, core) and task.state.waits_for(resource)
+    is_timed(task, @standings, party) and task.state.waits_for(resource)
   }
 
   spec has_worker = any task in @tasks {
-    is_counted(task, @standings, core) and task.state is :running
+    is_timed(task, @standings, party) and task.state is :running
   }
 
   has_waiter and (extent is :partial or not has_worker)
 }
 
-// The stall that a core's sample will have at a given time, if nothing changes.
-pub spec fn Ledger.stall_by(self, now: Int, core: Int, resource: Resource, extent: Extent) -> Int {
-  counted = @counters.cores.get(core) else return 0
-  counted.stall_by(now, resource, extent)
+// The stall that a party's sample will have at a given time, if nothing changes.
+pub spec fn Ledger.stall_by(
+  self,
+  now: Int,
+  party: Party,
+  resource: Resource,
+  extent: Extent,
+) -> Int {
+  @counters.stall_by(now, party, resource, extent)
 }
 
-pub spec fn Ledger.is_clear_at(self, now: Int, core: Int) -> Bool {
-  0 <= core < @counters.cores.size and @counters.cores[core].is_clear_at(now)
+pub spec fn Ledger.is_clear_at(self, now: Int, party: Party) -> Bool {
+  every resource: Resource {
+    every extent: Extent { @stall_by(now, party, resource, extent) == 0 }
+  }
 }
