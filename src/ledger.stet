@@ -165,18 +165,10 @@ fn Counters.add_group(edit self, now: Micros, group: Size, standing: Standing, s
 
   for core in 0..@cores.size {
     invariant keeps_stalls(old self, self, now)
-    invariant every party: Party {
-      every state: State {
-        @count(party, state)
-          == (old self).count(party, state)
-            + sign * (old self).timed_of_group(party, group, standing, state, core)
-      }
-    }
 
     census = @censuses[census_index(core, group, @accounts.size)]
     spec before = self
     for at, state in State.all {
-      invariant keeps_stalls(old self, self, now)
       invariant every party: Party {
         every other: State {
           spec is_done = Int(other) < at and party.times(core, group, standing)

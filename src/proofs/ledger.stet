@@ -44,7 +44,6 @@ proof fn standing_moves_tasks(ledger: Ledger, group: Int, standing: Standing) {
   } by {
     censuses_add_up(ledger, party, group, was, state, cores)
     censuses_add_up(ledger, party, group, standing, state, cores)
-    only_the_group_moves(ledger.tasks, ledger.standings, party, group, standing, state, cores)
   }
 }
 
@@ -94,20 +93,4 @@ proof fn one_more_core(
   claim count_of_group(tasks, party, group, standing, state, core + 1)
     == count_of_group(tasks, party, group, standing, state, core)
       + if party.times(core, group, standing) { count_in(tasks, core, group, state) } else { 0 }
-}
-
-proof fn only_the_group_moves(
-  tasks: [Task],
-  standings: [Standing],
-  party: Party,
-  group: Int,
-  standing: Standing,
-  state: State,
-  cores: Int,
-) {
-  require 0 <= group < standings.size, every task in tasks { task.core < cores }
-  claim count_timed(tasks, standings.with_item_at(group, standing), party, state)
-    == count_timed(tasks, standings, party, state)
-      - count_of_group(tasks, party, group, standings[group], state, cores)
-      + count_of_group(tasks, party, group, standing, state, cores)
 }
