@@ -54,6 +54,8 @@ For a whole simulated laptop, with a scheduler and a disk, build demo/main.stet 
 ## What it measures
 A core's stall on a resource is **partial** while any of its tasks waits for that resource. It's also **total** while none of its tasks is `running`. Frozen tasks are left out of both.
 
+A group's stall follows the same rule over its own tasks, on whichever cores they are. It's time on the clock, with no mean of the cores, and other groups make no difference to it. The **foreground** is the tasks of all foreground groups, taken as one group. A change of group or of role counts from then on.
+
 | State | Waits for | Meaning |
 |-|-|-|
 | `sleeping` | | Has nothing to do, hasn't started or has exited |
@@ -73,40 +75,65 @@ A core's stall on a resource is **partial** while any of its tasks waits for tha
 | `core_stall_time(core, resource)` | One core's partial and total stall since boot. |
 | `stall_time(resource)` | The machine's: the mean of the cores', weighted by how long each was busy between polls. |
 | `pressure(resource, horizon)` | The machine's stall as a percentage, in a moving average over `ten_seconds`, `one_minute` or `five_minutes`. |
+| `group_stall_time(group, resource)`, `group_pressure(group, resource, horizon)` | The same two readings for one group. |
+| `foreground_stall_time(resource)`, `foreground_pressure(resource, horizon)` | The same for the foreground. |
 | `is_frozen(group)` | Whether the group is frozen now. |
 
-Stall times and averages are as of the last poll. A trigger fires when the machine's stall within its last `window` reaches its `threshold`. It freezes the background group that contributed most in that window, for `freeze_for`. But if the unfrozen background groups, added together, contributed less than a tenth of that stall, it freezes nobody. NOTES.md has the finer rules.
-
-A group's contribution is added up over its tasks:
-- **To memory or storage,** it's the time that each waited for that resource. So a group that fills memory or the disk's queue, and never waits, isn't blamed. Task states can't show it.
-- **To the processor,** it's the time that each held a core, `running` or `reclaiming`, while another task waited for that core. The waiting task may be of the same group, but not of a frozen one. Waiting for the processor counts as stall, and contributes nothing.
+Stall times and averages are as of the last poll.
 
 Poll just before the laptop sleeps and again when it wakes, since a stall is taken to be spread evenly between two polls.
 
 All cores share one clock, and calls take effect in the order that they're made. A call whose time is at most 1 s before the latest that the meter has accepted is taken as made at that latest time. A time that's earlier still means a broken clock, so the call fails.
 
-A meter takes up to 65,536 cores, 65,536 groups and 2^32 - 1 tasks, and times up to a thousand years after boot. It needs 6 bytes for each task, 32 for each pair of a group and a core, and about 1 KB for each pair of a group and a trigger.
+A meter takes up to 65,536 cores, 65,536 groups and 2^32 - 1 tasks, and times up to a thousand years after boot. It needs 6 bytes for each task, about 460 for each core, about 600 for each group, 32 for each pair of a group and a core, and about 1 KB for each pair of a group and a trigger.
+
+## Triggers
+A trigger `watches` the `machine`, unless it says the `foreground`. It fires when the stall of what it watches reaches its `threshold` within its last `window`. It freezes the background group that contributed most in that window, for `freeze_for`. But if the unfrozen background groups, added together, contributed less than a tenth of that stall, it freezes nobody. One list can have both kinds, and a group that either freezes is frozen for both. NOTES.md has the finer rules.
+
+```stet
+Trigger {
+  watches: :foreground,
+  resource: :storage,
+  extent: :total,
+  threshold: 300ms,
+  window: 1s,
+  freeze_for: 2s,
+}
+```
+Put that in the example above, and nothing is frozen, since the lesson only waits for 30 ms. Take out the two lines that end its wait, and the updater is frozen at 400 ms.
+
+- **Watch the foreground to keep the student's program responsive.** The trigger sees a stuck lesson however busy the other cores are, leaves background work alone while the lesson isn't waiting, and keeps its window when the student switches programs.
+- **Watch the machine to limit stall whoever suffers it,** as when background work is thrashing memory before the lesson needs any, or no group is foreground. It can miss a lesson that's stuck on a busy machine, and can freeze work that isn't holding the lesson up.
+
+A group's contribution is added up over its tasks, for either extent:
+
+| Resource | To the machine's stall | To the foreground's, only while the group is background |
+|-|-|-|
+| Memory or storage | The time that each waited for that resource | The time that each waited for it while a foreground task, on any core, did too |
+| Processor | The time that each held a core, `running` or `reclaiming`, while another task waited for that core. That task may be of the same group, but not of a frozen one | The time that each held a core while a foreground task waited for that core |
+
+Waiting for the processor counts as stall, and contributes nothing. A group that fills memory or the disk's queue, and never waits, isn't blamed, since task states can't show it.
 
 ## Speed
-No call looks through the tasks. A state change updates a few counters for the core and group that the task leaves and the ones that it joins, a freeze visits each core, and a poll visits each group once for every core and every trigger. With 4 cores, 32 groups and 3 triggers, bench/main.stet measured about 3 µs for a poll, and 25 ns for a random change among up to 10,000 tasks. Among ten million, cache misses take a change to about 100 ns.
+No call looks through the tasks. A state change updates a few counters for the core and group that the task leaves, the ones that it joins, and the foreground. A freeze, a thaw or a change of role visits each core, and a poll visits each group once for every core and every trigger, and once more for its own readings. With 4 cores, 32 groups and 3 triggers, bench/main.stet measured about 7 µs for a poll, up to 1.3 µs for a change of role, and 50 ns for a random change among up to 10,000 tasks. Among ten million, cache misses take a change to about 200 ns.
 
 ## What's proved
 These hold for every call that returns, on a machine of any size. They go by the meter's time, which is the latest that it has accepted. proved.stet states the main ones as laws about whole histories of calls.
-- Total stall never exceeds partial stall, on a core, on the machine or in an average.
-- After a poll, `core_stall_time` is exactly what a stopwatch would show that ran whenever some task on that core was waiting, and for total stall, while none was running too. So every wait is counted, waits that overlap are counted once, and a frozen task is neither stalled nor useful work. Combining the cores into `stall_time` and `pressure` is only tested.
+- Total stall never exceeds partial stall, for a core, the machine, a group or the foreground, or in an average.
+- After a poll, `core_stall_time`, `group_stall_time` and `foreground_stall_time` are each exactly what a stopwatch would show that ran whenever one of their tasks was waiting, and for total stall, while none was running too. So every wait is counted, waits that overlap are counted once, a task counts by its core, group and role at each moment, and a frozen task is neither stalled nor useful work. Combining the cores into `stall_time`, and all the averages, are only tested.
 - A trigger's firings are at least a window apart, whatever is called and whenever.
-- A trigger fires only when the stall in its window has reached its threshold, and a poll never returns none while such a trigger is free to fire. The window is as long as the trigger says. Its stall is an estimate from `stall_time` at the polls that it remembers, and is zero if that hasn't grown since a poll before the window.
-- A firing freezes the unfrozen background group whose contribution grew most in that window, and the first of them in a tie. It freezes none just if those groups' contributions, added together, grew by less than a tenth of the stall that it reports. Adding up what each group has contributed is only tested.
+- A trigger fires only when the stall in its window has reached its threshold, and a poll never returns none while such a trigger is free to fire. The window is as long as the trigger says. Its stall is an estimate from `stall_time`, or `foreground_stall_time` if it watches the foreground, at the polls that it remembers, and is zero if that hasn't grown since a poll before the window. So a trigger on the foreground fires only if the foreground has waited.
+- A firing freezes the unfrozen background group whose contribution grew most in that window, and the first of them in a tie. It freezes none just if those groups' contributions, added together, grew by less than a tenth of the stall that it reports. Adding up what each group has contributed is only tested, and so is the rule that a trigger on the foreground freezes only a group that has been in its way.
 - A freeze lasts for its trigger's `freeze_for`, unless the group comes to the foreground. No poll ends it sooner, and from then on no poll returns none until it has ended.
 - Groups are frozen and thawed just as the events say, and `is_frozen` always agrees with them.
 - A foreground group is never frozen, and stays foreground until `set_role` moves it.
-- A state change updates a core's and a group's counters at most twice. That it does no other work that grows with the machine is only tested.
+- A state change updates stopwatches at most eight times, counting those of cores, groups and the foreground. That it does no other work that grows with the machine is only tested.
 - A call that's up to a second late, and not before boot, gives the same answer, and leaves the meter just the same, as if it had been made at the meter's time. That time never goes back.
 - `record`, `poll` and `set_role` fail just for an unknown id, or a time that's over a second late, before boot or past the limit, and then change nothing. The compiler checks that they never allocate.
 
 ## What's only tested
-- **The machine's weighted mean, the moving averages and each group's contribution.** Random histories compare these, and every event, with a plain version that looks at every task and keeps its averages in floating point. They have windows from a microsecond to an hour, and up to 300 cores, 300 groups or 70,000 tasks. Examples go on to the most cores, the most groups and the longest time.
-- **How close a window comes to what every poll showed,** given that it forgets some. At any pace of polling, a trigger's stall, and its choice of a group or of none, lie between those of windows a 32nd shorter and a 32nd longer.
-- **What a call costs.** test/cost.stet times state changes and polls with 8 to 100,000 tasks, and state changes with many cores, groups or triggers. It fails if any takes over twice as long as on the smallest machine. `stet test --scripts` runs it.
+- **The machine's weighted mean, the moving averages and each group's contribution.** Random histories compare these, and every event, with a plain version that looks at every task and keeps its averages in floating point. They mix both kinds of trigger, and have windows from a microsecond to an hour, and up to 300 cores, 300 groups or 70,000 tasks. Examples go on to the most cores, the most groups and the longest time.
+- **How close a window comes to what every poll showed,** given that it forgets some. At any pace of polling, and for either kind, a trigger's stall, and its choice of a group or of none, lie between those of windows a 32nd shorter and a 32nd longer.
+- **What a call costs.** test/cost.stet times state changes, polls and changes of role with 8 to 100,000 tasks, and state changes with many cores, groups or triggers. It fails if any takes over twice as long as on the smallest machine. `stet test --scripts` runs it.
 
 Checked at run time, with a panic: the ranges in a `Config` and a `Trigger` (`0s < threshold <= window`, and `freeze_for > 0s`), and the package's own indexes and sums. Nothing proves that a call never panics.
