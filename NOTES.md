@@ -1,27 +1,31 @@
 # Notes
 
 ## Open questions
-- Is it acceptable that `Trigger` gains a field? A trigger says what it watches in `watches`, which defaults to the machine, so code that builds or reads triggers is unaffected. But a pattern that lists all five old fields without `..` no longer builds, and a printed trigger shows the new field. Stet has no way to add a field that avoids this.
+- Is it right that `freeze` refuses a foreground group? Its ticket lists the failures without this one, but the lesson is never frozen (rule 4), and a kernel stops the group's tasks whenever the call succeeds. So it fails with `group_is_foreground`. A kernel that means it can move the group to the background first.
 
 ## Rules that must always hold
 1. Total stall time never exceeds partial stall time, for a core, the machine, a group or the foreground.
 2. Waits that overlap on a core are counted once.
 3. A trigger of either kind fires at most once per window.
-4. The foreground lesson is never frozen.
+4. The foreground lesson is never frozen, by a trigger or by `freeze`.
 5. Frozen tasks don't count as stalled.
-6. Nobody is frozen for a stall to which the unfrozen background groups, added together, contributed less than a tenth. Otherwise the one that contributed most is, and it's thawed later.
+6. A trigger freezes nobody for a stall to which the unfrozen background groups, added together, contributed less than a tenth. Otherwise the one that contributed most is, and it's thawed later.
 7. A state change updates only a few counters, however many tasks, cores, groups or triggers there are.
 8. A call that's up to a second late does exactly what it would have done at the meter's latest time, so time never goes back.
 9. A group's stall, and the foreground's, is exactly what one stopwatch would show. It goes by each task's group, and each group's role, at each moment.
 10. A trigger on the foreground fires only if the foreground has waited, and never freezes a group that hasn't been in its way.
+11. `freeze` never shortens a freeze.
+12. However often a freeze is extended, the kernel is told of its thaw exactly once.
 
 ## Other rules
 - A frozen group's tasks contribute nothing, even if they're still reported as holding a core.
 - Any number of groups can be foreground. That's how a kernel protects its own services, such as the display.
-- A group that has contributed nothing since the last poll before the window is never frozen, and a trigger doesn't fire if there's been no stall since then. If there's no group to freeze, the trigger still fires, and still waits a window before it fires again.
+- A group that has contributed nothing since the last poll before the window is never frozen by a trigger, and a trigger doesn't fire if there's been no stall since then. If there's no group to freeze, the trigger still fires, and still waits a window before it fires again.
 - In a tie, the group with the lowest number is frozen.
 - A firing freezes one group, and passes over those that are already frozen. So two triggers that fire together can freeze two groups, if the groups that the first leaves unfrozen still make up a tenth of the second's stall.
 - Thaws come before firings, and triggers fire in the Config's order. A group that has just thawed can be frozen again at once, if what it contributed earlier is still in some trigger's window.
+- `freeze` takes effect at once, with no event, whatever the group has contributed. It isn't a firing, and makes no trigger wait. The stall that the group caused stays in each window, so a trigger can still fire for it, and freeze another group.
+- If the group is already frozen, `freeze` keeps the later of the two ends, even if the first has passed and no poll has thawed it yet. Its length counts from the meter's latest time, and has to be more than zero.
 - A freeze ends at the first poll that's at or after its time, even if the laptop is still struggling.
 - A trigger on the machine goes by the mean of the cores, so a lesson that's stuck on one of four busy cores reads 25%. It blames a background group for all that it did in the window, even while it was foreground.
 - A trigger on the foreground blames a group for being in the way of whatever was foreground at the time. That blame stays in the window when roles change, so a group that visits the foreground and goes back can still be frozen for what it did before the visit.
