@@ -44,7 +44,8 @@ pub data Config {
 pub data Firing { trigger: Size, stalled: Duration, frozen: GroupId? }
 
 // The meter treats a group as frozen or thawed from the call that returns the event. It's up to the
-// kernel to stop and resume the group's tasks.
+// kernel to stop and resume the group's tasks. A freeze that the kernel asks for has no event, but
+// its thaw does.
 pub type Event = fired(Firing) | thawed(GroupId)
 
 // A call that fails changes nothing.
@@ -54,6 +55,8 @@ pub type Problem =
   | unknown_core(CoreId)
   | clock_went_back
   | clock_out_of_range
+  | length_not_positive
+  | group_is_foreground(GroupId)
 
 Problem is Shown {
   fn text(self) -> Text {
@@ -63,6 +66,8 @@ Problem is Shown {
       :unknown_core(core) => "there's no core {core}"
       :clock_went_back => "the time is over a second before the latest that the meter has accepted"
       :clock_out_of_range => "the time isn't between boot and a thousand years after it"
+      :length_not_positive => "a freeze has to be longer than zero"
+      :group_is_foreground(group) => "group {group} is in the foreground, so it can't be frozen"
     }
   }
 }
@@ -343,6 +348,41 @@ pub fn Meter.set_role(edit self, now: Duration, group: GroupId, role: Role) -> E
   if was_frozen and role is :background { return none }
   @ledger.set_standing(@now, Int(group), standing_of(role))
   if was_frozen { :thawed(group) } else { none }
+}
+
+// Freezes a background group of the kernel's own choosing, whatever it has contributed. Stop the
+// group's tasks if this succeeds, and resume them at the event of its thaw. If it's already frozen,
+// that's still one freeze, which goes on to the later of the two ends.
+pub fn Meter.freeze(edit self, now: Duration, group: GroupId, length: Duration) fails Problem {
+  claim never allocates
+  claim succeeds
+    == ((old self).accepts_time(now)
+      and 0 <= Int(group) < old @ledger.group_count()
+      and length > 0s
+      and not (old self).is_foreground(group))
+  claim if fails { identical(self, old self) }
+  claim if succeeds {
+    spec end = @now + length.micros()
+    @now == (old self).time_of_call(now)
+      and only_changes(old @ledger.standings, @ledger.standings, Int(group))
+      and @thaw_time(group) == max(end, (old self).thaw_time(group) else end)
+  }
+
+  // It never ends or shortens any group's freeze.
+  claim every other: GroupId {
+    if (old self).thaw_time(other) is some(before) {
+      @thaw_time(other) is some(after) and after >= before
+    }
+  }
+
+  @check_group(group)
+  if length <= 0s { fail Problem.length_not_positive }
+  standing = @ledger.standings[Int(group)]
+  if standing is :foreground { fail Problem.group_is_foreground(group) }
+  @set_clock(now)
+  asked = @now + length.micros()
+  until = if standing is :frozen(current) { max(current, asked) } else { asked }
+  @ledger.set_standing(@now, Int(group), :frozen(until))
 }
 
 // Returns the time that the machine had lost by the last poll. Each poll adds the mean of what the
