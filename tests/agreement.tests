@@ -15,6 +15,8 @@ type Pair {
   tasks: List<Int>,
   groups: List<Int>,
   cores: List<Int>,
+  // Half of the kernels leave all freezing to their triggers.
+  does_freeze: Bool,
   // The latest time that the meter has accepted.
   latest: Duration = 0s,
 }
@@ -26,6 +28,7 @@ fn Pair.new(edit rng: random.Rng, config: Config) -> Pair {
     tasks: some_ids(edit rng, 8, config.tasks),
     groups: some_ids(edit rng, 4, config.groups.size),
     cores: some_ids(edit rng, 4, config.cores),
+    does_freeze: rng.below(2) == 0,
   }
 }
 
@@ -47,11 +50,12 @@ fn Pair.time_of_call(edit self, edit rng: random.Rng) -> Duration {
 
 fn Pair.play(edit self, edit rng: random.Rng, steps: Int, longest_pause: Int) {
   for _ in 0..steps {
-    match rng.below(20) {
+    match rng.below(if @does_freeze { 21 } else { 20 }) {
       0..=9 => @change_a_task(edit rng)
       10..=15 => @plain.pass(rng.below(longest_pause + 1))
       16 => @change_a_role(edit rng)
-      else => @poll(edit rng)
+      17..=19 => @poll(edit rng)
+      else => @freeze_a_group(edit rng, longest_pause)
     }
   }
 
@@ -73,6 +77,21 @@ fn Pair.change_a_role(edit self, edit rng: random.Rng) {
   role = any_role(edit rng)
   now = @time_of_call(edit rng)
   expect @meter.set_role(now, GroupId(group), role) == @plain.set_role(group, role)
+}
+
+// A freeze may end before the next poll, or last until the group is frozen again.
+fn Pair.freeze_a_group(edit self, edit rng: random.Rng, longest_pause: Int) {
+  group = any_of(edit rng, @groups)
+  micros = rng.below(any_of(edit rng, [1, 4, 20]) * longest_pause + 1)
+  if @plain.freeze(group, micros) {
+    now = @time_of_call(edit rng)
+    @meter.freeze(now, GroupId(group), micros * 1us)
+  } else {
+    expect @meter.freeze(@plain.now * 1us, GroupId(group), micros * 1us) fails :length_not_positive
+      | :group_is_foreground(_)
+  }
+
+  expect @meter.is_frozen(GroupId(group)) == @plain.is_frozen(group)
 }
 
 fn Pair.poll(edit self, edit rng: random.Rng) {

@@ -236,6 +236,13 @@ pub fn Model.set_role(edit self, group: Int, role: Role) -> Event? {
   :thawed(GroupId(group))
 }
 
+// Returns whether the call is accepted.
+pub fn Model.freeze(edit self, group: Int, micros: Int) -> Bool {
+  if micros <= 0 or @config.groups[group] is :foreground { return false }
+  @thaws_at[group] = max(@now + micros, @thaws_at.get(group) else 0)
+  true
+}
+
 pub fn Model.is_frozen(self, group: Int) -> Bool { @thaws_at.has(group) }
 
 pub fn Model.on_core(self, core: Int, resource: Resource) -> Count {
