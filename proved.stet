@@ -5,7 +5,11 @@ import ./stall {
   Config, CoreId, Event, GroupId, Meter, Problem, Resource, Role, StallTime, State, TaskId,
 }
 
-pub type Call = record(TaskId, GroupId, CoreId, State) | poll | set_role(GroupId, Role)
+pub type Call =
+  | record(TaskId, GroupId, CoreId, State)
+  | poll
+  | set_role(GroupId, Role)
+  | freeze(GroupId, Duration)
 
 // A call that's up to a second late returns what it would have at the meter's latest time, or fails
 // in the same way, and leaves the meter just the same.
@@ -57,7 +61,8 @@ pub fn firing_micros(
   times
 }
 
-// Until the kernel itself sends the lesson to the background, it's never told to freeze it.
+// Until the kernel itself sends the lesson to the background, it's never told to freeze it, by a
+// trigger or by the success of its own call.
 pub fn is_told_to_freeze(edit meter: Meter, lesson: GroupId, calls: [(Duration, Call)]) -> Bool {
   claim if (old meter).is_foreground(lesson) { not result }
 
@@ -66,10 +71,16 @@ pub fn is_told_to_freeze(edit meter: Meter, lesson: GroupId, calls: [(Duration, 
 
     if call == :set_role(lesson, :background) { break }
     event = make(edit meter, now, call) catch _ { continue }
-    if event is some(:fired(firing)) and firing.frozen == lesson { return true }
+    if stops(call, event, lesson) { return true }
   }
 
   false
+}
+
+// Whether a call that succeeded has the kernel stop this group's tasks.
+fn stops(call: Call, event: Event?, group: GroupId) -> Bool {
+  (call is :freeze(chosen, _) and chosen == group)
+    or (event is some(:fired(firing)) and firing.frozen == group)
 }
 
 // What a kernel knows from its own calls and the events that it was given, without asking the
@@ -104,6 +115,7 @@ fn Kernel.has_worker(self, party: Party) -> Bool {
 fn Kernel.note(edit self, call: Call, event: Event?) {
   if call is :set_role(group, role) { @roles[Int(group)] = role }
   if call is :record(task, group, core, state) { @tasks[Int(task)] = Task { group, core, state } }
+  if call is :freeze(group, _) { @is_stopped[Int(group)] = true }
   if event is some(:thawed(group)) { @is_stopped[Int(group)] = false }
   if event is some(:fired(firing)) and firing.frozen is some(group) {
     @is_stopped[Int(group)] = true
@@ -181,9 +193,9 @@ pub fn matches_a_stopwatch(
   true
 }
 
-// A freeze that the kernel is told of lasts for its trigger's freeze_for, unless the group comes to
-// the foreground. No poll ends it sooner, and polls don't run out of events until they have ended
-// it. is_frozen is true for just that long.
+// A freeze lasts to the latest end that its trigger's freeze_for or the kernel has given it, unless
+// the group comes to the foreground. No poll ends it sooner, and polls don't run out of events
+// until they have ended it. is_frozen is true for just that long.
 pub fn thaws_on_time(config: Config, group: GroupId, calls: [(Duration, Call)]) -> Bool {
   require 0 <= Int(group) < config.groups.size
   claim succeeds and result
@@ -204,11 +216,39 @@ pub fn thaws_on_time(config: Config, group: GroupId, calls: [(Duration, Call)]) 
     } else if event is some(:fired(firing)) and firing.frozen == group {
       if due is not none { return false }
       due = clock + config.triggers[firing.trigger].freeze_for.micros()
+    } else if call is :freeze(chosen, length) and chosen == group {
+      end = clock + length.micros()
+      due = if due is some(time) and time > end { time } else { end }
     } else if call is :poll and event is none and is_due {
       return false
     }
 
     if meter.is_frozen(group) != (due is not none) { return false }
+  }
+
+  true
+}
+
+// Counts the times that a kernel stops a running group, and the times that it's told of its thaw.
+// However often a freeze is extended, it has one thaw, so no group is resumed twice or left stopped
+// once the meter has let it go.
+pub fn is_told_of_each_thaw_once(
+  config: Config,
+  group: GroupId,
+  calls: [(Duration, Call)],
+) -> Bool {
+  require 0 <= Int(group) < config.groups.size
+  claim succeeds and result
+
+  var meter = Meter(config), freezes = 0, thaws = 0
+  for (now, call) in calls {
+    invariant meter.has_sizes_of(config)
+    invariant freezes - thaws == if meter.thaw_time(group) is none { 0 } else { 1 }
+
+    event = make(edit meter, now, call) catch _ { continue }
+    if stops(call, event, group) and freezes == thaws { freezes += 1 }
+    if event == :thawed(group) { thaws += 1 }
+    if freezes - thaws != Int(meter.is_frozen(group)) { return false }
   }
 
   true
@@ -222,5 +262,9 @@ fn make(edit meter: Meter, now: Duration, call: Call) -> Event? {
     }
     :poll => meter.poll(now)
     :set_role(group, role) => meter.set_role(now, group, role)
+    :freeze(group, length) => {
+      meter.freeze(now, group, length)
+      none
+    }
   }
 }
