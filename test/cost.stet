@@ -15,7 +15,7 @@ const busy_tasks = 8
 
 data Machine { tasks: Int = busy_tasks, cores: Int = 4, groups: Int = 4, triggers: Int = 2 }
 
-type Work = changes | polls
+type Work = changes | polls | freezes
 
 type Run { machine: Machine, meter: Meter, now: Duration = 0s, best: Duration = 1h }
 
@@ -62,6 +62,7 @@ fn Run.take_turn(edit self, work: Work) {
   match work {
     :changes => @change_tasks()
     :polls => @freeze_and_thaw()
+    :freezes => @freeze_by_choice()
   }
 
   @best = min(@best, Clock.monotonic() - start)
@@ -81,6 +82,15 @@ fn Run.freeze_and_thaw(edit self) {
   for _ in 0..100 {
     @now += 1ms
     while @meter.poll(@now) is not none {}
+    for role in Role.all { _ = @meter.set_role(@now, 3, role) }
+  }
+}
+
+// Each round freezes a group, extends the freeze, and ends it by a visit to the foreground.
+fn Run.freeze_by_choice(edit self) {
+  for _ in 0..500 {
+    @now += 1us
+    for length in [1ms, 2ms] { @meter.freeze(@now, 3, length) }
     for role in Role.all { _ = @meter.set_role(@now, 3, role) }
   }
 }
@@ -107,5 +117,6 @@ fn main() -> u8 {
   more_of_the_rest = [Machine { cores: 256 }, Machine { groups: 1000 }, Machine { triggers: 256 }]
   are_changes_level = is_level(:changes, more_tasks + more_of_the_rest)
   are_polls_level = is_level(:polls, more_tasks)
-  if are_changes_level and are_polls_level { 0 } else { 1 }
+  are_freezes_level = is_level(:freezes, more_tasks)
+  if are_changes_level and are_polls_level and are_freezes_level { 0 } else { 1 }
 }
