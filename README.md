@@ -72,6 +72,7 @@ A group's stall follows the same rule over its own tasks, on whichever cores the
 | `record(now, task, group, core, state)` | Reports a task's change of state, core or group. |
 | `poll(now)` | Updates the readings, and returns the next event that's due. Repeat it until it returns none. |
 | `set_role(now, group, role)` | Moves a group to the `foreground` or the `background`. A frozen group that comes to the foreground thaws, and the call returns that event. |
+| `freeze(now, group, length)` | Freezes a background group of the kernel's own choosing, at once. A poll returns its thaw. |
 | `core_stall_time(core, resource)` | One core's partial and total stall since boot. |
 | `stall_time(resource)` | The machine's: the mean of the cores', weighted by how long each was busy between polls. |
 | `pressure(resource, horizon)` | The machine's stall as a percentage, in a moving average over `ten_seconds`, `one_minute` or `five_minutes`. |
@@ -114,6 +115,23 @@ A group's contribution is added up over its tasks, for either extent:
 
 Waiting for the processor counts as stall, and contributes nothing. A group that fills memory or the disk's queue, and never waits, isn't blamed, since task states can't show it.
 
+## Freezing a group yourself
+Use `freeze` when your kernel knows who's to blame and task states don't show it. The usual sign is a memory trigger that fires and freezes nobody: the lesson is swapping because another program has filled memory, and that program never waits. Choose the background group that holds the most, in the loop that polls:
+
+```stet
+:fired(firing) => if firing.frozen is some(group) {
+  stop_tasks(group)
+} else if firing.trigger == memory_trigger and largest_background_group() is some(hog) {
+  meter.freeze(now, hog, 2s)
+  stop_tasks(hog)
+}
+```
+- **Stop the group's tasks when the call succeeds,** since there's no event for it. Resume them at the `thawed` event, as after a trigger's freeze.
+- **The choice is all yours.** The group needn't have contributed anything. A trigger also freezes nobody when the lesson is its own trouble, so check that the group is large enough to matter.
+- **A group that's already frozen stays so until the later of the two ends,** and thaws once. So a call at every firing, with a length over the window, keeps it frozen for as long as the trigger keeps firing.
+- **It isn't a firing,** so no trigger waits because of it. Triggers pass over the group while it's frozen.
+- **It fails for a foreground group,** a length of zero or less, an unknown group or a bad time.
+
 ## Speed
 No call looks through the tasks. A state change updates a few counters for the core and group that the task leaves, the ones that it joins, and the foreground. A freeze, a thaw or a change of role visits each core, and a poll visits each group once for every core and every trigger, and once more for its own readings. With 4 cores, 32 groups and 3 triggers, bench/main.stet measured about 7 µs for a poll, up to 1.3 µs for a change of role, and 50 ns for a random change among up to 10,000 tasks. Among ten million, cache misses take a change to about 200 ns.
 
@@ -124,16 +142,17 @@ These hold for every call that returns, on a machine of any size. They go by the
 - A trigger's firings are at least a window apart, whatever is called and whenever.
 - A trigger fires only when the stall in its window has reached its threshold, and a poll never returns none while such a trigger is free to fire. The window is as long as the trigger says. Its stall is an estimate from `stall_time`, or `foreground_stall_time` if it watches the foreground, at the polls that it remembers, and is zero if that hasn't grown since a poll before the window. So a trigger on the foreground fires only if the foreground has waited.
 - A firing freezes the unfrozen background group whose contribution grew most in that window, and the first of them in a tie. It freezes none just if those groups' contributions, added together, grew by less than a tenth of the stall that it reports. Adding up what each group has contributed is only tested, and so is the rule that a trigger on the foreground freezes only a group that has been in its way.
-- A freeze lasts for its trigger's `freeze_for`, unless the group comes to the foreground. No poll ends it sooner, and from then on no poll returns none until it has ended.
-- Groups are frozen and thawed just as the events say, and `is_frozen` always agrees with them.
-- A foreground group is never frozen, and stays foreground until `set_role` moves it.
+- A freeze lasts for its trigger's `freeze_for`, or the length that was given to `freeze`, unless the group comes to the foreground. If it's extended, it lasts to the latest of its ends. No poll ends it sooner, and from then on no poll returns none until it has ended.
+- `freeze` never shortens a freeze, freezes no other group, and leaves the triggers as they were.
+- Groups are frozen and thawed just as the events and the successful calls of `freeze` say, and `is_frozen` always agrees with them. However often a freeze is extended, the kernel is told of its thaw exactly once.
+- A foreground group is never frozen, by a trigger or by `freeze`, and stays foreground until `set_role` moves it.
 - A state change updates stopwatches at most eight times, counting those of cores, groups and the foreground. That it does no other work that grows with the machine is only tested.
 - A call that's up to a second late, and not before boot, gives the same answer, and leaves the meter just the same, as if it had been made at the meter's time. That time never goes back.
-- `record`, `poll` and `set_role` fail just for an unknown id, or a time that's over a second late, before boot or past the limit, and then change nothing. The compiler checks that they never allocate.
+- `record`, `poll` and `set_role` fail just for an unknown id, or a time that's over a second late, before boot or past the limit, and then change nothing. `freeze` does the same, and also fails for a foreground group or a length of zero or less. The compiler checks that all four never allocate.
 
 ## What's only tested
-- **The machine's weighted mean, the moving averages and each group's contribution.** Random histories compare these, and every event, with a plain version that looks at every task and keeps its averages in floating point. They mix both kinds of trigger, and have windows from a microsecond to an hour, and up to 300 cores, 300 groups or 70,000 tasks. Examples go on to the most cores, the most groups and the longest time.
+- **The machine's weighted mean, the moving averages and each group's contribution.** Random histories compare these, and every event, with a plain version that looks at every task and keeps its averages in floating point. They mix both kinds of trigger with calls of `freeze`, and have windows from a microsecond to an hour, and up to 300 cores, 300 groups or 70,000 tasks. Examples go on to the most cores, the most groups and the longest time.
 - **How close a window comes to what every poll showed,** given that it forgets some. At any pace of polling, and for either kind, a trigger's stall, and its choice of a group or of none, lie between those of windows a 32nd shorter and a 32nd longer.
-- **What a call costs.** test/cost.stet times state changes, polls and changes of role with 8 to 100,000 tasks, and state changes with many cores, groups or triggers. It fails if any takes over twice as long as on the smallest machine. `stet test --scripts` runs it.
+- **What a call costs.** test/cost.stet times state changes, polls, changes of role and `freeze` with 8 to 100,000 tasks, and state changes with many cores, groups or triggers. It fails if any takes over twice as long as on the smallest machine. `stet test --scripts` runs it.
 
 Checked at run time, with a panic: the ranges in a `Config` and a `Trigger` (`0s < threshold <= window`, and `freeze_for > 0s`), and the package's own indexes and sums. Nothing proves that a call never panics.
