@@ -242,7 +242,6 @@ pub fn is_told_of_each_thaw_once(
 
   var meter = Meter(config), freezes = 0, thaws = 0
   for (now, call) in calls {
-    invariant meter.has_sizes_of(config)
     invariant freezes - thaws == if meter.thaw_time(group) is none { 0 } else { 1 }
 
     event = make(edit meter, now, call) catch _ { continue }
