@@ -128,7 +128,7 @@ Use `freeze` when your kernel knows who's to blame and task states don't show it
 ```
 - **Stop the group's tasks when the call succeeds,** since there's no event for it. Resume them at the `thawed` event, as after a trigger's freeze.
 - **The choice is all yours.** The group needn't have contributed anything. A trigger also freezes nobody when the lesson is its own trouble, so check that the group is large enough to matter.
-- **A group that's already frozen stays so until the later of the two ends,** and thaws once. So a call at every firing, with a length over the window, keeps it frozen for as long as the trigger keeps firing.
+- **A group that's already frozen stays so until the later of the two ends,** and thaws once. So a call at every firing keeps it frozen through a steady stall, if the length is at least the window plus the longest gap between polls.
 - **It isn't a firing,** so no trigger waits because of it. Triggers pass over the group while it's frozen.
 - **It fails for a foreground group,** a length of zero or less, an unknown group or a bad time.
 
@@ -136,19 +136,36 @@ Use `freeze` when your kernel knows who's to blame and task states don't show it
 No call looks through the tasks. A state change updates a few counters for the core and group that the task leaves, the ones that it joins, and the foreground. A freeze, a thaw or a change of role visits each core, and a poll visits each group once for every core and every trigger, and once more for its own readings. With 4 cores, 32 groups and 3 triggers, bench/main.stet measured about 7 µs for a poll, up to 1.3 µs for a change of role, and 50 ns for a random change among up to 10,000 tasks. Among ten million, cache misses take a change to about 200 ns.
 
 ## What's proved
-These hold for every call that returns, on a machine of any size. They go by the meter's time, which is the latest that it has accepted. proved.stet states the main ones as laws about whole histories of calls.
+These hold for every call that returns, on a machine of any size. proved.stet states the main ones as laws about whole histories of calls.
+
+They all go by the meter's time, which is the latest that it has accepted. So a wait counts only from when the meter hears of it, and one whose start and end are both reported late can count as nothing.
+
+**Readings**
 - Total stall never exceeds partial stall, for a core, the machine, a group or the foreground, or in an average.
-- After a poll, `core_stall_time`, `group_stall_time` and `foreground_stall_time` are each exactly what a stopwatch would show that ran whenever one of their tasks was waiting, and for total stall, while none was running too. So every wait is counted, waits that overlap are counted once, a task counts by its core, group and role at each moment, and a frozen task is neither stalled nor useful work. Combining the cores into `stall_time`, and all the averages, are only tested.
-- A trigger's firings are at least a window apart, whatever is called and whenever.
-- A trigger fires only when the stall in its window has reached its threshold, and a poll never returns none while such a trigger is free to fire. The window is as long as the trigger says. Its stall is an estimate from `stall_time`, or `foreground_stall_time` if it watches the foreground, at the polls that it remembers, and is zero if that hasn't grown since a poll before the window. So a trigger on the foreground fires only if the foreground has waited.
-- A firing freezes the unfrozen background group whose contribution grew most in that window, and the first of them in a tie. It freezes none just if those groups' contributions, added together, grew by less than a tenth of the stall that it reports. Adding up what each group has contributed is only tested, and so is the rule that a trigger on the foreground freezes only a group that has been in its way.
-- A freeze lasts for its trigger's `freeze_for`, or the length that was given to `freeze`, unless the group comes to the foreground. If it's extended, it lasts to the latest of its ends. No poll ends it sooner, and from then on no poll returns none until it has ended.
-- `freeze` never shortens a freeze, freezes no other group, and leaves the triggers as they were.
-- Groups are frozen and thawed just as the events and the successful calls of `freeze` say, and `is_frozen` always agrees with them. However often a freeze is extended, the kernel is told of its thaw exactly once.
+- After a poll, `core_stall_time`, `group_stall_time` and `foreground_stall_time` are exact. Each is what a stopwatch would show that ran whenever one of its tasks was waiting, and for total stall, only while none was running. So waits that overlap are counted once, a task counts by its core, group and role at each moment, and a frozen task is neither stalled nor useful work.
+
+**Triggers**
+- A trigger's firings are at least a window apart.
+- A trigger fires only when the stall in its window has reached its threshold. Once it has, and a window has passed since any last firing, the trigger fires before `poll` returns none.
+- A trigger doesn't fire if what it watches hasn't stalled since the last poll before its window.
+- A firing freezes the unfrozen background group that contributed most in the window, and the first of them in a tie. It freezes nobody if those groups together contributed less than a tenth of the stall that it reports, and otherwise always freezes one.
+
+These are proved of the meter's own figures for a window, which have two gaps:
+- **They're estimates from the polls.** If polls are far apart, a trigger can miss a stall that reached its threshold, or fire for one that was over before its window.
+- **The machine's stall and each group's contribution are only tested.** So it's only tested that a trigger on the machine sees the right stall, that the right group is blamed, and that a trigger on the foreground freezes only a group that has been in its way.
+
+**Freezes**
 - A foreground group is never frozen, by a trigger or by `freeze`, and stays foreground until `set_role` moves it.
-- A state change updates stopwatches at most eight times, counting those of cores, groups and the foreground. That it does no other work that grows with the machine is only tested.
-- A call that's up to a second late, and not before boot, gives the same answer, and leaves the meter just the same, as if it had been made at the meter's time. That time never goes back.
-- `record`, `poll` and `set_role` fail just for an unknown id, or a time that's over a second late, before boot or past the limit, and then change nothing. `freeze` does the same, and also fails for a foreground group or a length of zero or less. The compiler checks that all four never allocate.
+- A freeze lasts for its trigger's `freeze_for`, or the length that was given to `freeze`. If it's extended, it lasts to the latest of its ends. It ends sooner only if the group comes to the foreground.
+- Once a freeze's time is up, `poll` returns the thaw before it returns none. However often the freeze was extended, the kernel is told of its thaw exactly once.
+- `freeze` never shortens a freeze, freezes no other group, and leaves the triggers as they were.
+- Groups are frozen and thawed just as the events and the successful calls of `freeze` say, and `is_frozen` always agrees with them.
+
+**Calls**
+- A call that's up to a second late, and not before boot, does exactly what it would have done at the meter's time. That time never goes back.
+- `record`, `poll`, `set_role` and `freeze` fail for an unknown id, or a time that's over a second late, before boot or past the thousand-year limit. `freeze` also fails for a foreground group or a length of zero or less. They fail for nothing else, and a failure changes nothing.
+- Those four calls never allocate.
+- `record` adds its task to a stall counter, or takes it off one, at most eight times. That it does no other work that grows with the machine is only tested.
 
 ## What's only tested
 - **The machine's weighted mean, the moving averages and each group's contribution.** Random histories compare these, and every event, with a plain version that looks at every task and keeps its averages in floating point. They mix both kinds of trigger with calls of `freeze`, and have windows from a microsecond to an hour, and up to 300 cores, 300 groups or 70,000 tasks. Examples go on to the most cores, the most groups and the longest time.
