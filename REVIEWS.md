@@ -23,3 +23,24 @@ These follow the written rules, but could hurt a student. Unless it says otherwi
 
 ### README.md's advice on keeping a group frozen
 It said that a `freeze` at every firing, "with a length over the window", keeps a group frozen while the trigger keeps firing. With a steady stall, a 1 s window, a length of 1.1 s and a poll every 300 ms, the group thaws just before each later firing, at 1.5 s, 2.7 s and so on. The program does as the ticket asks, so the next commit corrects the sentence.
+
+## 2027-01-07, a second look, at 9ab65e1
+**No bug found.**
+
+### What I tried
+All of it was through a separate project that imports the package, and looks where the review above didn't.
+- 1,000 random histories, each changed in eight ways that shouldn't alter an answer: renumbered cores and tasks, added idle cores and groups, every core doubled (with no triggers), memory swapped with storage, states that last no time, refused calls, a copy of the meter that goes its own way, and repeated polls. No event or reading differed, with 15,000 firings among them.
+- The foreground's three averages against 1 - e^(-t/horizon), with polls from 1 µs to 10 s apart, at boot and 999 years after it. They're right to the hundredth.
+- A near tie: two groups of a million waiting tasks that differ by one, in a window of 400 years. Both kinds of trigger freeze the larger.
+- Other targets, through a small wrapper. README.md's example gives the same answers from C, where a poll's own frames take about 1 KB of stack. 300 random histories agree byte for byte in C, JavaScript and WebAssembly.
+- A `Config` or a `Trigger` that's edited out of range after it's made, which panics as README.md says, and ids and times at the ends of their types, which are refused.
+- Many triggers. With 1,000 that all fire at once, the slowest round of polls takes under 1 ms, and with 10,000 it takes 53 ms. I couldn't try 2^32 - 1 tasks, since their 24 GiB couldn't be allocated.
+
+### For the owner to decide
+These are in addition to the eight above, and have the same setup. They also follow the written rules.
+
+9. **The machine's stall shrinks when waiting tasks move between cores.** On four cores, the lesson and group 1 are the only tasks. Both wait for 5 s, and move together to the next core every 25 ms. No work is done, yet the machine shows 1.25 s of stall, and a trigger on it never fires. With a poll every 25 ms it fires at 300 ms. More waiting can also read as less: a wait of 100 ms on core 0 reads 100 ms, but 83 ms if another task waits for 40 ms on core 1. Should a core that's idle for part of the time between two polls pull the mean down?
+10. **Two reports of one task that arrive out of order can invent a long stall.** The trigger watches the foreground, and group 1 waits from 0. The lesson's `sleeping` at 11 ms reaches the meter before its `storage_wait` at 10 ms. Both succeed, and the older state stays until the task's next report. Group 1 is frozen at 400 ms, and at 5 s the lesson shows 4.989 s of stall for a wait of 1 ms. Should README.md say that each task's own reports must come in order?
+11. **A group with many brief waits is frozen before one that never stops.** The trigger watches the foreground. The lesson and one task of group 1 wait from 0, and eight tasks of group 2 wait for just the first 40 ms. Group 2 is frozen at 300 ms, and group 1 not until 1.3 s.
+12. **A trigger on the machine's total stall can freeze a group that had no part in it.** On core 0, group 1 has one task running and one waiting, so that core has no total stall. Group 2 waits alone on core 1. Group 1 is frozen at 600 ms, and group 2 not until 1.6 s.
+13. **A task that joins a frozen group gets no event, and no blame if it keeps running.** A processor trigger watches the foreground, on one core. The kernel freezes group 1 for 4 s. At 50 ms, a task that's keeping the lesson from the core moves from group 2 to group 1. Group 2, now empty, is frozen at 300 ms, and the firings at 1.3, 2.3 and 3.3 s freeze nobody. Should README.md tell kernels to stop a task that starts in a frozen group, or moves to one?
