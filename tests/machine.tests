@@ -1,0 +1,48 @@
+// The machine's stall, when tasks move between cores or leave them idle for part of the time.
+
+import stall { CoreId, State }
+import ./classroom { fired_at_threshold, laptop, lesson, stalled, trigger_on }
+import ./events { poll_all }
+
+test "waits that keep moving to the next core are all counted, and fire a trigger" {
+  var meter = laptop([trigger_on(:storage)], cores: 4)
+  for ms in 0..=5000 by 25 {
+    (now, core) = (ms * 1ms, CoreId(ms / 25 % 4))
+    meter.record(now, 0, lesson, core, :storage_wait)
+    meter.record(now, 1, 1, core, :storage_wait)
+    if ms % 100 != 0 { continue }
+    events = poll_all(edit meter, now)
+    if ms < 300 { expect events.is_empty() }
+    if ms == 300 { expect events == [fired_at_threshold(0, 1)] }
+  }
+
+  expect meter.stall_time(:storage) == stalled(5s, 5s)
+  for core in 0..4 {
+    expect meter.core_stall_time(CoreId(core), :storage) == stalled(1.25s, 1.25s)
+  }
+}
+
+test "a brief wait on a second core takes nothing from a long one, and brief work takes its share" {
+  (state, expected) = each<(State, Duration)>((:storage_wait, 100ms), (:running, 71_428us))
+  var meter = laptop([])
+  meter.record(0ms, 0, lesson, 0, :storage_wait)
+  meter.record(0ms, 1, 1, 1, state)
+  meter.record(40ms, 1, 1, 1, :sleeping)
+  expect meter.poll(100ms) is none
+  expect meter.stall_time(:storage) == stalled(expected, expected)
+}
+
+test "work on a second core takes nothing from a wait that was already over" {
+  var meter = laptop([])
+  meter.record(0ms, 0, lesson, 0, :storage_wait)
+  meter.record(40ms, 0, lesson, 0, :sleeping)
+  meter.record(70ms, 1, 1, 1, :running)
+  expect meter.poll(100ms) is none
+  expect meter.stall_time(:storage) == stalled(40ms, 40ms)
+}
+
+test "a machine with no task awake has no stall" {
+  var meter = laptop([])
+  expect meter.poll(100ms) is none
+  expect meter.stall_time(:storage) == stalled(0s, 0s)
+}
