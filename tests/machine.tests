@@ -1,6 +1,7 @@
 // The machine's stall, when tasks move between cores or leave them idle for part of the time.
 
-import stall { CoreId, State }
+import random
+import stall { CoreId, GroupId, Resource, State, TaskId }
 import ./classroom { fired_at_threshold, laptop, lesson, stalled, trigger_on }
 import ./events { poll_all }
 
@@ -45,4 +46,30 @@ test "a machine with no task awake has no stall" {
   var meter = laptop([])
   expect meter.poll(100ms) is none
   expect meter.stall_time(:storage) == stalled(0s, 0s)
+}
+
+// Task n is in group n. Those that are awake all wait for the one resource, and are on any core.
+test "if cores are stalled whenever they're busy, so is the machine" (seed: Int) {
+  var rng = random.new(seed)
+  (resource, cores) = (each(Resource.all), 1 + rng.below(8))
+  waits = State.all.filter(state => state.waits_for(resource))
+  longest_pause = 10.pow(1 + rng.below(12))
+  steps_per_poll = 1 + rng.below(30)
+  var meter = laptop([], cores), is_awake = [false; 4], now = 0s, busy = 0s
+  for _ in 0..300 {
+    task = rng.below(4)
+    is_awake[task] = rng.below(3) == 0
+    state: State = if is_awake[task] { waits[rng.below(waits.size)] } else { :sleeping }
+    meter.record(now, TaskId(task), GroupId(task), CoreId(rng.below(cores)), state)
+    if rng.below(10) == 0 {
+      meter.freeze(now, GroupId(1 + rng.below(3)), longest_pause * 1us)
+    }
+
+    pause = rng.below(longest_pause) * 1us
+    now += pause
+    if [0, 1, 2, 3].any(n => is_awake[n] and not meter.is_frozen(GroupId(n))) { busy += pause }
+    if rng.below(steps_per_poll) != 0 { continue }
+    _ = poll_all(edit meter, now)
+    expect meter.stall_time(resource) == stalled(busy, busy)
+  }
 }

@@ -36,6 +36,7 @@ pub type Model {
   samples: List<Sample> = [Sample { at: 0, stalls: Map(), contributions: Map() }],
   by_core: Map<(Int, Resource), Count> = Map(),
   busy_since_poll: Map<Int, Int> = Map(),
+  any_busy_since_poll: Int = 0,
   since_poll: Map<(Int, Resource), Count> = Map(),
   // The machine's are up to the last poll, and the others up to now.
   stalls: Map<(Party, Resource), Count> = Map(),
@@ -74,6 +75,7 @@ pub fn Model.pass(edit self, micros: Int) {
     }
   }
 
+  if unfrozen.any(task => task.state is not :sleeping) { @any_busy_since_poll += micros }
   for core, tasks in unfrozen.group_by(task => task.core) {
     if tasks.any(task => task.state is not :sleeping) {
       @busy_since_poll.get_or_insert(core, 0) += micros
@@ -111,19 +113,20 @@ fn Model.sample(edit self) {
   elapsed = @now - @samples[@samples.size - 1].at
   for resource in Resource.all {
     var partial = i128(0), total = i128(0)
-    for core, busy in @busy_since_poll {
+    for core, _ in @busy_since_poll {
       count = @since_poll.get((core, resource)) else Count {}
       @by_core.get_or_insert((core, resource), Count {}).add(count)
-      partial += i128(count.partial) * busy
-      total += i128(count.total) * busy
+      partial += i128(count.partial) * @any_busy_since_poll
+      total += i128(count.total) * @any_busy_since_poll
     }
 
-    weight = max(@busy_since_poll.values().sum(), 1)
-    mean = Count { partial: Int(partial / weight), total: Int(total / weight) }
-    @stalls.get_or_insert((Party.machine, resource), Count {}).add(mean)
+    busy = max(@busy_since_poll.values().sum(), 1)
+    lost = Count { partial: Int(partial / busy), total: Int(total / busy) }
+    @stalls.get_or_insert((Party.machine, resource), Count {}).add(lost)
   }
 
   @busy_since_poll.clear()
+  @any_busy_since_poll = 0
   @since_poll.clear()
   if elapsed == 0 { return }
   for (party, resource), count in copy @stalls {
