@@ -16,6 +16,7 @@
 10. A trigger on the foreground fires only if the foreground has waited, and never freezes a group that hasn't been in its way.
 11. `freeze` never shortens a freeze.
 12. However often a freeze is extended, the kernel is told of its thaw exactly once.
+13. If cores are stalled whenever they're busy, the machine's stall is all the time that any was busy.
 
 ## Other rules
 - A frozen group's tasks contribute nothing, even if they're still reported as holding a core.
@@ -27,7 +28,7 @@
 - `freeze` takes effect at once, with no event, whatever the group has contributed. It isn't a firing, and makes no trigger wait. The stall that the group caused stays in each window, so a trigger can still fire for it, and freeze another group.
 - If the group is already frozen, `freeze` keeps the later of the two ends, even if the first has passed and no poll has thawed it yet. Its length counts from the meter's latest time, and has to be more than zero.
 - A freeze ends at the first poll that's at or after its time, even if the laptop is still struggling.
-- A trigger on the machine goes by the mean of the cores, so a lesson that's stuck on one of four busy cores reads 25%. It blames a background group for all that it did in the window, even while it was foreground.
+- A trigger on the machine goes by the share of the cores' busy time that's stalled, so a lesson that's stuck on one of four busy cores reads 25%. It blames a background group for all that it did in the window, even while it was foreground.
 - A trigger on the foreground blames a group for being in the way of whatever was foreground at the time. That blame stays in the window when roles change, so a group that visits the foreground and goes back can still be frozen for what it did before the visit.
 - A trigger on the foreground's total stall blames groups for all the time that the foreground waited, even while another foreground task was running.
 - The kernel can keep reporting a frozen group's tasks. They count neither as stalled nor as useful work, and count again in their latest states when the group thaws.

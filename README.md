@@ -54,7 +54,9 @@ For a whole simulated laptop, with a scheduler and a disk, build demo/main.stet 
 ## What it measures
 A core's stall on a resource is **partial** while any of its tasks waits for that resource. It's also **total** while none of its tasks is `running`. Frozen tasks are left out of both.
 
-A group's stall follows the same rule over its own tasks, on whichever cores they are. It's time on the clock, with no mean of the cores, and other groups make no difference to it. The **foreground** is the tasks of all foreground groups, taken as one group. A change of group or of role counts from then on.
+The machine's stall grows at each poll by the cores' stalls added together, times the time in which any core was busy, divided by the cores' busy times added together. A core is **busy** while any of its unfrozen tasks isn't `sleeping`. So if cores are stalled whenever they're busy, the machine's stall is all the time that any was busy, however the tasks move.
+
+A group's stall follows a core's rule over its own tasks, on whichever cores they are. It's time on the clock, and other groups make no difference to it. The **foreground** is the tasks of all foreground groups, taken as one group. A change of group or of role counts from then on.
 
 | State | Waits for | Meaning |
 |-|-|-|
@@ -74,7 +76,7 @@ A group's stall follows the same rule over its own tasks, on whichever cores the
 | `set_role(now, group, role)` | Moves a group to the `foreground` or the `background`. A frozen group that comes to the foreground thaws, and the call returns that event. |
 | `freeze(now, group, length)` | Freezes a background group of the kernel's own choosing, at once. A poll returns its thaw. |
 | `core_stall_time(core, resource)` | One core's partial and total stall since boot. |
-| `stall_time(resource)` | The machine's: the mean of the cores', weighted by how long each was busy between polls. |
+| `stall_time(resource)` | The machine's partial and total stall since boot. |
 | `pressure(resource, horizon)` | The machine's stall as a percentage, in a moving average over `ten_seconds`, `one_minute` or `five_minutes`. |
 | `group_stall_time(group, resource)`, `group_pressure(group, resource, horizon)` | The same two readings for one group. |
 | `foreground_stall_time(resource)`, `foreground_pressure(resource, horizon)` | The same for the foreground. |
@@ -133,7 +135,7 @@ Use `freeze` when your kernel knows who's to blame and task states don't show it
 - **It fails for a foreground group,** a length of zero or less, an unknown group or a bad time.
 
 ## Speed
-No call looks through the tasks. A state change updates a few counters for the core and group that the task leaves, the ones that it joins, and the foreground. A freeze, a thaw or a change of role visits each core, and a poll visits each group once for every core and every trigger, and once more for its own readings. With 4 cores, 32 groups and 3 triggers, bench/main.stet measured about 7 µs for a poll, up to 1.3 µs for a change of role, and 50 ns for a random change among up to 10,000 tasks. Among ten million, cache misses take a change to about 200 ns.
+No call looks through the tasks. A state change updates a few counters for the core and group that the task leaves, the ones that it joins, the foreground and the machine. A freeze, a thaw or a change of role visits each core, and a poll visits each group once for every core and every trigger, and once more for its own readings. With 4 cores, 32 groups and 3 triggers, bench/main.stet measured about 7 µs for a poll, up to 1.3 µs for a change of role, and 50 ns for a random change among up to 10,000 tasks. Among ten million, cache misses take a change to about 200 ns.
 
 ## What's proved
 These hold for every call that returns, on a machine of any size. proved.stet states the main ones as laws about whole histories of calls.
@@ -165,10 +167,10 @@ These are proved of the meter's own figures for a window, which have two gaps:
 - A call that's up to a second late, and not before boot, does exactly what it would have done at the meter's time. That time never goes back.
 - `record`, `poll`, `set_role` and `freeze` fail for an unknown id, or a time that's over a second late, before boot or past the thousand-year limit. `freeze` also fails for a foreground group or a length of zero or less. They fail for nothing else, and a failure changes nothing.
 - Those four calls never allocate.
-- `record` adds its task to a stall counter, or takes it off one, at most eight times. That it does no other work that grows with the machine is only tested.
+- `record` adds its task to a stall counter, or takes it off one, at most eight times, and updates the machine's busy time at most twice. That it does no other work that grows with the machine is only tested.
 
 ## What's only tested
-- **The machine's weighted mean, the moving averages and each group's contribution.** Random histories compare these, and every event, with a plain version that looks at every task and keeps its averages in floating point. They mix both kinds of trigger with calls of `freeze`, and have windows from a microsecond to an hour, and up to 300 cores, 300 groups or 70,000 tasks. Examples go on to the most cores, the most groups and the longest time.
+- **The machine's stall, the moving averages and each group's contribution.** Random histories compare these, and every event, with a plain version that looks at every task and keeps its averages in floating point. They mix both kinds of trigger with calls of `freeze`, and have windows from a microsecond to an hour, and up to 300 cores, 300 groups or 70,000 tasks. Other histories keep the cores stalled whenever they're busy, and check that the machine's stall is all the time that any was. Examples go on to the most cores, the most groups and the longest time.
 - **How close a window comes to what every poll showed,** given that it forgets some. At any pace of polling, and for either kind, a trigger's stall, and its choice of a group or of none, lie between those of windows a 32nd shorter and a 32nd longer.
 - **What a call costs.** test/cost.stet times state changes, polls, changes of role and `freeze` with 8 to 100,000 tasks, and state changes with many cores, groups or triggers. It fails if any takes over twice as long as on the smallest machine. `stet test --scripts` runs it.
 

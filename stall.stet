@@ -4,6 +4,7 @@
 pub module
 
 import ./src/average { Average, Interval }
+import ./src/busy
 import ./src/gauge { Gauge }
 import ./src/ledger { Ledger, Party, Standing, Task }
 import ./src/states
@@ -180,9 +181,11 @@ pub fn Meter.record(
   }
 
   // It updates the counters that the task leaves and the ones that it joins, and no more. Each
-  // time, that's a stopwatch for the core, one for the group, and two for the foreground.
+  // time, that's a stopwatch for the core, one for the group, two for the foreground, and the
+  // machine's busy timer.
   claim ledger.Counters.count_tasks.calls.size <= 2
   claim stopwatch.Stopwatch.add_tasks.calls.size <= 8
+  claim busy.BusyTimer.add_tasks.calls.size <= 2
 
   if not 0 <= Int(task) < @ledger.task_count() { fail Problem.unknown_task(task) }
   @check_group(group)
@@ -289,8 +292,9 @@ fn Meter.take_sample(edit self) {
   }
 
   foreground = @ledger.take_foreground_sample(@now)
+  any_busy = @ledger.take_busy_sample(@now)
   for resource in Resource.all {
-    @gauges[Int(resource)].finish_sample(foreground.lost_to(resource), interval)
+    @gauges[Int(resource)].finish_sample(foreground.lost_to(resource), any_busy, interval)
   }
 
   prove same_stalls(old self, self)
@@ -385,8 +389,8 @@ pub fn Meter.freeze(edit self, now: Duration, group: GroupId, length: Duration) 
   @ledger.set_standing(@now, Int(group), :frozen(until))
 }
 
-// Returns the time that the machine had lost by the last poll. Each poll adds the mean of what the
-// cores lost since the one before, weighted by how long each was busy.
+// Returns the time that the machine had lost by the last poll. Each poll adds the time in which any
+// core was busy since the one before, times the share of the cores' busy time that was stalled.
 pub fn Meter.stall_time(self, resource: Resource) -> StallTime {
   claim 0s <= result.total <= result.partial
   claim @is_watched(:machine, resource, result)

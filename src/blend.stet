@@ -1,20 +1,22 @@
-// Combines the cores' samples into one figure for the whole machine. It's their mean, weighted by
-// how long each core was busy, so that idle cores can't hide a stalled one.
+// Combines the cores' samples into one figure for the whole machine. The share of the cores' busy
+// time that was stalled is applied to the time in which any was busy. So idle cores can't hide a
+// stall, even one that moves from core to core.
 
 import ./times { Lost, Micros, nothing_lost }
 
-pub type Blend { weight: i128 = 0, partial: i128 = 0, total: i128 = 0 }
-  claim 0 <= @weight and 0 <= @total <= @partial
+// Each field is a sum over the cores.
+pub type Blend { busy: i128 = 0, partial: i128 = 0, total: i128 = 0 }
+  claim 0 <= @busy and 0 <= @total <= @partial
 
 pub fn Blend.new() -> Blend { Blend {} }
 
 pub fn Blend.add_core(edit self, lost: Lost, busy: Micros) {
-  @weight += busy
-  @partial += i128(lost.partial) * busy
-  @total += i128(lost.total) * busy
+  @busy += busy
+  @partial += lost.partial
+  @total += lost.total
 }
 
-pub fn Blend.mean(self) -> Lost {
-  if @weight == 0 { return nothing_lost }
-  Lost.new(Int(@partial / @weight), Int(@total / @weight))
+pub fn Blend.lost_in(self, any_busy: Micros) -> Lost {
+  if @busy == 0 { return nothing_lost }
+  Lost.new(Int(@partial * any_busy / @busy), Int(@total * any_busy / @busy))
 }

@@ -32,12 +32,13 @@ pub fn Gauge.add_group(edit self, group: Size, lost: Lost, interval: Interval) {
   @groups[group].add_sample(lost, interval)
 }
 
-// Call this once every core has been added, with what the foreground lost in the sample.
-pub fn Gauge.finish_sample(edit self, foreground: Lost, interval: Interval) {
+// Call this once every core has been added, with what the foreground lost in the sample, and how
+// long any core was busy.
+pub fn Gauge.finish_sample(edit self, foreground: Lost, any_busy: Micros, interval: Interval) {
   claim adds(old self, self, :foreground, foreground)
 
   @foreground.add_sample(foreground, interval)
-  @machine.add_sample(replace(edit @blend, Blend.new()).mean(), interval)
+  @machine.add_sample(replace(edit @blend, Blend.new()).lost_in(any_busy), interval)
 }
 
 pub fn Gauge.lost_by(self, subject: Subject) -> Lost {

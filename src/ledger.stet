@@ -4,6 +4,7 @@
 
 part proofs/ledger
 
+import ./busy { BusyTimer }
 import ./states { Resource, State, resource_count, state_count }
 import ./stopwatch { Clocks, Sample, Stopwatch }
 import ./times { Extent, Micros }
@@ -44,6 +45,7 @@ data Counters {
   cores: List<Stopwatch>,
   groups: List<Stopwatch>,
   foreground: Stopwatch = Stopwatch.new(),
+  any_core: BusyTimer = BusyTimer.new(),
   // The foreground's tasks on each core, which say when holding that core is in their way.
   foreground_by_core: List<Stopwatch>,
   accounts: List<Account>,
@@ -101,8 +103,8 @@ pub fn Ledger.group_count(self) -> Size { @standings.size }
 
 pub fn Ledger.core_count(self) -> Size { @counters.cores.size }
 
-// Touches only the core and the group that the task leaves, the ones that it joins, and the
-// foreground.
+// Touches only the core and the group that the task leaves, the ones that it joins, the foreground
+// and the machine's busy timer.
 pub fn Ledger.replace_task(edit self, now: Micros, index: Size, task: Task) {
   proved require task.core < @core_count() and task.group < @group_count()
   claim @tasks == (old @tasks).with_item_at(index, task)
@@ -220,6 +222,11 @@ pub fn Ledger.take_foreground_sample(edit self, now: Micros) -> Sample {
   @counters.foreground.take_sample(now)
 }
 
+// Returns how long any core has been busy since the last such sample.
+pub fn Ledger.take_busy_sample(edit self, now: Micros) -> Micros {
+  @counters.any_core.take_sample(now)
+}
+
 // Returns the microseconds that a group's tasks have contributed since boot. It's only right when
 // every core has just been sampled.
 pub fn Ledger.contribution(self, group: Size, subject: Subject, resource: Resource) -> i128 {
@@ -245,6 +252,7 @@ inline fn Counters.count_tasks(edit self, now: Micros, like: Task, tasks: Int, s
 
   if standing is :frozen(_) { return }
   @cores[like.core].add_tasks(now, like.state, tasks)
+  @any_core.add_tasks(now, like.state, tasks)
   @groups[like.group].add_tasks(now, like.state, tasks)
   @accounts[like.group].credit(@cores[like.core].clocks, like.state, -tasks)
   if standing is :foreground {

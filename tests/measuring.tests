@@ -140,23 +140,30 @@ test "each resource has averages of its own" {
   expect meter.pressure(:storage, :ten_seconds) == Pressure { partial: 18.96, total: 6.32 }
 }
 
-test "every one of the most cores has its weight in the mean, however long it was busy" {
+test "every one of the most cores has its part in the machine's stall, however long it was busy" {
   cores = 1 << 16
   unit = each(1us, 24h)
   var meter = Meter(Config { cores, tasks: cores, groups: [:foreground] })
-  var weighted = i128(0), weight = i128(0)
+  var stalled = i128(0), busy = i128(0)
 
-  // Core n is idle for n units, and then stalled for the rest of the time.
+  // Core n is idle for n units. For the rest of the time it works if n is odd, or else is stalled.
   for n in 0..cores {
-    meter.record(n * unit, TaskId(n), 0, CoreId(n), :memory_wait)
-    busy = i128(((cores - n) * unit).micros())
-    weighted += busy * busy
-    weight += busy
+    is_working = n % 2 == 1
+    meter.record(
+      n * unit,
+      TaskId(n),
+      0,
+      CoreId(n),
+      if is_working { :running } else { :memory_wait },
+    )
+    rest = ((cores - n) * unit).micros()
+    busy += rest
+    if not is_working { stalled += rest }
   }
 
   expect meter.poll(cores * unit) is none
-  mean = Int(weighted / weight) * 1us
-  expect meter.stall_time(:memory) == StallTime { partial: mean, total: mean }
+  lost = Int(stalled * (cores * unit).micros() / busy) * 1us
+  expect meter.stall_time(:memory) == StallTime { partial: lost, total: lost }
 }
 
 test "an average decays by the whole of a gap, from a microsecond to centuries" {
