@@ -19,6 +19,10 @@ pub fn trigger_on(resource: Resource) -> Trigger {
   Trigger { resource, extent: :partial, threshold: 300ms, window: 1s, freeze_for: 4s }
 }
 
+pub fn on_foreground(resource: Resource) -> Trigger {
+  Trigger { ..trigger_on(resource), watches: :foreground }
+}
+
 pub fn stalled(partial: Duration, total: Duration) -> StallTime { StallTime { partial, total } }
 
 // Polls every 100 ms from the first time to the last, and expects no events.

@@ -4,13 +4,10 @@ import stall {
   Config, CoreId, Firing, GroupId, Meter, Pressure, Resource, Role, State, TaskId, Trigger,
 }
 import ./classroom {
-  events_at_threshold, fired_at_threshold, laptop, lesson, poll_quietly, stalled, trigger_on,
+  events_at_threshold, fired_at_threshold, laptop, lesson, on_foreground, poll_quietly, stalled,
+  trigger_on,
 }
 import ./events { poll_all }
-
-fn on_foreground(resource: Resource) -> Trigger {
-  Trigger { ..trigger_on(resource), watches: :foreground }
-}
 
 test "a lesson that's stuck on a busy machine fires only the trigger on the foreground" {
   on_machine = Trigger { ..trigger_on(:storage), extent: :total }

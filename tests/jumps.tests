@@ -1,0 +1,63 @@
+// A kernel whose clock jumps, because the laptop slept or a call gave a wrong time.
+
+import stall { Firing, Meter }
+import ./classroom {
+  events_at_threshold, fired_at_threshold, laptop, lesson, on_foreground, poll_quietly, stalled,
+}
+import ./events { jump_clock, poll_all }
+
+// The lid shuts at 1 s, when two reads are 5 ms old, and group 2 has 400 ms of a freeze left.
+fn laptop_as_the_lid_shuts() -> Meter {
+  var meter = laptop([on_foreground(:storage)])
+  poll_quietly(edit meter, 100ms, 900ms)
+  meter.freeze(900ms, 2, 500ms)
+  meter.record(995ms, 0, lesson, 0, :storage_wait)
+  meter.record(995ms, 1, 1, 0, :storage_wait)
+  expect meter.poll(1s) is none
+  meter
+}
+
+test "no time passes for a wait or a freeze while the lid is shut" {
+  var meter = laptop_as_the_lid_shuts()
+  jump_clock(edit meter, 3601s)
+  expect meter.poll(3601s) is none
+  expect meter.group_stall_time(lesson, :storage) == stalled(5ms, 5ms)
+
+  meter.record(3601.005s, 0, lesson, 0, :sleeping)
+  meter.record(3601.005s, 1, 1, 0, :sleeping)
+  poll_quietly(edit meter, 3601.1s, 3601.3s)
+  expect poll_all(edit meter, 3601.4s) == [:thawed(2)]
+  expect meter.group_stall_time(lesson, :storage) == stalled(10ms, 10ms)
+  poll_quietly(edit meter, 3601.5s, 3606s)
+}
+
+test "a gap that isn't reported as a jump is a long wait" {
+  var meter = laptop_as_the_lid_shuts()
+  firing = Firing { trigger: 0, stalled: 1s, frozen: 1 }
+  expect poll_all(edit meter, 3601s) == [:thawed(2), :fired(firing)]
+  expect meter.group_stall_time(lesson, :storage) == stalled(3600.005s, 3600.005s)
+}
+
+test "the kernel can go on at once after a wrong time, which isn't taken back" {
+  var meter = laptop([on_foreground(:storage)])
+  poll_quietly(edit meter, 100ms, 300ms)
+  meter.freeze(300ms, 1, 4s)
+  meter.record(1h, 0, lesson, 0, :running)
+  expect meter.poll(400ms) fails :clock_went_back
+
+  jump_clock(edit meter, 400ms)
+  expect poll_all(edit meter, 400ms) == [:thawed(1)]
+  meter.record(450ms, 0, lesson, 0, :storage_wait)
+  expect meter.poll(500ms) is none
+  expect meter.group_stall_time(lesson, :storage) == stalled(50ms, 50ms)
+}
+
+test "a trigger's window, and its wait to fire again, carry on across a jump" {
+  var meter = laptop([on_foreground(:storage)])
+  meter.record(0ms, 0, lesson, 0, :storage_wait)
+  expect events_at_threshold(edit meter) == [fired_at_threshold(0, none)]
+  poll_quietly(edit meter, 400ms, 500ms)
+  jump_clock(edit meter, 60s)
+  poll_quietly(edit meter, 60s, 60.7s)
+  expect poll_all(edit meter, 60.8s) == [:fired(Firing { trigger: 0, stalled: 1s, frozen: none })]
+}
