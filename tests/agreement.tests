@@ -5,7 +5,7 @@ import stall {
   Config, CoreId, GroupId, Horizon, Meter, Pressure, Resource, Role, State, StallTime, TaskId,
   Trigger,
 }
-import ./events { poll_all }
+import ./events { jump_clock, poll_all }
 import ./model { Count, Model, Shares }
 
 // A history keeps to a few tasks, groups and cores, so that they meet even on a large machine.
@@ -17,8 +17,12 @@ type Pair {
   cores: List<Int>,
   // Half of the kernels leave all freezing to their triggers.
   does_freeze: Bool,
-  // The latest time that the meter has accepted.
+  // Half have a clock that jumps. The plain version's never does, and it isn't told.
+  does_jump: Bool,
+  // The latest time that the meter has accepted, by the plain version's clock.
   latest: Duration = 0s,
+  // How far the kernel's clock is ahead of that one.
+  offset: Duration = 0s,
 }
 
 fn Pair.new(edit rng: random.Rng, config: Config) -> Pair {
@@ -29,6 +33,7 @@ fn Pair.new(edit rng: random.Rng, config: Config) -> Pair {
     groups: some_ids(edit rng, 4, config.groups.size),
     cores: some_ids(edit rng, 4, config.cores),
     does_freeze: rng.below(2) == 0,
+    does_jump: rng.below(2) == 0,
   }
 }
 
@@ -44,12 +49,21 @@ fn any_of<T: Plain>(edit rng: random.Rng, choices: [T]) -> T { choices[rng.below
 // seen this time already, that's often an earlier one, by up to a second.
 fn Pair.time_of_call(edit self, edit rng: random.Rng) -> Duration {
   now = @plain.now * 1us
-  if replace(edit @latest, now) < now { return now }
-  max(now - any_of(edit rng, [0s, 0s, 1us, rng.below(1_000_000) * 1us, 1s]), 0s)
+  if replace(edit @latest, now) < now { return now + @offset }
+  max(now + @offset - any_of(edit rng, [0s, 0s, 1us, rng.below(1_000_000) * 1us, 1s]), 0s)
+}
+
+// The clock goes back to boot, or either way by up to two seconds, or to any time in 900 years.
+fn Pair.jump(edit self, edit rng: random.Rng) {
+  nearby = max(@latest + @offset - 2s + rng.below(4_000_001) * 1us, 0s)
+  now = any_of(edit rng, [0s, nearby, rng.below((900 * 366 * 24h).micros()) * 1us])
+  jump_clock(edit @meter, now)
+  @offset = now - @latest
 }
 
 fn Pair.play(edit self, edit rng: random.Rng, steps: Int, longest_pause: Int) {
   for _ in 0..steps {
+    if @does_jump and rng.below(20) == 0 { @jump(edit rng) }
     match rng.below(if @does_freeze { 21 } else { 20 }) {
       0..=9 => @change_a_task(edit rng)
       10..=15 => @plain.pass(rng.below(longest_pause + 1))
@@ -87,7 +101,8 @@ fn Pair.freeze_a_group(edit self, edit rng: random.Rng, longest_pause: Int) {
     now = @time_of_call(edit rng)
     @meter.freeze(now, GroupId(group), micros * 1us)
   } else {
-    expect @meter.freeze(@plain.now * 1us, GroupId(group), micros * 1us) fails :length_not_positive
+    now = @plain.now * 1us + @offset
+    expect @meter.freeze(now, GroupId(group), micros * 1us) fails :length_not_positive
       | :group_is_foreground(_)
   }
 
