@@ -17,6 +17,7 @@
 11. `freeze` never shortens a freeze.
 12. However often a freeze is extended, the kernel is told of its thaw exactly once.
 13. If cores are stalled whenever they're busy, the machine's stall is all the time that any was busy.
+14. After the kernel reports a jump, calls answer as if the clock hadn't jumped. Only the limits of boot and a thousand years still go by the time that's given.
 
 ## Other rules
 - A frozen group's tasks contribute nothing, even if they're still reported as holding a core.

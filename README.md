@@ -75,6 +75,7 @@ A group's stall follows a core's rule over its own tasks, on whichever cores the
 | `poll(now)` | Updates the readings, and returns the next event that's due. Repeat it until it returns none. |
 | `set_role(now, group, role)` | Moves a group to the `foreground` or the `background`. A frozen group that comes to the foreground thaws, and the call returns that event. |
 | `freeze(now, group, length)` | Freezes a background group of the kernel's own choosing, at once. A poll returns its thaw. |
+| `jump_clock(now)` | Says that the kernel's clock has jumped, and gives the new time. No time passes. |
 | `core_stall_time(core, resource)` | One core's partial and total stall since boot. |
 | `stall_time(resource)` | The machine's partial and total stall since boot. |
 | `pressure(resource, horizon)` | The machine's stall as a percentage, in a moving average over `ten_seconds`, `one_minute` or `five_minutes`. |
@@ -84,11 +85,18 @@ A group's stall follows a core's rule over its own tasks, on whichever cores the
 
 Stall times and averages are as of the last poll.
 
-Poll just before the laptop sleeps and again when it wakes, since a stall is taken to be spread evenly between two polls.
+All cores share one clock, and calls take effect in the order that they're made. A call whose time is at most 1 s before the latest that the meter has accepted is taken as made at that latest time. A time that's earlier still means a broken clock, so the call fails. `jump_clock` lets the kernel go on.
 
-All cores share one clock, and calls take effect in the order that they're made. A call whose time is at most 1 s before the latest that the meter has accepted is taken as made at that latest time. A time that's earlier still means a broken clock, so the call fails.
+A meter takes up to 65,536 cores, 65,536 groups and 2^32 - 1 tasks, and times up to a thousand years after boot, both by the kernel's clock and by its own count, which leaves out jumps. It needs 6 bytes for each task, about 460 for each core, about 600 for each group, 32 for each pair of a group and a core, and about 1 KB for each pair of a group and a trigger.
 
-A meter takes up to 65,536 cores, 65,536 groups and 2^32 - 1 tasks, and times up to a thousand years after boot. It needs 6 bytes for each task, about 460 for each core, about 600 for each group, 32 for each pair of a group and a core, and about 1 KB for each pair of a group and a trigger.
+## When the clock jumps
+The meter can't tell a jump of the clock from a long wait, so tell it with `jump_clock(now)`. That time, earlier or later, then stands for the meter's latest, and later calls count from there, late ones too. Waits, readings, windows and freezes carry on.
+
+- **On waking, call it first,** before any other call, unless your clock stops in sleep. Poll just before the laptop sleeps, so that the time up to then is counted.
+- **If a call with the right time fails with `clock_went_back`,** an earlier one gave a wrong time. Call `jump_clock` with the right time, and make the failed call again.
+- **Give no time from the old clock afterward.** It would fail, or be taken for a long wait.
+
+**It can't undo time that the meter has already accepted.** If a call gives a time that's an hour ahead, or comes before `jump_clock` on waking from an hour's sleep, that hour has passed for the meter. Waits that were open count for all of it, in the readings and the windows, so a trigger can still fire for it and freeze a group. Freezes that would have ended in it are due to thaw. It also counts toward the thousand years, and once those are used up, only a new meter can go on.
 
 ## Triggers
 A trigger `watches` the `machine`, unless it says the `foreground`. It fires when the stall of what it watches reaches its `threshold` within its last `window`. It freezes the background group that contributed most in that window, for `freeze_for`. But if the unfrozen background groups, added together, contributed less than a tenth of that stall, it freezes nobody. One list can have both kinds, and a group that either freezes is frozen for both. NOTES.md has the finer rules.
@@ -140,7 +148,7 @@ No call looks through the tasks. A state change updates a few counters for the c
 ## What's proved
 These hold for every call that returns, on a machine of any size. proved.stet states the main ones as laws about whole histories of calls.
 
-They all go by the meter's time, which is the latest that it has accepted. So a wait counts only from when the meter hears of it, and one whose start and end are both reported late can count as nothing.
+They all go by the meter's time, which is the latest that it has accepted, leaving out the jumps that it was told of. So a wait counts only from when the meter hears of it, and one whose start and end are both reported late can count as nothing.
 
 **Readings**
 - Total stall never exceeds partial stall, for a core, the machine, a group or the foreground, or in an average.
@@ -165,8 +173,9 @@ These are proved of the meter's own figures for a window, which have two gaps:
 
 **Calls**
 - A call that's up to a second late, and not before boot, does exactly what it would have done at the meter's time. That time never goes back.
-- `record`, `poll`, `set_role` and `freeze` fail for an unknown id, or a time that's over a second late, before boot or past the thousand-year limit. `freeze` also fails for a foreground group or a length of zero or less. They fail for nothing else, and a failure changes nothing.
-- Those four calls never allocate.
+- `record`, `poll`, `set_role` and `freeze` fail for an unknown id, or a time that's over a second late, before boot or past the thousand-year limit, as given or by the meter's own count. `freeze` also fails for a foreground group or a length of zero or less. They fail for nothing else, and a failure changes nothing.
+- `jump_clock` changes nothing but which time on the kernel's clock stands for the meter's. It fails just for a time before boot or past the limit, and then changes nothing.
+- Those five calls never allocate.
 - `record` adds its task to a stall counter, or takes it off one, at most eight times, and updates the machine's busy time at most twice. That it does no other work that grows with the machine is only tested.
 
 ## What's only tested

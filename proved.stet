@@ -10,6 +10,24 @@ pub type Call =
   | poll
   | set_role(GroupId, Role)
   | freeze(GroupId, Duration)
+  | jump_clock
+
+// A kernel's own count of the microseconds that have passed, and the latest time that its clock
+// has shown. Both go by the calls that succeeded.
+pub data Time { passed: Int = 0, latest: Int = 0 }
+
+fn Time.note(edit self, now: Duration, call: Call) {
+  if call is :jump_clock {
+    @latest = now.micros()
+  } else if now.micros() > @latest {
+    @passed += now.micros() - @latest
+    @latest = now.micros()
+  }
+}
+
+spec fn Time.is_kept_by(self, meter: Meter) -> Bool {
+  meter.clock() == @passed and meter.latest_time() == @latest
+}
 
 // A call that's up to a second late returns what it would have at the meter's latest time, or fails
 // in the same way, and leaves the meter just the same.
@@ -19,8 +37,8 @@ pub fn forgives_lateness(
   late: Duration,
   call: Call,
 ) -> ProofOnly<Bool> {
-  proved require latest.micros() == meter.clock()
-  require late >= 0s and latest - 1s <= late <= latest
+  proved require latest.micros() == meter.latest_time()
+  require late >= 0s and latest - 1s <= late <= latest and call is not :jump_clock
   claim result
 
   var delayed = meter, punctual = meter
@@ -36,26 +54,26 @@ fn outcome_of(edit meter: Meter, now: Duration, call: Call) -> Outcome {
 }
 
 // Whatever the kernel calls, and at whatever times, a trigger's firings are a whole window apart.
-// Here and below, the clock is the latest time of a call that succeeded.
+// Here and below, no time passes in a jump of the clock.
 pub fn firing_micros(
   edit meter: Meter,
-  start: Int,
+  start: Time,
   trigger: Size,
   calls: [(Duration, Call)],
 ) -> List<Int> {
-  proved require start == meter.clock()
+  proved require start.is_kept_by(meter)
   spec window = (old meter).window_micros(trigger)
 
   claim every n in 1..result.size { result[n] - result[n - 1] >= window }
 
-  var times = List<Int>(), clock = start
+  var times = List<Int>(), time = start
   for (now, call) in calls {
-    invariant meter.clock() == clock
+    invariant time.is_kept_by(meter)
     invariant if times.last() is some(last) { meter.last_fired(trigger, last) }
 
     event = make(edit meter, now, call) catch _ { continue }
-    clock = max(clock, now.micros())
-    if event is some(:fired(firing)) and firing.trigger == trigger { times.push(clock) }
+    time.note(now, call)
+    if event is some(:fired(firing)) and firing.trigger == trigger { times.push(time.passed) }
   }
 
   times
@@ -164,21 +182,22 @@ pub fn matches_a_stopwatch(
   require if party is :group(group) { 0 <= group < config.groups.size }
   claim succeeds and result
 
-  var meter = Meter(config), kernel = Kernel(config), clock = 0, partial = 0, total = 0
+  var meter = Meter(config), kernel = Kernel(config), time = Time {}, partial = 0, total = 0
   for (now, call) in calls {
-    invariant agree(kernel, meter, config) and meter.clock() == clock
+    invariant agree(kernel, meter, config) and time.is_kept_by(meter)
     invariant meter.party_stall(party, resource, :partial) == partial
     invariant meter.party_stall(party, resource, :total) == total
 
     proof see_the_same_stall(kernel, meter, config, party, resource)
     event = make(edit meter, now, call) catch _ { continue }
-    elapsed = max(now.micros() - clock, 0)
+    before = time.passed
+    time.note(now, call)
+    elapsed = time.passed - before
     if kernel.has_waiter(party, resource) {
       partial += elapsed
       if not kernel.has_worker(party) { total += elapsed }
     }
 
-    clock += elapsed
     kernel.note(call, event)
     if call is not :poll { continue }
     reading = match party {
@@ -200,25 +219,25 @@ pub fn thaws_on_time(config: Config, group: GroupId, calls: [(Duration, Call)]) 
   require 0 <= Int(group) < config.groups.size
   claim succeeds and result
 
-  var meter = Meter(config), clock = 0, due: Int? = none
+  var meter = Meter(config), time = Time {}, due: Int? = none
   for (now, call) in calls {
     invariant meter.has_sizes_of(config)
       and meter.has_triggers_of(config)
-      and meter.clock() == clock
+      and time.is_kept_by(meter)
       and meter.thaw_time(group) == due
 
     event = make(edit meter, now, call) catch _ { continue }
-    clock = max(clock, now.micros())
-    is_due = due is some(time) and time <= clock
+    time.note(now, call)
+    is_due = due is some(at) and at <= time.passed
     if event == :thawed(group) {
       if not is_due and call != :set_role(group, :foreground) { return false }
       due = none
     } else if event is some(:fired(firing)) and firing.frozen == group {
       if due is not none { return false }
-      due = clock + config.triggers[firing.trigger].freeze_for.micros()
+      due = time.passed + config.triggers[firing.trigger].freeze_for.micros()
     } else if call is :freeze(chosen, length) and chosen == group {
-      end = clock + length.micros()
-      due = if due is some(time) and time > end { time } else { end }
+      end = time.passed + length.micros()
+      due = if due is some(at) and at > end { at } else { end }
     } else if call is :poll and event is none and is_due {
       return false
     }
@@ -263,6 +282,10 @@ fn make(edit meter: Meter, now: Duration, call: Call) -> Event? {
     :set_role(group, role) => meter.set_role(now, group, role)
     :freeze(group, length) => {
       meter.freeze(now, group, length)
+      none
+    }
+    :jump_clock => {
+      meter.jump_clock(now)
       none
     }
   }

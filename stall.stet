@@ -66,7 +66,7 @@ Problem is Shown {
       :unknown_group(group) => "there's no group {group}"
       :unknown_core(core) => "there's no core {core}"
       :clock_went_back => "the time is over a second before the latest that the meter has accepted"
-      :clock_out_of_range => "the time isn't between boot and a thousand years after it"
+      :clock_out_of_range => "the time is before boot, or takes the meter past a thousand years"
       :length_not_positive => "a freeze has to be longer than zero"
       :group_is_foreground(group) => "group {group} is in the foreground, so it can't be frozen"
     }
@@ -80,16 +80,21 @@ pub data StallTime { partial: Duration, total: Duration }
 pub data Pressure { partial: Percent, total: Percent }
 
 pub type Meter {
-  // The latest time of a call that succeeded.
+  // The meter's own count of the time since boot, up to the latest call that succeeded. It leaves
+  // out the clock's jumps, and every time that the meter keeps goes by it.
   now: Micros = 0,
+  // How far those jumps have put the kernel's clock ahead of the count.
+  offset: Int = 0,
   sampled_at: Micros = 0,
   ledger: Ledger,
   // One for each resource.
   gauges: List<Gauge>,
   watches: List<Watch>,
 }
-  // Time never goes back.
+  // Time never goes back, and only jump_clock changes how the kernel's times are counted.
   claim every pub method { @now >= old @now }
+  claim every pub method except [jump_clock] { @offset == old @offset }
+  claim 0 <= @now + @offset <= times.max_micros
 
   // For every core, every group and the foreground, each call adds the time since the last one to a
   // stall just if the tasks were stalled then. So a wait is counted once however many overlap it,
@@ -136,7 +141,8 @@ pub fn Meter.new(config: Config) -> Meter {
 
   claim result.watches.map(watched => watched.trigger) == config.triggers
   claim every watched in result.watches { watched.is_new() }
-  claim result.now == 0 and result.sampled_at == 0 and result.ledger.core_count() == config.cores
+  claim result.now == 0 and result.offset == 0 and result.sampled_at == 0
+  claim result.ledger.core_count() == config.cores
   claim every party: Party {
     every resource: Resource {
       every extent: Extent { result.party_stall(party, resource, extent) == 0 }
@@ -275,6 +281,7 @@ fn Meter.take_sample(edit self) {
       and watched.follows((old @watches)[index])
   }
 
+  any_busy = @ledger.take_busy_sample(@now)
   for core in 0..@ledger.core_count() {
     invariant same_stalls(old self, self)
       and every done in 0..core { @ledger.is_clear_at(@now, :core(done)) }
@@ -292,7 +299,6 @@ fn Meter.take_sample(edit self) {
   }
 
   foreground = @ledger.take_foreground_sample(@now)
-  any_busy = @ledger.take_busy_sample(@now)
   for resource in Resource.all {
     @gauges[Int(resource)].finish_sample(foreground.lost_to(resource), any_busy, interval)
   }
@@ -389,6 +395,20 @@ pub fn Meter.freeze(edit self, now: Duration, group: GroupId, length: Duration) 
   @ledger.set_standing(@now, Int(group), :frozen(until))
 }
 
+// Says that the kernel's clock has jumped, as when the laptop wakes or a call gave a wrong time.
+// The given time, earlier or later, now stands for the meter's latest. No time passes, and none
+// that was already accepted is taken back.
+pub fn Meter.jump_clock(edit self, now: Duration) fails Problem {
+  claim never allocates
+  claim succeeds == (0s <= now <= time_limit)
+  claim if fails { identical(self, old self) }
+  claim if succeeds {
+    @latest_time() == now.micros() and @differs_only_in_clock(old self)
+  }
+
+  @offset = micros_of(now) - @now
+}
+
 // Returns the time that the machine had lost by the last poll. Each poll adds the time in which any
 // core was busy since the one before, times the share of the cores' busy time that was stalled.
 pub fn Meter.stall_time(self, resource: Resource) -> StallTime {
@@ -478,11 +498,16 @@ const max_lateness = 1s
 fn Meter.set_clock(edit self, now: Duration) {
   claim counts_stalls(old self, self)
 
-  micros = Micros.of(now.micros()) else fail Problem.clock_out_of_range
-  if @now - micros > max_lateness.micros() { fail Problem.clock_went_back }
-  if micros <= @now { return }
-  proof ledger.stall_follows_tasks(@ledger, @now, micros)
-  @now = micros
+  counted = micros_of(now) - @offset
+  if counted > times.max_micros { fail Problem.clock_out_of_range }
+  if @now - counted > max_lateness.micros() { fail Problem.clock_went_back }
+  if counted <= @now { return }
+  proof ledger.stall_follows_tasks(@ledger, @now, counted)
+  @now = counted
+}
+
+fn micros_of(now: Duration) -> Micros {
+  Micros.of(now.micros()) else fail Problem.clock_out_of_range
 }
 
 fn standing_of(role: Role) -> Standing {
@@ -502,12 +527,25 @@ fn pressure_of(recent: Average) -> Pressure {
 
 // The claims above are written in terms of these definitions, which are never compiled.
 
+const time_limit = 1000 * 366 * 24h
+
 spec fn Meter.accepts_time(self, now: Duration) -> Bool {
-  0s <= now <= 1000 * 366 * 24h and now.micros() >= @now - 1_000_000
+  0s <= now <= time_limit
+    and now.micros() >= @latest_time() - 1_000_000
+    and @time_of_call(now) <= time_limit.micros()
 }
 
-// The time at which a call takes effect, in microseconds.
-spec fn Meter.time_of_call(self, now: Duration) -> Int { max(now.micros(), @now) }
+// The time at which a call takes effect, in microseconds by the meter's own count.
+spec fn Meter.time_of_call(self, now: Duration) -> Int {
+  @now + max(now.micros() - @latest_time(), 0)
+}
+
+// The time on the kernel's clock that stands for the meter's latest, in microseconds.
+pub spec fn Meter.latest_time(self) -> Int { @now + @offset }
+
+pub spec fn Meter.differs_only_in_clock(self, other: Meter) -> Bool {
+  identical(self, Meter { ..other, offset: @offset })
+}
 
 pub spec fn Meter.is_foreground(self, group: GroupId) -> Bool {
   0 <= Int(group) < @ledger.standings.size and @ledger.standings[Int(group)] is :foreground

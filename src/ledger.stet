@@ -224,6 +224,8 @@ pub fn Ledger.take_foreground_sample(edit self, now: Micros) -> Sample {
 
 // Returns how long any core has been busy since the last such sample.
 pub fn Ledger.take_busy_sample(edit self, now: Micros) -> Micros {
+  claim keeps_stalls(old @counters, @counters, now)
+
   @counters.any_core.take_sample(now)
 }
 

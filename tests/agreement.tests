@@ -5,7 +5,7 @@ import stall {
   Config, CoreId, GroupId, Horizon, Meter, Pressure, Resource, Role, State, StallTime, TaskId,
   Trigger,
 }
-import ./events { jump_clock, poll_all }
+import ./events { poll_all }
 import ./model { Count, Model, Shares }
 
 // A history keeps to a few tasks, groups and cores, so that they meet even on a large machine.
@@ -57,7 +57,7 @@ fn Pair.time_of_call(edit self, edit rng: random.Rng) -> Duration {
 fn Pair.jump(edit self, edit rng: random.Rng) {
   nearby = max(@latest + @offset - 2s + rng.below(4_000_001) * 1us, 0s)
   now = any_of(edit rng, [0s, nearby, rng.below((900 * 366 * 24h).micros()) * 1us])
-  jump_clock(edit @meter, now)
+  @meter.jump_clock(now)
   @offset = now - @latest
 }
 

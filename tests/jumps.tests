@@ -4,7 +4,7 @@ import stall { Firing, Meter }
 import ./classroom {
   events_at_threshold, fired_at_threshold, laptop, lesson, on_foreground, poll_quietly, stalled,
 }
-import ./events { jump_clock, poll_all }
+import ./events { poll_all }
 
 // The lid shuts at 1 s, when two reads are 5 ms old, and group 2 has 400 ms of a freeze left.
 fn laptop_as_the_lid_shuts() -> Meter {
@@ -19,7 +19,7 @@ fn laptop_as_the_lid_shuts() -> Meter {
 
 test "no time passes for a wait or a freeze while the lid is shut" {
   var meter = laptop_as_the_lid_shuts()
-  jump_clock(edit meter, 3601s)
+  meter.jump_clock(3601s)
   expect meter.poll(3601s) is none
   expect meter.group_stall_time(lesson, :storage) == stalled(5ms, 5ms)
 
@@ -45,7 +45,7 @@ test "the kernel can go on at once after a wrong time, which isn't taken back" {
   meter.record(1h, 0, lesson, 0, :running)
   expect meter.poll(400ms) fails :clock_went_back
 
-  jump_clock(edit meter, 400ms)
+  meter.jump_clock(400ms)
   expect poll_all(edit meter, 400ms) == [:thawed(1)]
   meter.record(450ms, 0, lesson, 0, :storage_wait)
   expect meter.poll(500ms) is none
@@ -57,7 +57,53 @@ test "a trigger's window, and its wait to fire again, carry on across a jump" {
   meter.record(0ms, 0, lesson, 0, :storage_wait)
   expect events_at_threshold(edit meter) == [fired_at_threshold(0, none)]
   poll_quietly(edit meter, 400ms, 500ms)
-  jump_clock(edit meter, 60s)
+  meter.jump_clock(60s)
   poll_quietly(edit meter, 60s, 60.7s)
   expect poll_all(edit meter, 60.8s) == [:fired(Firing { trigger: 0, stalled: 1s, frozen: none })]
+}
+
+test "a late call counts from the jump, even if that's before the meter's own count began" {
+  var meter = laptop([])
+  expect meter.jump_clock(-1us) fails :clock_out_of_range
+  meter.jump_clock(10s)
+  expect meter.poll(8_999_999us) fails :clock_went_back
+  meter.record(9.5s, 0, lesson, 0, :storage_wait)
+  expect meter.poll(10.1s) is none
+  expect meter.group_stall_time(lesson, :storage) == stalled(100ms, 100ms)
+}
+
+const limit = 1000 * 366 * 24h
+
+test "a jump to a time that's out of range changes nothing" {
+  var meter = laptop([])
+  meter.record(0s, 0, lesson, 0, :storage_wait)
+  expect meter.jump_clock(each(-1us, limit + 1us)) fails :clock_out_of_range
+  expect meter.poll(1s) is none
+  expect meter.stall_time(:storage) == stalled(1s, 1s)
+}
+
+test "after a jump, the time that's given still has to be between boot and the limit" {
+  var meter = laptop([])
+  expect meter.poll(5s) is none
+  meter.jump_clock(0s)
+  expect meter.poll(-1us) fails :clock_out_of_range
+  meter.jump_clock(limit)
+  expect meter.poll(limit) is none
+  expect meter.poll(limit + 1us) fails :clock_out_of_range
+}
+
+test "the meter's own count stops at the limit too, though the clock can still jump" {
+  var meter = laptop([])
+  meter.record(0s, 0, lesson, 0, :storage_wait)
+  expect meter.poll(limit - 1s) is none
+  meter.jump_clock(0s)
+  expect meter.record(1s + 1us, 0, lesson, 0, :sleeping) fails :clock_out_of_range
+  expect meter.poll(1s + 1us) fails :clock_out_of_range
+  expect meter.set_role(1s + 1us, 1, :foreground) fails :clock_out_of_range
+  expect meter.freeze(1s + 1us, 1, 1s) fails :clock_out_of_range
+  expect meter.poll(1s) is none
+  expect meter.stall_time(:storage) == stalled(limit, limit)
+
+  meter.jump_clock(limit)
+  expect meter.poll(limit) is none
 }
