@@ -1,7 +1,9 @@
 // Calls whose times are earlier than one that the meter has already accepted.
 
-import stall { Config, Meter, StallTime }
-import ./classroom { classroom, fired_at_threshold, lesson }
+import stall { Config, Firing, Meter, StallTime }
+import ./classroom {
+  classroom, fired_at_threshold, laptop, lesson, on_foreground, poll_quietly, stalled,
+}
 import ./events { poll_all }
 
 test "a report that another core's overtook isn't lost" {
@@ -41,4 +43,52 @@ test "a call may be a second late, and no more, even after other late calls" {
   expect meter.set_role(999_999us, 1, :background) fails :clock_went_back
   expect meter.poll(3s) is none
   expect meter.stall_time(:memory) == StallTime { partial: 1s, total: 1s }
+}
+
+// Group 1 waits from boot. The lesson's sleep at 11 ms is reported first, and then its wait.
+fn laptop_that_hears_last_of_a_wait(at: Duration) -> Meter {
+  var meter = laptop([on_foreground(:storage)])
+  meter.record(0ms, 1, 1, 0, :storage_wait)
+  meter.record(11ms, 0, lesson, 0, :sleeping)
+  meter.record(at, 0, lesson, 0, :storage_wait)
+  meter
+}
+
+test "a wait whose end is reported before its start counts as nothing" {
+  var meter = laptop_that_hears_last_of_a_wait(each(10ms, 10_999us))
+  poll_quietly(edit meter, 100ms, 5s)
+  expect meter.group_stall_time(lesson, :storage) == stalled(0s, 0s)
+}
+
+test "of two reports that give the same time, the later call stands" {
+  var meter = laptop_that_hears_last_of_a_wait(11ms)
+  poll_quietly(edit meter, 100ms, 300ms)
+  expect poll_all(edit meter, 400ms) == [:fired(Firing { trigger: 0, stalled: 389ms, frozen: 1 })]
+}
+
+test "late reports go by the times that they gave, and an older one is still checked" {
+  var meter = laptop([])
+  poll_quietly(edit meter, 100ms, 1s)
+  meter.record(900ms, 0, lesson, 0, :storage_wait)
+  meter.record(800ms, 0, 1, 1, :running)
+  expect meter.record(800ms, 0, 1, 2, :running) fails :unknown_core(2)
+  poll_quietly(edit meter, 1100ms, 1200ms)
+  expect meter.group_stall_time(lesson, :storage) == stalled(200ms, 200ms)
+
+  expect meter.record(199_999us, 0, lesson, 0, :sleeping) fails :clock_went_back
+  meter.record(950ms, 0, lesson, 0, :sleeping)
+  poll_quietly(edit meter, 1300ms, 2s)
+  expect meter.group_stall_time(lesson, :storage) == stalled(200ms, 200ms)
+}
+
+test "reports on either side of a jump are put in order as if there had been none" {
+  jumps_to = each(1s, 1h)
+  (before_the_jump, lost) = each((100ms, 0s), (100_001us, 1s))
+  var meter = laptop([])
+  meter.record(9.9s, 0, lesson, 0, :storage_wait)
+  meter.record(10s, 1, 1, 1, :sleeping)
+  meter.jump_clock(jumps_to)
+  meter.record(jumps_to - before_the_jump, 0, lesson, 0, :sleeping)
+  expect meter.poll(jumps_to + 1s) is none
+  expect meter.group_stall_time(lesson, :storage).partial == 100ms + lost
 }
