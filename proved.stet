@@ -104,7 +104,9 @@ fn stops(call: Call, event: Event?, group: GroupId) -> Bool {
 // What a kernel knows from its own calls and the events that it was given, without asking the
 // meter.
 data Kernel { tasks: List<Task>, roles: List<Role>, is_stopped: List<Bool> }
-data Task { group: GroupId = 0, core: CoreId = 0, state: State = :sleeping }
+
+// A task's newest report, and the time that it gave, less the clock's jumps.
+data Task { group: GroupId = 0, core: CoreId = 0, state: State = :sleeping, at: Int? = none }
 
 fn Kernel.new(config: Config) -> Kernel {
   Kernel {
@@ -130,9 +132,12 @@ fn Kernel.has_worker(self, party: Party) -> Bool {
   @tasks.any(task => @is_in(task, party) and task.state is :running)
 }
 
-fn Kernel.note(edit self, call: Call, event: Event?) {
+fn Kernel.note(edit self, at: Int, call: Call, event: Event?) {
   if call is :set_role(group, role) { @roles[Int(group)] = role }
-  if call is :record(task, group, core, state) { @tasks[Int(task)] = Task { group, core, state } }
+  if call is :record(task, group, core, state) and at >= (@tasks[Int(task)].at else at) {
+    @tasks[Int(task)] = Task { group, core, state, at }
+  }
+
   if call is :freeze(group, _) { @is_stopped[Int(group)] = true }
   if event is some(:thawed(group)) { @is_stopped[Int(group)] = false }
   if event is some(:fired(firing)) and firing.frozen is some(group) {
@@ -171,7 +176,7 @@ proof fn see_the_same_stall(
 
 // After each poll, the reading of a core, a group or the foreground is what a stopwatch shows that
 // has run since boot whenever one of its tasks was waiting, other than those that the kernel had
-// been told to stop.
+// been told to stop. Each task is as its newest report says, whatever order they came in.
 pub fn matches_a_stopwatch(
   config: Config,
   party: Party,
@@ -198,7 +203,7 @@ pub fn matches_a_stopwatch(
       if not kernel.has_worker(party) { total += elapsed }
     }
 
-    kernel.note(call, event)
+    kernel.note(time.passed - (time.latest - now.micros()), call, event)
     if call is not :poll { continue }
     reading = match party {
       :core(core) => meter.core_stall_time(CoreId(core), resource)

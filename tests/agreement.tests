@@ -50,7 +50,8 @@ fn any_of<T: Plain>(edit rng: random.Rng, choices: [T]) -> T { choices[rng.below
 fn Pair.time_of_call(edit self, edit rng: random.Rng) -> Duration {
   now = @plain.now * 1us
   if replace(edit @latest, now) < now { return now + @offset }
-  max(now + @offset - any_of(edit rng, [0s, 0s, 1us, rng.below(1_000_000) * 1us, 1s]), 0s)
+  late = any_of(edit rng, [0, 0, 0, 1, rng.below(50), rng.below(1_000_000), 1_000_000]) * 1us
+  max(now + @offset - late, 0s)
 }
 
 // The clock goes back to boot, or either way by up to two seconds, or to any time in 900 years.
@@ -83,7 +84,7 @@ fn Pair.change_a_task(edit self, edit rng: random.Rng) {
   state = any_of(edit rng, State.all)
   now = @time_of_call(edit rng)
   @meter.record(now, TaskId(task), GroupId(group), CoreId(core), state)
-  @plain.tasks[task] = model.Task { group, core, state }
+  @plain.record((now - @offset).micros(), task, model.Task { group, core, state })
 }
 
 fn Pair.change_a_role(edit self, edit rng: random.Rng) {

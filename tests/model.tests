@@ -29,7 +29,9 @@ data Sample {
 pub type Model {
   pub readonly now: Int = 0,
   // The tasks that have been reported. The others are asleep.
-  pub tasks: Map<Int, Task> = Map(),
+  tasks: Map<Int, Task> = Map(),
+  // The time that each of a task's reports gave.
+  report_times: Map<Int, List<Int>> = Map(),
   config: Config,
   thaws_at: Map<Int, Int> = Map(),
   fired_at: Map<Int, Int> = Map(),
@@ -230,6 +232,12 @@ pub fn Model.poll(edit self) -> List<Event> {
   }
 
   events
+}
+
+pub fn Model.record(edit self, at: Int, id: Int, task: Task) {
+  edit times = @report_times.get_or_insert(id, [])
+  times.push(at)
+  if times.all(other => other <= at) { @tasks[id] = task }
 }
 
 pub fn Model.set_role(edit self, group: Int, role: Role) -> Event? {
