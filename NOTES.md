@@ -11,13 +11,14 @@
 5. Frozen tasks don't count as stalled.
 6. A trigger freezes nobody for a stall to which the unfrozen background groups, added together, contributed less than a tenth. Otherwise the one that contributed most is, and it's thawed later.
 7. A state change updates only a few counters, however many tasks, cores, groups or triggers there are.
-8. A call that's up to a second late does exactly what it would have done at the meter's latest time, so time never goes back.
+8. A call that's up to a second late does exactly what it would have done at the meter's latest time, so time never goes back. The one exception is rule 15, for which a late report keeps the time that it gave.
 9. A group's stall, and the foreground's, is exactly what one stopwatch would show. It goes by each task's group, and each group's role, at each moment.
 10. A trigger on the foreground fires only if the foreground has waited, and never freezes a group that hasn't been in its way.
 11. `freeze` never shortens a freeze.
 12. However often a freeze is extended, the kernel is told of its thaw exactly once.
 13. If cores are stalled whenever they're busy, the machine's stall is all the time that any was busy.
 14. After the kernel reports a jump, calls answer as if the clock hadn't jumped. Only the limits of boot and a thousand years still go by the time that's given.
+15. An older report never replaces a newer one of the same task.
 
 ## Other rules
 - A frozen group's tasks contribute nothing, even if they're still reported as holding a core.
@@ -35,4 +36,5 @@
 - The kernel can keep reporting a frozen group's tasks. They count neither as stalled nor as useful work, and count again in their latest states when the group thaws.
 - Stall and contributions are taken to be spread evenly between two polls, so a poll that's later than a window dilutes a short burst, and can count one that was over before the window. A window forgets a poll if those on either side are at most a 32nd of its length apart, so it can act as if it were that much longer or shorter.
 - Each poll rounds the machine's stall down to a microsecond. So does a window's estimate of the stall, and of each group's contribution before those are added together. Percentages are rounded to the nearest hundredth.
+- Reports are put in order by the task's number, even if the kernel has reused it. One that repeats the task's state, or is of a frozen task, counts as its newest like any other, and one that fails doesn't.
 - The meter doesn't check that only one task runs on a core, so the two halves of a context switch can be reported in either order.

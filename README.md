@@ -87,13 +87,16 @@ Stall times and averages are as of the last poll.
 
 All cores share one clock, and calls take effect in the order that they're made. A call whose time is at most 1 s before the latest that the meter has accepted is taken as made at that latest time. A time that's earlier still means a broken clock, so the call fails. `jump_clock` lets the kernel go on.
 
-A meter takes up to 65,536 cores, 65,536 groups and 2^32 - 1 tasks, and times up to a thousand years after boot, both by the kernel's clock and by its own count, which leaves out jumps. It needs 6 bytes for each task, about 460 for each core, about 600 for each group, 32 for each pair of a group and a core, and about 1 KB for each pair of a group and a trigger.
+The one exception is a report whose time is before that of the same task's newest report: it succeeds and changes nothing. That goes by the times that were given, allowing for jumps, even if both were late. With equal times, the later call stands.
+
+A meter takes up to 65,536 cores, 65,536 groups and 2^32 - 1 tasks, and times up to a thousand years after boot, both by the kernel's clock and by its own count, which leaves out jumps. It needs 14 bytes for each task, about 460 for each core, about 600 for each group, 32 for each pair of a group and a core, and about 1 KB for each pair of a group and a trigger.
 
 ## When the clock jumps
 The meter can't tell a jump of the clock from a long wait, so tell it with `jump_clock(now)`. That time, earlier or later, then stands for the meter's latest, and later calls count from there, late ones too. Waits, readings, windows and freezes carry on.
 
 - **On waking, call it first,** before any other call, unless your clock stops in sleep. Poll just before the laptop sleeps, so that the time up to then is counted.
 - **If a call with the right time fails with `clock_went_back`,** an earlier one gave a wrong time. Call `jump_clock` with the right time, and make the failed call again.
+- **A wrong time that's up to a second ahead makes no call fail,** but if it's a report's, that task's reports are ignored until the clock passes it. If you know of one, call `jump_clock` with the right time.
 - **Give no time from the old clock afterward.** It would fail, or be taken for a long wait.
 
 **It can't undo time that the meter has already accepted.** If a call gives a time that's an hour ahead, or comes before `jump_clock` on waking from an hour's sleep, that hour has passed for the meter. Waits that were open count for all of it, in the readings and the windows, so a trigger can still fire for it and freeze a group. Freezes that would have ended in it are due to thaw. It also counts toward the thousand years, and once those are used up, only a new meter can go on.
@@ -172,7 +175,8 @@ These are proved of the meter's own figures for a window, which have two gaps:
 - Groups are frozen and thawed just as the events and the successful calls of `freeze` say, and `is_frozen` always agrees with them.
 
 **Calls**
-- A call that's up to a second late, and not before boot, does exactly what it would have done at the meter's time. That time never goes back.
+- An older report never replaces a newer one of the same task: it changes nothing. Every other report that succeeds takes effect.
+- Any other call of `record`, `poll`, `set_role` or `freeze` that's up to a second late, and not before boot, does exactly what it would have done at the meter's time, though a report keeps the time that it gave. The meter's time never goes back.
 - `record`, `poll`, `set_role` and `freeze` fail for an unknown id, or a time that's over a second late, before boot or past the thousand-year limit, as given or by the meter's own count. `freeze` also fails for a foreground group or a length of zero or less. They fail for nothing else, and a failure changes nothing.
 - `jump_clock` changes nothing but which time on the kernel's clock stands for the meter's. It fails just for a time before boot or past the limit, and then changes nothing.
 - Those five calls never allocate.

@@ -30,7 +30,8 @@ spec fn Time.is_kept_by(self, meter: Meter) -> Bool {
 }
 
 // A call that's up to a second late returns what it would have at the meter's latest time, or fails
-// in the same way, and leaves the meter just the same.
+// in the same way, and leaves the meter just the same. But a report keeps the time that it gave,
+// and changes nothing if its task has a newer one.
 pub fn forgives_lateness(
   meter: Meter,
   latest: Duration,
@@ -43,7 +44,15 @@ pub fn forgives_lateness(
 
   var delayed = meter, punctual = meter
   are_alike = outcome_of(edit delayed, late, call) == outcome_of(edit punctual, latest, call)
-  proof_only(are_alike and identical(delayed, punctual))
+  :record(task, _, _, _) = call else return proof_only(are_alike and identical(delayed, punctual))
+  proof_only(
+    are_alike
+      and if meter.has_report_after(task, late) {
+        identical(delayed, meter)
+      } else {
+        delayed.differs_only_in_report_times(punctual)
+      }
+  )
 }
 
 type Outcome = returned(Event?) | refused(Problem)
@@ -152,6 +161,7 @@ spec fn agree(kernel: Kernel, meter: Meter, config: Config) -> Bool {
     and kernel.is_stopped.size == config.groups.size
     and (every id, task in kernel.tasks {
       meter.has_task(TaskId(id), task.group, task.core, task.state)
+        and meter.report_time(TaskId(id)) == (task.at else -1_000_000)
     })
     and (every id, role in kernel.roles {
       (role is :foreground) == meter.is_foreground(GroupId(id))
@@ -205,6 +215,8 @@ pub fn matches_a_stopwatch(
 
     kernel.note(time.passed - (time.latest - now.micros()), call, event)
     if call is not :poll { continue }
+    prove meter.party_stall(party, resource, :partial) == partial
+    prove meter.party_stall(party, resource, :total) == total
     reading = match party {
       :core(core) => meter.core_stall_time(CoreId(core), resource)
       :group(group) => meter.group_stall_time(GroupId(group), resource)

@@ -87,6 +87,9 @@ pub type Meter {
   offset: Int = 0,
   sampled_at: Micros = 0,
   ledger: Ledger,
+  // For each task, the time that its newest report gave. A late one's is before it took effect, and
+  // can be negative after a jump.
+  reported_at: List<Int>,
   // One for each resource.
   gauges: List<Gauge>,
   watches: List<Watch>,
@@ -103,7 +106,12 @@ pub type Meter {
 
   // Only poll changes the readings, and only record changes the tasks.
   claim every pub method except [poll] { identical(@gauges, old @gauges) }
-  claim every pub method except [record] { @ledger.tasks == old @ledger.tasks }
+  claim every pub method except [record] {
+    @ledger.tasks == old @ledger.tasks and @reported_at == old @reported_at
+  }
+
+  // A report that isn't late is never older than another.
+  claim @reported_at.size == @ledger.tasks.size and every at in @reported_at { at <= @now }
 
   claim @gauges.size == states.resource_count
   claim every each in @gauges {
@@ -151,17 +159,20 @@ pub fn Meter.new(config: Config) -> Meter {
 
   claim result.ledger.tasks.size == config.tasks
   claim every task in result.ledger.tasks { task.is_in(0, 0, :sleeping) }
+  claim every at in result.reported_at { at == -1_000_000 }
   claim result.ledger.standings == config.groups.map(role => standing_of(role))
 
   Meter {
     ledger: Ledger.new(config.cores, config.tasks, config.groups.map(role => standing_of(role))),
+    // No call can give an earlier time than this, so a task's first report always counts.
+    reported_at: List.filled(config.tasks, -max_lateness.micros()),
     gauges: Resource.all.map(_ => Gauge.new(config.cores, config.groups.size)),
     watches: config.triggers.map(trigger => Watch.new(trigger, config.groups.size)),
   }
 }
 
 // Records where a task is and what it's doing from now on. As in every call, now is the time since
-// boot.
+// boot. A report that's older than the same task's newest succeeds, and changes nothing.
 pub fn Meter.record(
   edit self,
   now: Duration,
@@ -176,13 +187,16 @@ pub fn Meter.record(
       and 0 <= Int(task) < old @ledger.tasks.size
       and 0 <= Int(group) < old @ledger.group_count()
       and 0 <= Int(core) < old @ledger.core_count())
-  claim if fails { identical(self, old self) }
 
-  // The task is just as it was reported, and no other task or group has changed.
-  claim if succeeds {
+  spec is_overtaken = (old self).has_report_after(task, now)
+  claim if fails or is_overtaken { identical(self, old self) }
+
+  // Otherwise the task is just as it was reported, and no other task or group has changed.
+  claim if succeeds and not is_overtaken {
     @now == (old self).time_of_call(now)
       and @has_task(task, group, core, state)
       and @ledger.tasks == (old @ledger.tasks).with_item_at(Int(task), @ledger.tasks[Int(task)])
+      and @reported_at == (old @reported_at).with_item_at(Int(task), now.micros() - @offset)
       and @ledger.standings == old @ledger.standings
   }
 
@@ -197,6 +211,9 @@ pub fn Meter.record(
   @check_group(group)
   @check_core(core)
   @set_clock(now)
+  given = @count_at(now)
+  if given < @reported_at[Int(task)] { return }
+  @reported_at[Int(task)] = given
   @ledger.replace_task(@now, Int(task), Task { group: u16(group), core: u16(core), state })
 }
 
@@ -498,13 +515,16 @@ const max_lateness = 1s
 fn Meter.set_clock(edit self, now: Duration) {
   claim counts_stalls(old self, self)
 
-  counted = micros_of(now) - @offset
+  counted = @count_at(now)
   if counted > times.max_micros { fail Problem.clock_out_of_range }
   if @now - counted > max_lateness.micros() { fail Problem.clock_went_back }
   if counted <= @now { return }
   proof ledger.stall_follows_tasks(@ledger, @now, counted)
   @now = counted
 }
+
+// Converts a time on the kernel's clock to the meter's own count.
+fn Meter.count_at(self, now: Duration) -> Int { micros_of(now) - @offset }
 
 fn micros_of(now: Duration) -> Micros {
   Micros.of(now.micros()) else fail Problem.clock_out_of_range
@@ -545,6 +565,17 @@ pub spec fn Meter.latest_time(self) -> Int { @now + @offset }
 
 pub spec fn Meter.differs_only_in_clock(self, other: Meter) -> Bool {
   identical(self, Meter { ..other, offset: @offset })
+}
+
+// The time that a task's newest report gave, by the meter's own count.
+pub spec fn Meter.report_time(self, task: TaskId) -> Int? { @reported_at.get(Int(task)) }
+
+pub spec fn Meter.has_report_after(self, task: TaskId, now: Duration) -> Bool {
+  @report_time(task) is some(at) and at - @now > now.micros() - @latest_time()
+}
+
+pub spec fn Meter.differs_only_in_report_times(self, other: Meter) -> Bool {
+  identical(self, Meter { ..other, reported_at: @reported_at })
 }
 
 pub spec fn Meter.is_foreground(self, group: GroupId) -> Bool {
