@@ -1,7 +1,7 @@
 # Notes
 
 ## Open questions
-- Is it right that `freeze` refuses a foreground group? Its ticket lists the failures without this one, but the lesson is never frozen (rule 4), and a kernel stops the group's tasks whenever the call succeeds. So it fails with `group_is_foreground`. A kernel that means it can move the group to the background first.
+None.
 
 ## Rules that must always hold
 1. Total stall time never exceeds partial stall time, for a core, the machine, a group or the foreground.

@@ -128,6 +128,8 @@ A group's contribution is added up over its tasks, for either extent:
 
 Waiting for the processor counts as stall, and contributes nothing. A group that fills memory or the disk's queue, and never waits, isn't blamed, since task states can't show it.
 
+**Stop any task that starts in a frozen group, or moves to one,** whoever froze the group. There's no event for that, so ask `is_frozen`. The meter takes such a task to be stopped, so if it keeps running it can hold up the lesson, and no trigger will blame it.
+
 ## Freezing a group yourself
 Use `freeze` when your kernel knows who's to blame and task states don't show it. The usual sign is a memory trigger that fires and freezes nobody: the lesson is swapping because another program has filled memory, and that program never waits. Choose the background group that holds the most, in the loop that polls:
 

@@ -1,4 +1,5 @@
 # Reviews
+The owner has decided on the numbered behaviors below. 1, 3, 9 and 10 have since been changed, and README.md now has advice for 13. The others stay as they are.
 
 ## 2027-01-07, at 5e93c37
 **No bug found in the program.** One sentence of README.md promised too much (see the end).

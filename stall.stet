@@ -45,8 +45,8 @@ pub data Config {
 pub data Firing { trigger: Size, stalled: Duration, frozen: GroupId? }
 
 // The meter treats a group as frozen or thawed from the call that returns the event. It's up to the
-// kernel to stop and resume the group's tasks. A freeze that the kernel asks for has no event, but
-// its thaw does.
+// kernel to stop and resume the group's tasks, including any that start in it or move to it while
+// it's frozen. A freeze that the kernel asks for has no event, but its thaw does.
 pub type Event = fired(Firing) | thawed(GroupId)
 
 // A call that fails changes nothing.
