@@ -97,7 +97,7 @@ The meter can't tell a jump of the clock from a long wait, so tell it with `jump
 - **On waking, call it first,** before any other call, unless your clock stops in sleep. Poll just before the laptop sleeps, so that the time up to then is counted.
 - **If a call with the right time fails with `clock_went_back`,** an earlier one gave a wrong time. Call `jump_clock` with the right time, and make the failed call again.
 - **A wrong time that's up to a second ahead makes no call fail,** but if it's a report's, that task's reports are ignored until the clock passes it. If you know of one, call `jump_clock` with the right time.
-- **Give no time from the old clock afterward.** It would fail, or be taken for a long wait.
+- **Give no time from the old clock afterward.** It could fail, or be taken for a long wait.
 
 **It can't undo time that the meter has already accepted.** If a call gives a time that's an hour ahead, or comes before `jump_clock` on waking from an hour's sleep, that hour has passed for the meter. Waits that were open count for all of it, in the readings and the windows, so a trigger can still fire for it and freeze a group. Freezes that would have ended in it are due to thaw. It also counts toward the thousand years, and once those are used up, only a new meter can go on.
 
@@ -186,6 +186,7 @@ These are proved of the meter's own figures for a window, which have two gaps:
 
 ## What's only tested
 - **The machine's stall, the moving averages and each group's contribution.** Random histories compare these, and every event, with a plain version that looks at every task and keeps its averages in floating point. They mix both kinds of trigger with calls of `freeze`, and have windows from a microsecond to an hour, and up to 300 cores, 300 groups or 70,000 tasks. Other histories keep the cores stalled whenever they're busy, and check that the machine's stall is all the time that any was. Examples go on to the most cores, the most groups and the longest time.
+- **That a jump of the clock changes no answer at all.** The laws above hold across jumps, but don't give every figure. In half of the histories that go to the plain version, the meter's clock jumps and the plain version's doesn't.
 - **How close a window comes to what every poll showed,** given that it forgets some. At any pace of polling, and for either kind, a trigger's stall, and its choice of a group or of none, lie between those of windows a 32nd shorter and a 32nd longer.
 - **What a call costs.** test/cost.stet times state changes, polls, changes of role and `freeze` with 8 to 100,000 tasks, and state changes with many cores, groups or triggers. It fails if any takes over twice as long as on the smallest machine. `stet test --scripts` runs it.
 
