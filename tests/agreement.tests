@@ -2,10 +2,10 @@
 
 import random
 import stall {
-  Config, CoreId, GroupId, Horizon, Meter, Pressure, Resource, Role, State, StallTime, TaskId,
+  Config, CoreId, GroupId, Horizon, Meter, Pressure, Resource, Role, StallTime, State, TaskId,
   Trigger,
 }
-import ./events { poll_all }
+import ./classroom { poll_all }
 import ./model { Count, Model, Shares }
 
 // A history keeps to a few tasks, groups and cores, so that they meet even on a large machine.

@@ -1,8 +1,7 @@
 // Which group a firing freezes, if any.
 
 import stall { Config, CoreId, GroupId, Meter, Role, State, TaskId, Trigger }
-import ./classroom { classroom, events_at_threshold, fired_at_threshold, lesson }
-import ./events { poll_all }
+import ./classroom { classroom, events_at_threshold, fired, lesson, poll_all }
 
 test "a bystander isn't frozen for the lesson's own wait" {
   var meter = classroom([:memory])
@@ -10,7 +9,7 @@ test "a bystander isn't frozen for the lesson's own wait" {
   meter.record(0ms, 1, 1, 0, :running)
   meter.record(0ms, 2, 2, 0, :memory_wait)
   meter.record(1ms, 2, 2, 0, :sleeping)
-  expect events_at_threshold(edit meter) == [fired_at_threshold(0, none)]
+  expect events_at_threshold(edit meter) == [fired(300ms, none)]
 
   // The trigger rests for a window all the same.
   expect poll_all(edit meter, 1300ms - 1us).is_empty()
@@ -28,12 +27,12 @@ fn swapper_and_reader(reads_for: Duration) -> Meter {
 
 test "when a swapping group fires two triggers, the second spares a bystander" {
   var meter = swapper_and_reader(each(1ms, 29_999us))
-  expect events_at_threshold(edit meter) == [fired_at_threshold(0, 1), fired_at_threshold(1, none)]
+  expect events_at_threshold(edit meter) == [fired(300ms, 1), fired(300ms, none, trigger: 1)]
 }
 
 test "exactly a tenth of the stall is enough to be frozen for" {
   var meter = swapper_and_reader(30ms)
-  expect events_at_threshold(edit meter) == [fired_at_threshold(0, 1), fired_at_threshold(1, 2)]
+  expect events_at_threshold(edit meter) == [fired(300ms, 1), fired(300ms, 2, trigger: 1)]
 }
 
 test "small groups count together, and the largest of them is frozen" {
@@ -45,7 +44,7 @@ test "small groups count together, and the largest of them is frozen" {
   meter.record(9ms, 1, 1, 0, :sleeping)
   meter.record(10ms, 3, 3, 0, :sleeping)
   meter.record(11ms, 2, 2, 0, :sleeping)
-  expect events_at_threshold(edit meter) == [fired_at_threshold(0, 2)]
+  expect events_at_threshold(edit meter) == [fired(300ms, 2)]
 }
 
 test "the tenth is of the stall that's reported, and not of the threshold or the window" {
@@ -64,32 +63,32 @@ test "the group that holds the core is frozen, and not the queue behind it" {
   meter.record(0ms, 1, 1, 0, :running)
   meter.record(0ms, 2, 2, 0, :runnable)
   meter.record(0ms, 3, 2, 0, :runnable)
-  expect events_at_threshold(edit meter) == [fired_at_threshold(0, 1)]
+  expect events_at_threshold(edit meter) == [fired(300ms, 1)]
 }
 
 test "a group isn't frozen for waiting behind the lesson" {
   var meter = classroom([:processor])
   meter.record(0ms, 0, lesson, 0, :running)
   meter.record(0ms, 1, 1, 0, :runnable)
-  expect events_at_threshold(edit meter) == [fired_at_threshold(0, none)]
+  expect events_at_threshold(edit meter) == [fired(300ms, none)]
 }
 
 test "a group that keeps its own tasks from the core is frozen" {
   var meter = classroom([:processor])
   meter.record(0ms, 0, 1, 0, each(:running, :reclaiming))
   meter.record(0ms, 1, 1, 0, each(:runnable, :reclaim_preempted))
-  expect events_at_threshold(edit meter) == [fired_at_threshold(0, 1)]
+  expect events_at_threshold(edit meter) == [fired(300ms, 1)]
 }
 
 test "a group isn't blamed for holding a core that only a frozen task waits for" {
   var meter = classroom([:storage, :processor])
   meter.record(0ms, 2, 2, 0, :storage_wait)
-  expect events_at_threshold(edit meter) == [fired_at_threshold(0, 2)]
+  expect events_at_threshold(edit meter) == [fired(300ms, 2)]
   meter.record(300ms, 1, 1, 0, :running)
   meter.record(300ms, 2, 2, 0, :runnable)
   meter.record(600ms, 1, 1, 0, :runnable)
   meter.record(600ms, 0, lesson, 0, :running)
-  expect poll_all(edit meter, 900ms) == [fired_at_threshold(1, none)]
+  expect poll_all(edit meter, 900ms) == [fired(300ms, none, trigger: 1)]
 }
 
 type Id = Int where 0 <= it < 4

@@ -1,26 +1,16 @@
 // Freezes that the kernel chooses for itself.
 
-import stall { Event, Firing, GroupId, Meter, Trigger }
+import stall { GroupId, Meter, Trigger }
 import ./classroom {
-  events_at_threshold, fired_at_threshold, laptop, lesson, poll_quietly, stalled, trigger_on,
+  events_at_threshold, events_between, fired, laptop, lesson, poll_all, poll_quietly, stalled,
+  thousand_years, trigger_on,
 }
-import ./events { poll_all }
 
 // The only task that's awake is one of group 1, which waits for storage on core 0.
 fn with_one_waiter(take triggers: List<Trigger> = []) -> Meter {
   var meter = laptop(triggers)
   meter.record(0ms, 1, 1, 0, :storage_wait)
   meter
-}
-
-// Polls every 100 ms from the first time to the last, and returns each event with its time.
-fn events_between(edit meter: Meter, first: Duration, last: Duration) -> List<(Duration, Event)> {
-  var events = List<(Duration, Event)>()
-  for ms in first.ms()..=last.ms() by 100 {
-    for event in poll_all(edit meter, ms * 1ms) { events.push((ms * 1ms, event)) }
-  }
-
-  events
 }
 
 test "a group is frozen at once, and thaws at the first poll after its end" {
@@ -37,10 +27,10 @@ test "the kernel can freeze a memory hog that no trigger blames" {
   var meter = laptop([Trigger { ..trigger_on(:memory), watches: :foreground }])
   meter.record(0ms, 0, lesson, 0, :swapping_in)
   meter.record(0ms, 1, 1, 1, :running)
-  expect events_at_threshold(edit meter) == [fired_at_threshold(0, none)]
+  expect events_at_threshold(edit meter) == [fired(300ms, none)]
   meter.freeze(300ms, 1, 2s)
 
-  again = Event.fired(Firing { trigger: 0, stalled: 1s, frozen: none })
+  again = fired(1s, none)
   expect events_between(edit meter, 300ms, 2300ms)
     == [(1300ms, again), (2300ms, :thawed(1)), (2300ms, again)]
 }
@@ -52,13 +42,13 @@ test "a trigger passes over the group, and doesn't wait because of it" {
   poll_quietly(edit meter, 100ms, 200ms)
   meter.freeze(250ms, 1, 1s)
   expect events_between(edit meter, 300ms, 1600ms)
-    == [(300ms, fired_at_threshold(0, 2)), (1300ms, :thawed(1)), (1600ms, fired_at_threshold(0, 1))]
+    == [(300ms, fired(300ms, 2)), (1300ms, :thawed(1)), (1600ms, fired(300ms, 1))]
 }
 
 test "a trigger's freeze can be made longer, and never shorter" {
   (length, thaws_at) = each((1s, 4300ms), (5s, 6100ms))
   var meter = with_one_waiter([trigger_on(:storage)])
-  expect events_between(edit meter, 100ms, 1s) == [(300ms, fired_at_threshold(0, 1))]
+  expect events_between(edit meter, 100ms, 1s) == [(300ms, fired(300ms, 1))]
   meter.freeze(1050ms, 1, length)
   expect events_between(edit meter, 1100ms, thaws_at) == [(thaws_at, :thawed(1))]
 }
@@ -88,7 +78,7 @@ test "a call that fails freezes nobody, and leaves the clock alone" {
   expect meter.freeze(10s, 1, 0s) fails :length_not_positive
   expect meter.freeze(10s, 1, -1us) fails :length_not_positive
   expect meter.freeze(999_999us, 1, 1s) fails :clock_went_back
-  expect meter.freeze(24h * 366_000 + 1us, 1, 1s) fails :clock_out_of_range
+  expect meter.freeze(thousand_years + 1us, 1, 1s) fails :clock_out_of_range
   expect meter.freeze(10s, lesson, 1s) fails :group_is_foreground(0)
   for group in 0..4 { expect not meter.is_frozen(GroupId(group)) }
   poll_quietly(edit meter, 2100ms, 2100ms)
@@ -114,9 +104,8 @@ test "a freeze that begins and ends between two polls lasts until the second" {
 }
 
 test "the longest length doesn't overflow, even at the latest time" {
-  latest = 24h * 366_000
   var meter = with_one_waiter()
-  for now in [0s, latest] {
+  for now in [0s, thousand_years] {
     meter.freeze(now, 1, Duration.from_seconds(Int.max_value()))
     expect poll_all(edit meter, now).is_empty() and meter.is_frozen(1)
   }

@@ -1,9 +1,11 @@
 // A laptop with a lesson in group 0, and background work in groups 1 to 3.
 
 import stall { Config, Event, Firing, GroupId, Meter, Resource, Role, StallTime, Trigger }
-import ./events { poll_all }
 
 pub const lesson: GroupId = 0
+
+// The latest time that a meter accepts.
+pub const thousand_years = 1000 * 366 * 24h
 
 // It has one core, and a trigger for each of the resources, in their order.
 pub fn classroom(resources: [Resource]) -> Meter {
@@ -25,17 +27,37 @@ pub fn on_foreground(resource: Resource) -> Trigger {
 
 pub fn stalled(partial: Duration, total: Duration) -> StallTime { StallTime { partial, total } }
 
-// Polls every 100 ms from the first time to the last, and expects no events.
+pub fn fired(stall: Duration, frozen: GroupId?, trigger: Size = 0) -> Event {
+  :fired(Firing { trigger, stalled: stall, frozen })
+}
+
+// Polls as a kernel's timer does, and returns all the events that were due.
+pub fn poll_all(edit meter: Meter, now: Duration) -> List<Event> {
+  var events = List<Event>()
+  while meter.poll(now) is some(event) { events.push(event) }
+  events
+}
+
+// Polls every 100 ms from the first time to the last, and returns each event with its time.
+pub fn events_between(
+  edit meter: Meter,
+  first: Duration,
+  last: Duration,
+) -> List<(Duration, Event)> {
+  var events = List<(Duration, Event)>()
+  for ms in first.ms()..=last.ms() by 100 {
+    for event in poll_all(edit meter, ms * 1ms) { events.push((ms * 1ms, event)) }
+  }
+
+  events
+}
+
 pub fn poll_quietly(edit meter: Meter, first: Duration, last: Duration) {
-  for ms in first.ms()..=last.ms() by 100 { expect poll_all(edit meter, ms * 1ms).is_empty() }
+  expect events_between(edit meter, first, last) == []
 }
 
 // Polls every 100 ms, and returns the events of the first poll at which a trigger can fire.
 pub fn events_at_threshold(edit meter: Meter) -> List<Event> {
   poll_quietly(edit meter, 100ms, 200ms)
   poll_all(edit meter, 300ms)
-}
-
-pub fn fired_at_threshold(trigger: Size, frozen: GroupId?) -> Event {
-  :fired(Firing { trigger, stalled: 300ms, frozen })
 }

@@ -1,13 +1,10 @@
 // Triggers that watch the foreground.
 
-import stall {
-  Config, CoreId, Firing, GroupId, Meter, Pressure, Resource, Role, State, TaskId, Trigger,
-}
+import stall { Config, CoreId, GroupId, Meter, Pressure, Resource, Role, State, TaskId, Trigger }
 import ./classroom {
-  events_at_threshold, fired_at_threshold, laptop, lesson, on_foreground, poll_quietly, stalled,
+  events_at_threshold, fired, laptop, lesson, on_foreground, poll_all, poll_quietly, stalled,
   trigger_on,
 }
-import ./events { poll_all }
 
 test "a lesson that's stuck on a busy machine fires only the trigger on the foreground" {
   on_machine = Trigger { ..trigger_on(:storage), extent: :total }
@@ -15,19 +12,19 @@ test "a lesson that's stuck on a busy machine fires only the trigger on the fore
   for n in 0..4 { meter.record(0ms, TaskId(n), 1, CoreId(n), :running) }
   meter.record(0ms, 4, lesson, 0, :storage_wait)
   meter.record(0ms, 5, 2, 0, :storage_wait)
-  expect events_at_threshold(edit meter) == [fired_at_threshold(1, 2)]
+  expect events_at_threshold(edit meter) == [fired(300ms, 2, trigger: 1)]
   expect meter.stall_time(:storage) == stalled(75ms, 0s)
   expect meter.foreground_stall_time(:storage) == stalled(300ms, 300ms)
   expect meter.group_pressure(2, :storage, :ten_seconds) == Pressure { partial: 2.96, total: 2.96 }
 
-  again = Firing { trigger: 1, stalled: 1s, frozen: none }
+  again = fired(1s, none, trigger: 1)
   for now in [1300ms, 2300ms, 3300ms] {
     poll_quietly(edit meter, now - 900ms, now - 100ms)
-    expect poll_all(edit meter, now) == [:fired(again)]
+    expect poll_all(edit meter, now) == [again]
   }
 
   poll_quietly(edit meter, 3400ms, 4200ms)
-  expect poll_all(edit meter, 4300ms) == [:thawed(2), :fired(again)]
+  expect poll_all(edit meter, 4300ms) == [:thawed(2), again]
   expect meter.group_stall_time(2, :storage) == stalled(300ms, 300ms)
   expect meter.group_pressure(2, :storage, :ten_seconds) == Pressure { partial: 1.98, total: 1.98 }
 }
@@ -43,8 +40,7 @@ test "only waits that overlap the foreground's are blamed, on any core, if they 
   meter.record(500ms, 2, 2, 1, :storage_wait)
   meter.record(sleeps_at, 2, 2, 1, :sleeping)
   poll_quietly(edit meter, 600ms, 700ms)
-  expect poll_all(edit meter, 800ms)
-    == [fired_at_threshold(0, if sleeps_at == 530ms { 2 } else { none })]
+  expect poll_all(edit meter, 800ms) == [fired(300ms, if sleeps_at == 530ms { 2 } else { none })]
 }
 
 test "only holding the core that the foreground waits for is blamed" {
@@ -54,7 +50,7 @@ test "only holding the core that the foreground waits for is blamed" {
   meter.record(0ms, 1, lesson, 0, :runnable)
   meter.record(0ms, 2, 1, 1, :running)
   meter.record(0ms, 3, 1, 1, :runnable)
-  expect events_at_threshold(edit meter) == [fired_at_threshold(0, GroupId(culprit))]
+  expect events_at_threshold(edit meter) == [fired(300ms, GroupId(culprit))]
   expect meter.group_stall_time(1, :processor) == stalled(300ms, 0s)
 }
 
@@ -67,7 +63,7 @@ test "the window follows the student, and what a program did in the foreground i
   expect meter.set_role(switches_at, lesson, :background) is none
   expect meter.set_role(switches_at, 1, :foreground) is none
   expect poll_all(edit meter, 300ms)
-    == [fired_at_threshold(0, if switches_at == 270ms { lesson } else { none })]
+    == [fired(300ms, if switches_at == 270ms { lesson } else { none })]
 }
 
 test "the two kinds fire in the list's order, and pass over a group that the other froze" {
@@ -78,7 +74,7 @@ test "the two kinds fire in the list's order, and pass over a group that the oth
 
   var meter = laptop([first, second])
   for n in 0..3 { meter.record(0ms, TaskId(n), GroupId(n), 0, :storage_wait) }
-  expect events_at_threshold(edit meter) == [fired_at_threshold(0, 1), fired_at_threshold(1, 2)]
+  expect events_at_threshold(edit meter) == [fired(300ms, 1), fired(300ms, 2, trigger: 1)]
 }
 
 test "a trigger on total stall blames waits beside the foreground's partial stall too" {
@@ -90,7 +86,7 @@ test "a trigger on total stall blames waits beside the foreground's partial stal
   meter.record(400ms, 1, lesson, 1, :sleeping)
   meter.record(400ms, 2, 1, 1, :sleeping)
   poll_quietly(edit meter, 500ms, 600ms)
-  expect poll_all(edit meter, 700ms) == [fired_at_threshold(0, 1)]
+  expect poll_all(edit meter, 700ms) == [fired(300ms, 1)]
 }
 
 test "an update that waits alone is never frozen, whether or not there's a foreground" {
@@ -108,7 +104,7 @@ test "a visit to the foreground doesn't clear a group of what it did before" {
   expect meter.set_role(30ms, 1, :foreground) is none
   meter.record(40ms, 1, 1, 1, :sleeping)
   expect meter.set_role(50ms, 1, :background) is none
-  expect events_at_threshold(edit meter) == [fired_at_threshold(0, 1)]
+  expect events_at_threshold(edit meter) == [fired(300ms, 1)]
 }
 
 type Id = Int where 0 <= it < 4

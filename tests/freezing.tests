@@ -1,9 +1,6 @@
-import stall {
-  Config, CoreId, Event, Firing, GroupId, Meter, Resource, Role, StallTime, TaskId, Trigger,
-}
-import ./events { poll_all }
+import stall { Config, CoreId, Event, GroupId, Meter, Resource, Role, TaskId, Trigger }
+import ./classroom { fired, lesson, poll_all, stalled, thousand_years }
 
-const lesson: GroupId = 0
 const backup: GroupId = 1
 const updates: GroupId = 2
 
@@ -14,10 +11,6 @@ fn laptop(resource: Resource, freeze_for: Duration = 5s) -> Meter {
     groups: [:foreground, :background, :background],
     triggers: [Trigger { resource, extent: :partial, threshold: 500ms, window: 1s, freeze_for }],
   })
-}
-
-fn fired(stalled: Duration, frozen: GroupId?) -> Event {
-  :fired(Firing { trigger: 0, stalled, frozen })
 }
 
 test "the background group that waited most is frozen, though the lesson waited more" {
@@ -74,7 +67,7 @@ test "a frozen task that hasn't stopped yet isn't useful work" {
   meter.record(500ms, 0, backup, 0, :running)
   meter.record(500ms, 1, lesson, 0, :storage_wait)
   _ = poll_all(edit meter, 600ms)
-  expect meter.stall_time(:storage) == StallTime { partial: 100ms, total: 100ms }
+  expect meter.stall_time(:storage) == stalled(100ms, 100ms)
 }
 
 test "a frozen group thaws as soon as it comes to the foreground, and stays thawed" {
@@ -100,7 +93,7 @@ test "the longest window and the longest freeze don't overflow" {
   var meter = Meter(Config { cores: 1, tasks: 1, groups: [:background], triggers: [trigger] })
   meter.record(0s, 0, 0, 0, :memory_wait)
   expect poll_all(edit meter, 1s) == [fired(1s, 0)]
-  expect poll_all(edit meter, 24h * 366_000).is_empty()
+  expect poll_all(edit meter, thousand_years).is_empty()
 }
 
 test "in a tie the first group is frozen" {
@@ -130,7 +123,7 @@ test "a freeze takes a group's tasks off every core, and a thaw puts them back" 
   expect poll_all(edit meter, 6s) == [:thawed(0)]
   expect poll_all(edit meter, 6500ms).is_empty()
   for n in 0..cores {
-    expect meter.core_stall_time(CoreId(n), :memory) == StallTime { partial: 1500ms, total: 1500ms }
+    expect meter.core_stall_time(CoreId(n), :memory) == stalled(1500ms, 1500ms)
   }
 }
 

@@ -2,9 +2,9 @@
 
 import stall { Config, CoreId, GroupId, Meter, Pressure, Resource, Role, TaskId }
 import ./classroom {
-  events_at_threshold, fired_at_threshold, laptop, lesson, poll_quietly, stalled, trigger_on,
+  events_at_threshold, fired, laptop, lesson, poll_all, poll_quietly, stalled, thousand_years,
+  trigger_on,
 }
-import ./events { poll_all }
 
 test "a group's waits count once across cores, and only its own tasks are useful work to it" {
   var meter = laptop([])
@@ -57,7 +57,7 @@ test "a task that changes group takes its wait with it, which shows at the next 
 test "a frozen group's stall stands still and its averages decay, until it thaws" {
   var meter = laptop([trigger_on(:storage)])
   meter.record(0ms, 0, 1, 0, :storage_wait)
-  expect events_at_threshold(edit meter) == [fired_at_threshold(0, 1)]
+  expect events_at_threshold(edit meter) == [fired(300ms, 1)]
   expect meter.group_pressure(1, :storage, :ten_seconds).total == 2.96
   meter.record(300ms, 1, 1, 1, :memory_wait)
   poll_quietly(edit meter, 400ms, 4200ms)
@@ -69,16 +69,17 @@ test "a frozen group's stall stands still and its averages decay, until it thaws
 }
 
 test "each of the most groups has a reading of its own, for the longest time" {
-  (groups, ages) = (1 << 16, 24h * 366_000)
+  groups = 1 << 16
   var meter =
     Meter(Config { cores: 2, tasks: groups, groups: List.filled(groups, Role.background) })
   for n in 0..groups {
     meter.record(n * 1us, TaskId(n), GroupId(n), CoreId(n % 2), :memory_wait)
   }
 
-  expect meter.poll(ages) is none
+  expect meter.poll(thousand_years) is none
   for n in 0..groups {
-    expect meter.group_stall_time(GroupId(n), :memory) == stalled(ages - n * 1us, ages - n * 1us)
+    lost = thousand_years - n * 1us
+    expect meter.group_stall_time(GroupId(n), :memory) == stalled(lost, lost)
     expect meter.group_pressure(GroupId(n), :memory, :five_minutes).total == 100
   }
 }
@@ -115,7 +116,7 @@ test "a change of role counts from then on, and nothing does while no group is f
 test "a frozen group that a late call brings to the foreground counts from the latest time" {
   var meter = laptop([trigger_on(:storage)])
   meter.record(0ms, 0, 1, 0, :storage_wait)
-  expect events_at_threshold(edit meter) == [fired_at_threshold(0, 1)]
+  expect events_at_threshold(edit meter) == [fired(300ms, 1)]
   poll_quietly(edit meter, 400ms, 500ms)
   expect meter.set_role(450ms, 1, :foreground) == :thawed(1)
   poll_quietly(edit meter, 600ms, 1s)

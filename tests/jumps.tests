@@ -1,10 +1,10 @@
 // A kernel whose clock jumps, because the laptop slept or a call gave a wrong time.
 
-import stall { Firing, Meter }
+import stall { Meter }
 import ./classroom {
-  events_at_threshold, fired_at_threshold, laptop, lesson, on_foreground, poll_quietly, stalled,
+  events_at_threshold, fired, laptop, lesson, on_foreground, poll_all, poll_quietly, stalled,
+  thousand_years,
 }
-import ./events { poll_all }
 
 // The lid shuts at 1 s, when two reads are 5 ms old, and group 2 has 400 ms of a freeze left.
 fn laptop_as_the_lid_shuts() -> Meter {
@@ -33,8 +33,7 @@ test "no time passes for a wait or a freeze while the lid is shut" {
 
 test "a gap that isn't reported as a jump is a long wait" {
   var meter = laptop_as_the_lid_shuts()
-  firing = Firing { trigger: 0, stalled: 1s, frozen: 1 }
-  expect poll_all(edit meter, 3601s) == [:thawed(2), :fired(firing)]
+  expect poll_all(edit meter, 3601s) == [:thawed(2), fired(1s, 1)]
   expect meter.group_stall_time(lesson, :storage) == stalled(3600.005s, 3600.005s)
 }
 
@@ -55,11 +54,11 @@ test "the kernel can go on at once after a wrong time, which isn't taken back" {
 test "a trigger's window, and its wait to fire again, carry on across a jump" {
   var meter = laptop([on_foreground(:storage)])
   meter.record(0ms, 0, lesson, 0, :storage_wait)
-  expect events_at_threshold(edit meter) == [fired_at_threshold(0, none)]
+  expect events_at_threshold(edit meter) == [fired(300ms, none)]
   poll_quietly(edit meter, 400ms, 500ms)
   meter.jump_clock(60s)
   poll_quietly(edit meter, 60s, 60.7s)
-  expect poll_all(edit meter, 60.8s) == [:fired(Firing { trigger: 0, stalled: 1s, frozen: none })]
+  expect poll_all(edit meter, 60.8s) == [fired(1s, none)]
 }
 
 test "a late call counts from the jump, even if that's before the meter's own count began" {
@@ -72,12 +71,10 @@ test "a late call counts from the jump, even if that's before the meter's own co
   expect meter.group_stall_time(lesson, :storage) == stalled(100ms, 100ms)
 }
 
-const limit = 1000 * 366 * 24h
-
 test "a jump to a time that's out of range changes nothing" {
   var meter = laptop([])
   meter.record(0s, 0, lesson, 0, :storage_wait)
-  expect meter.jump_clock(each(-1us, limit + 1us)) fails :clock_out_of_range
+  expect meter.jump_clock(each(-1us, thousand_years + 1us)) fails :clock_out_of_range
   expect meter.poll(1s) is none
   expect meter.stall_time(:storage) == stalled(1s, 1s)
 }
@@ -87,23 +84,23 @@ test "after a jump, the time that's given still has to be between boot and the l
   expect meter.poll(5s) is none
   meter.jump_clock(0s)
   expect meter.poll(-1us) fails :clock_out_of_range
-  meter.jump_clock(limit)
-  expect meter.poll(limit) is none
-  expect meter.poll(limit + 1us) fails :clock_out_of_range
+  meter.jump_clock(thousand_years)
+  expect meter.poll(thousand_years) is none
+  expect meter.poll(thousand_years + 1us) fails :clock_out_of_range
 }
 
 test "the meter's own count stops at the limit too, though the clock can still jump" {
   var meter = laptop([])
   meter.record(0s, 0, lesson, 0, :storage_wait)
-  expect meter.poll(limit - 1s) is none
+  expect meter.poll(thousand_years - 1s) is none
   meter.jump_clock(0s)
   expect meter.record(1s + 1us, 0, lesson, 0, :sleeping) fails :clock_out_of_range
   expect meter.poll(1s + 1us) fails :clock_out_of_range
   expect meter.set_role(1s + 1us, 1, :foreground) fails :clock_out_of_range
   expect meter.freeze(1s + 1us, 1, 1s) fails :clock_out_of_range
   expect meter.poll(1s) is none
-  expect meter.stall_time(:storage) == stalled(limit, limit)
+  expect meter.stall_time(:storage) == stalled(thousand_years, thousand_years)
 
-  meter.jump_clock(limit)
-  expect meter.poll(limit) is none
+  meter.jump_clock(thousand_years)
+  expect meter.poll(thousand_years) is none
 }

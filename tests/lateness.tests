@@ -1,10 +1,9 @@
 // Calls whose times are earlier than one that the meter has already accepted.
 
-import stall { Config, Firing, Meter, StallTime }
+import stall { Config, Meter }
 import ./classroom {
-  classroom, fired_at_threshold, laptop, lesson, on_foreground, poll_quietly, stalled,
+  classroom, fired, laptop, lesson, on_foreground, poll_all, poll_quietly, stalled,
 }
-import ./events { poll_all }
 
 test "a report that another core's overtook isn't lost" {
   var meter = Meter(Config { cores: 2, tasks: 2, groups: [:foreground] })
@@ -12,7 +11,7 @@ test "a report that another core's overtook isn't lost" {
   meter.record(100ms, 1, lesson, 1, :running)
   meter.record(99_999us, 0, lesson, 0, :sleeping)
   expect meter.poll(1s) is none
-  expect meter.core_stall_time(0, :storage) == StallTime { partial: 100ms, total: 100ms }
+  expect meter.core_stall_time(0, :storage) == stalled(100ms, 100ms)
 }
 
 test "a poll that gives an earlier time measures and freezes from the latest one" {
@@ -20,7 +19,7 @@ test "a poll that gives an earlier time measures and freezes from the latest one
   meter.record(0ms, 1, 1, 0, :storage_wait)
   for now in [100ms, 200ms] { expect poll_all(edit meter, now).is_empty() }
   meter.record(300ms, 0, lesson, 0, :running)
-  expect poll_all(edit meter, 299ms) == [fired_at_threshold(0, 1)]
+  expect poll_all(edit meter, 299ms) == [fired(300ms, 1)]
   expect poll_all(edit meter, 4299ms).is_empty()
   expect poll_all(edit meter, 4300ms) == [:thawed(1)]
 }
@@ -42,7 +41,7 @@ test "a call may be a second late, and no more, even after other late calls" {
   expect meter.poll(999_999us) fails :clock_went_back
   expect meter.set_role(999_999us, 1, :background) fails :clock_went_back
   expect meter.poll(3s) is none
-  expect meter.stall_time(:memory) == StallTime { partial: 1s, total: 1s }
+  expect meter.stall_time(:memory) == stalled(1s, 1s)
 }
 
 // Group 1 waits from boot. The lesson's sleep at 11 ms is reported first, and then its wait.
@@ -63,7 +62,7 @@ test "a wait whose end is reported before its start counts as nothing" {
 test "of two reports that give the same time, the later call stands" {
   var meter = laptop_that_hears_last_of_a_wait(11ms)
   poll_quietly(edit meter, 100ms, 300ms)
-  expect poll_all(edit meter, 400ms) == [:fired(Firing { trigger: 0, stalled: 389ms, frozen: 1 })]
+  expect poll_all(edit meter, 400ms) == [fired(389ms, 1)]
 }
 
 test "late reports go by the times that they gave, and an older one is still checked" {

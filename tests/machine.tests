@@ -2,8 +2,7 @@
 
 import random
 import stall { CoreId, GroupId, Resource, State, TaskId }
-import ./classroom { fired_at_threshold, laptop, lesson, stalled, trigger_on }
-import ./events { poll_all }
+import ./classroom { fired, laptop, lesson, poll_all, stalled, trigger_on }
 
 test "waits that keep moving to the next core are all counted, and fire a trigger" {
   var meter = laptop([trigger_on(:storage)], cores: 4)
@@ -14,7 +13,7 @@ test "waits that keep moving to the next core are all counted, and fire a trigge
     if ms % 100 != 0 { continue }
     events = poll_all(edit meter, now)
     if ms < 300 { expect events.is_empty() }
-    if ms == 300 { expect events == [fired_at_threshold(0, 1)] }
+    if ms == 300 { expect events == [fired(300ms, 1)] }
   }
 
   expect meter.stall_time(:storage) == stalled(5s, 5s)

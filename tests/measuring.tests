@@ -1,4 +1,5 @@
-import stall { Config, CoreId, Horizon, Meter, Pressure, StallTime, TaskId }
+import stall { Config, CoreId, Horizon, Meter, Pressure, TaskId }
+import ./classroom { stalled, thousand_years }
 
 fn two_cores() -> Meter { Meter(Config { cores: 2, tasks: 4, groups: [:foreground] }) }
 
@@ -10,8 +11,8 @@ test "overlapping waits are counted once on each core" {
   meter.record(20ms, 0, 0, 0, :running)
   meter.record(30ms, 1, 0, 0, :sleeping)
   expect meter.poll(50ms) is none
-  expect meter.core_stall_time(0, :storage) == StallTime { partial: 30ms, total: 20ms }
-  expect meter.core_stall_time(1, :storage) == StallTime { partial: 40ms, total: 40ms }
+  expect meter.core_stall_time(0, :storage) == stalled(30ms, 20ms)
+  expect meter.core_stall_time(1, :storage) == stalled(40ms, 40ms)
 }
 
 test "a task that moves takes its wait to the other core" {
@@ -35,14 +36,14 @@ test "a call with a bad id or time is refused, and changes nothing" {
   expect meter.poll(4ms) fails :clock_went_back
   expect meter.poll(each(-1us, 24h * 400_000)) fails :clock_out_of_range
   expect meter.poll(1006ms) is none
-  expect meter.core_stall_time(0, :memory) == StallTime { partial: 1ms, total: 1ms }
+  expect meter.core_stall_time(0, :memory) == stalled(1ms, 1ms)
 }
 
 test "an idle core doesn't hide a stalled one" {
   var meter = two_cores()
   meter.record(0ms, 0, 0, 0, :memory_wait)
   expect meter.poll(100ms) is none
-  expect meter.stall_time(:memory) == StallTime { partial: 100ms, total: 100ms }
+  expect meter.stall_time(:memory) == stalled(100ms, 100ms)
 }
 
 test "each core is weighted by how long it was busy" {
@@ -56,11 +57,10 @@ test "each core is weighted by how long it was busy" {
 
 test "the most cores can all be stalled for the longest time" {
   cores = 1 << 16
-  ages = 24h * 366_000
   var meter = Meter(Config { cores, tasks: cores, groups: [:foreground] })
   for n in 0..cores { meter.record(0s, TaskId(n), 0, CoreId(n), :swapping_in) }
-  expect meter.poll(ages) is none
-  expect meter.stall_time(:storage) == StallTime { partial: ages, total: ages }
+  expect meter.poll(thousand_years) is none
+  expect meter.stall_time(:storage) == stalled(thousand_years, thousand_years)
   expect meter.pressure(:storage, :five_minutes) == Pressure { partial: 100, total: 100 }
 }
 
@@ -93,9 +93,9 @@ test "the averages match ones worked out in floats" (samples: List<(u16, u8)>) {
   var meter = two_cores(), now = 0s, expected = 0.0
   for (ms, part) in samples {
     elapsed = (Int(ms) + 1) * 1ms
-    stalled = elapsed * part / 255
+    waits_for = elapsed * part / 255
     meter.record(now, 0, 0, 0, :memory_wait)
-    meter.record(now + stalled, 0, 0, 0, :sleeping)
+    meter.record(now + waits_for, 0, 0, 0, :sleeping)
     now += elapsed
     expect meter.poll(now) is none
 
@@ -106,7 +106,7 @@ test "the averages match ones worked out in floats" (samples: List<(u16, u8)>) {
     }
 
     kept = (-elapsed.float_seconds() / span).exp()
-    percent = 100.0 * stalled.float_seconds() / elapsed.float_seconds()
+    percent = 100.0 * waits_for.float_seconds() / elapsed.float_seconds()
     expected = expected * kept + percent * (1.0 - kept)
 
     // A reading is rounded to the nearest hundredth.
@@ -144,7 +144,7 @@ test "every one of the most cores has its part in the machine's stall, however l
   cores = 1 << 16
   unit = each(1us, 24h)
   var meter = Meter(Config { cores, tasks: cores, groups: [:foreground] })
-  var stalled = i128(0), busy = i128(0)
+  var waiting = i128(0), busy = i128(0)
 
   // Core n is idle for n units. For the rest of the time it works if n is odd, or else is stalled.
   for n in 0..cores {
@@ -158,12 +158,12 @@ test "every one of the most cores has its part in the machine's stall, however l
     )
     rest = ((cores - n) * unit).micros()
     busy += rest
-    if not is_working { stalled += rest }
+    if not is_working { waiting += rest }
   }
 
   expect meter.poll(cores * unit) is none
-  lost = Int(stalled * (cores * unit).micros() / busy) * 1us
-  expect meter.stall_time(:memory) == StallTime { partial: lost, total: lost }
+  lost = Int(waiting * (cores * unit).micros() / busy) * 1us
+  expect meter.stall_time(:memory) == stalled(lost, lost)
 }
 
 test "an average decays by the whole of a gap, from a microsecond to centuries" {

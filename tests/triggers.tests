@@ -1,5 +1,5 @@
 import stall { Config, Extent, Meter, Trigger }
-import ./events { poll_all }
+import ./classroom { poll_all }
 
 fn watching(extent: Extent) -> Meter {
   trigger = Trigger { resource: :storage, extent, threshold: 300ms, window: 1s, freeze_for: 1s }

@@ -3,7 +3,7 @@
 
 import random
 import stall { Config, Event, GroupId, Meter, Role, State, Subject, TaskId, Trigger }
-import ./events { poll_all }
+import ./classroom { poll_all }
 
 const roles: List<Role> = [:foreground, :background, :background]
 
