@@ -1,10 +1,10 @@
 // Which group a firing freezes, if any.
 
-import stall { Config, CoreId, GroupId, Meter, Role, State, TaskId, Trigger }
-import ./classroom { classroom, events_at_threshold, fired, lesson, poll_all }
+import stall { CoreId, GroupId, Meter, State, TaskId, Trigger }
+import ./classroom { events_at_threshold, fired, laptop, lesson, poll_all, trigger_on }
 
 test "a bystander isn't frozen for the lesson's own wait" {
-  var meter = classroom([:memory])
+  var meter = laptop([trigger_on(:memory)], cores: 1)
   meter.record(0ms, 0, lesson, 0, :memory_wait)
   meter.record(0ms, 1, 1, 0, :running)
   meter.record(0ms, 2, 2, 0, :memory_wait)
@@ -18,7 +18,7 @@ test "a bystander isn't frozen for the lesson's own wait" {
 
 // Group 1 swaps all along, and group 2 reads from the disk for a while.
 fn swapper_and_reader(reads_for: Duration) -> Meter {
-  var meter = classroom([:memory, :storage])
+  var meter = laptop([trigger_on(:memory), trigger_on(:storage)], cores: 1)
   meter.record(0ms, 1, 1, 0, :swapping_in)
   meter.record(0ms, 2, 2, 0, :storage_wait)
   meter.record(reads_for, 2, 2, 0, :sleeping)
@@ -36,7 +36,7 @@ test "exactly a tenth of the stall is enough to be frozen for" {
 }
 
 test "small groups count together, and the largest of them is frozen" {
-  var meter = classroom([:storage])
+  var meter = laptop([trigger_on(:storage)], cores: 1)
   meter.record(0ms, 0, lesson, 0, :storage_wait)
   meter.record(0ms, 1, 1, 0, :storage_wait)
   meter.record(0ms, 2, 2, 0, :storage_wait)
@@ -49,7 +49,7 @@ test "small groups count together, and the largest of them is frozen" {
 
 test "the tenth is of the stall that's reported, and not of the threshold or the window" {
   waits_for = each(60ms, 60ms + 1us)
-  var meter = classroom([:storage])
+  var meter = laptop([trigger_on(:storage)], cores: 1)
   meter.record(0ms, 0, lesson, 0, :storage_wait)
   meter.record(0ms, 1, 1, 0, :storage_wait)
   meter.record(waits_for, 1, 1, 0, :sleeping)
@@ -58,7 +58,7 @@ test "the tenth is of the stall that's reported, and not of the threshold or the
 }
 
 test "the group that holds the core is frozen, and not the queue behind it" {
-  var meter = classroom([:processor])
+  var meter = laptop([trigger_on(:processor)], cores: 1)
   meter.record(0ms, 0, lesson, 0, :runnable)
   meter.record(0ms, 1, 1, 0, :running)
   meter.record(0ms, 2, 2, 0, :runnable)
@@ -67,21 +67,21 @@ test "the group that holds the core is frozen, and not the queue behind it" {
 }
 
 test "a group isn't frozen for waiting behind the lesson" {
-  var meter = classroom([:processor])
+  var meter = laptop([trigger_on(:processor)], cores: 1)
   meter.record(0ms, 0, lesson, 0, :running)
   meter.record(0ms, 1, 1, 0, :runnable)
   expect events_at_threshold(edit meter) == [fired(300ms, none)]
 }
 
 test "a group that keeps its own tasks from the core is frozen" {
-  var meter = classroom([:processor])
+  var meter = laptop([trigger_on(:processor)], cores: 1)
   meter.record(0ms, 0, 1, 0, each(:running, :reclaiming))
   meter.record(0ms, 1, 1, 0, each(:runnable, :reclaim_preempted))
   expect events_at_threshold(edit meter) == [fired(300ms, 1)]
 }
 
 test "a group isn't blamed for holding a core that only a frozen task waits for" {
-  var meter = classroom([:storage, :processor])
+  var meter = laptop([trigger_on(:storage), trigger_on(:processor)], cores: 1)
   meter.record(0ms, 2, 2, 0, :storage_wait)
   expect events_at_threshold(edit meter) == [fired(300ms, 2)]
   meter.record(300ms, 1, 1, 0, :running)
@@ -95,23 +95,15 @@ type Id = Int where 0 <= it < 4
 data Task { group: Id, core: Id, state: State }
 
 test "a freeze for the processor always frees a core that's waited for" (tasks: List<Task>) {
-  groups: List<Role> = [:foreground, :background, :background, :background]
-  trigger = Trigger {
-    resource: :processor,
-    extent: :partial,
-    threshold: 1us,
-    window: 1s,
-    freeze_for: 1s,
-  }
-
-  var meter = Meter(Config { cores: 4, tasks: tasks.size, groups, triggers: [trigger] })
+  trigger = trigger_on(:processor, threshold: 1us, freeze_for: 1s)
+  var meter = laptop([trigger], cores: 4, tasks: tasks.size)
   for id, task in tasks {
     meter.record(0s, TaskId(id), GroupId(task.group), CoreId(task.core), task.state)
   }
 
   queue = tasks.filter(task => task.state is :runnable | :reclaim_preempted)
   hogs = tasks.filter(task => {
-    groups[task.group] is :background
+    GroupId(task.group) != lesson
       and task.state is :running | :reclaiming
       and queue.any(waiter => waiter.core == task.core)
   })
@@ -135,8 +127,7 @@ test "the largest crowd is held to the tenth, from microseconds to centuries" {
     freeze_for: 1s,
   }
 
-  groups = [Role.foreground] + List.filled(crowd, Role.background)
-  var meter = Meter(Config { cores: 1, tasks: groups.size, groups, triggers: [trigger] })
+  var meter = laptop([trigger], cores: 1, tasks: crowd + 1, groups: crowd + 1)
   for n in 0..=crowd { meter.record(0s, TaskId(n), GroupId(n), 0, :memory_wait) }
   for n in 1..=crowd {
     meter.record(each_waits, TaskId(n), GroupId(n), 0, :sleeping)

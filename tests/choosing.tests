@@ -2,8 +2,8 @@
 
 import stall { GroupId, Meter, Trigger }
 import ./classroom {
-  events_at_threshold, events_between, fired, laptop, lesson, poll_all, poll_quietly, stalled,
-  thousand_years, trigger_on,
+  events_at_threshold, events_between, fired, laptop, lesson, on_foreground, poll_all, poll_quietly,
+  stalled, thousand_years, trigger_on,
 }
 
 // The only task that's awake is one of group 1, which waits for storage on core 0.
@@ -24,7 +24,7 @@ test "a group is frozen at once, and thaws at the first poll after its end" {
 }
 
 test "the kernel can freeze a memory hog that no trigger blames" {
-  var meter = laptop([Trigger { ..trigger_on(:memory), watches: :foreground }])
+  var meter = laptop([on_foreground(:memory)])
   meter.record(0ms, 0, lesson, 0, :swapping_in)
   meter.record(0ms, 1, 1, 1, :running)
   expect events_at_threshold(edit meter) == [fired(300ms, none)]

@@ -1,4 +1,4 @@
-// A laptop with a lesson in group 0, and background work in groups 1 to 3.
+// The laptop that most tests use, and the helpers that they share.
 
 import stall { Config, Event, Firing, GroupId, Meter, Resource, Role, StallTime, Trigger }
 
@@ -7,18 +7,23 @@ pub const lesson: GroupId = 0
 // The latest time that a meter accepts.
 pub const thousand_years = 1000 * 366 * 24h
 
-// It has one core, and a trigger for each of the resources, in their order.
-pub fn classroom(resources: [Resource]) -> Meter {
-  laptop(resources.map(resource => trigger_on(resource)), cores: 1)
+// The lesson is the only foreground group, and the rest are background.
+pub fn laptop(
+  take triggers: List<Trigger> = [],
+  cores: Int = 2,
+  tasks: Int = 8,
+  groups: Int = 4,
+) -> Meter {
+  roles = [Role.foreground] + List.filled(groups - 1, Role.background)
+  Meter(Config { cores, tasks, groups: roles, triggers })
 }
 
-pub fn laptop(take triggers: List<Trigger>, cores: Int = 2) -> Meter {
-  groups: List<Role> = [:foreground, :background, :background, :background]
-  Meter(Config { cores, tasks: 8, groups, triggers })
-}
-
-pub fn trigger_on(resource: Resource) -> Trigger {
-  Trigger { resource, extent: :partial, threshold: 300ms, window: 1s, freeze_for: 4s }
+pub fn trigger_on(
+  resource: Resource,
+  threshold: Duration = 300ms,
+  freeze_for: Duration = 4s,
+) -> Trigger {
+  Trigger { resource, extent: :partial, threshold, window: 1s, freeze_for }
 }
 
 pub fn on_foreground(resource: Resource) -> Trigger {

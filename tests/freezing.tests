@@ -1,20 +1,11 @@
-import stall { Config, CoreId, Event, GroupId, Meter, Resource, Role, TaskId, Trigger }
-import ./classroom { fired, lesson, poll_all, stalled, thousand_years }
+import stall { Config, CoreId, Event, GroupId, Meter, Role, TaskId, Trigger }
+import ./classroom { fired, laptop, lesson, poll_all, stalled, thousand_years, trigger_on }
 
 const backup: GroupId = 1
 const updates: GroupId = 2
 
-fn laptop(resource: Resource, freeze_for: Duration = 5s) -> Meter {
-  Meter(Config {
-    cores: 1,
-    tasks: 4,
-    groups: [:foreground, :background, :background],
-    triggers: [Trigger { resource, extent: :partial, threshold: 500ms, window: 1s, freeze_for }],
-  })
-}
-
 test "the background group that waited most is frozen, though the lesson waited more" {
-  var meter = laptop(:storage)
+  var meter = laptop([trigger_on(:storage, threshold: 500ms)], cores: 1)
   meter.record(0ms, 0, lesson, 0, :storage_wait)
   meter.record(200ms, 1, updates, 0, :storage_wait)
   meter.record(400ms, 2, backup, 0, :storage_wait)
@@ -27,7 +18,7 @@ test "the background group that waited most is frozen, though the lesson waited 
 }
 
 test "a group that hogs the processor is frozen, and not one that waits behind it" {
-  var meter = laptop(:processor)
+  var meter = laptop([trigger_on(:processor, threshold: 500ms)], cores: 1)
   meter.record(0ms, 0, updates, 0, :running)
   meter.record(0ms, 1, lesson, 0, :runnable)
   meter.record(100ms, 2, backup, 0, :runnable)
@@ -35,7 +26,7 @@ test "a group that hogs the processor is frozen, and not one that waits behind i
 }
 
 test "a group isn't blamed for another resource, or for what it did before the window" {
-  var meter = laptop(:storage)
+  var meter = laptop([trigger_on(:storage, threshold: 500ms)], cores: 1)
   meter.record(0ms, 0, updates, 0, :storage_wait)
   meter.record(0ms, 1, backup, 0, :memory_wait)
   meter.record(400ms, 0, updates, 0, :sleeping)
@@ -45,8 +36,8 @@ test "a group isn't blamed for another resource, or for what it did before the w
 }
 
 // Returns a laptop whose only task has waited for memory until its group was frozen, at 500 ms.
-fn with_frozen_backup(freeze_for: Duration = 5s) -> Meter {
-  var meter = laptop(:memory, freeze_for)
+fn with_frozen_backup() -> Meter {
+  var meter = laptop([trigger_on(:memory, threshold: 500ms, freeze_for: 5s)], cores: 1)
   meter.record(0s, 0, backup, 0, :memory_wait)
   expect poll_all(edit meter, 500ms) == [fired(500ms, backup)]
   meter
@@ -77,7 +68,7 @@ test "a frozen group thaws as soon as it comes to the foreground, and stays thaw
   expect poll_all(edit meter, 700ms).is_empty()
   expect poll_all(edit meter, 1700ms) == [fired(1s, none)]
   expect poll_all(edit meter, 6s) == [fired(1s, none)]
-  expect meter.set_role(6s, 3, :foreground) fails :unknown_group(3)
+  expect meter.set_role(6s, 4, :foreground) fails :unknown_group(4)
 }
 
 test "the longest window and the longest freeze don't overflow" {
@@ -97,7 +88,7 @@ test "the longest window and the longest freeze don't overflow" {
 }
 
 test "in a tie the first group is frozen" {
-  var meter = laptop(:storage)
+  var meter = laptop([trigger_on(:storage, threshold: 500ms)], cores: 1)
   meter.record(0s, 0, updates, 0, :storage_wait)
   meter.record(0s, 1, backup, 0, :storage_wait)
   expect poll_all(edit meter, 500ms) == [fired(500ms, backup)]
@@ -138,8 +129,7 @@ test "a long window blames the group that did most in all of it, and not the lat
     freeze_for: window,
   }
 
-  groups: List<Role> = [:foreground, :background, :background]
-  var meter = Meter(Config { cores: 1, tasks: 1, groups, triggers: [trigger] })
+  var meter = laptop([trigger], cores: 1)
   for n in 0..900 {
     expect poll_all(edit meter, n * tick).is_empty()
     meter.record(n * tick, 0, if n < 500 { updates } else { backup }, 0, :storage_wait)
@@ -150,7 +140,8 @@ test "a long window blames the group that did most in all of it, and not the lat
 
 test "a group that was frozen for the whole window isn't blamed for it" {
   tick = each(1ms, 4ms, 10ms, 100ms)
-  var meter = laptop(:storage, freeze_for: 1s), events = List<Event>()
+  trigger = trigger_on(:storage, threshold: 500ms, freeze_for: 1s)
+  var meter = laptop([trigger], cores: 1), events = List<Event>()
   meter.record(100ms, 0, lesson, 0, :storage_wait)
   meter.record(100ms, 1, backup, 0, :storage_wait)
   for n in 1..=1500ms / tick { events.append(poll_all(edit meter, 100ms + n * tick)) }

@@ -7,7 +7,7 @@ import ./classroom {
 }
 
 test "a group's waits count once across cores, and only its own tasks are useful work to it" {
-  var meter = laptop([])
+  var meter = laptop()
   meter.record(0ms, 0, 2, 0, :running)
   meter.record(0ms, 1, 1, 0, :storage_wait)
   for ms in 100..=1000 by 100 {
@@ -34,14 +34,14 @@ test "a group's waits count once across cores, and only its own tasks are useful
 }
 
 test "an unknown group has no readings" {
-  meter = laptop([])
+  meter = laptop()
   group = GroupId(each(4, -1))
   expect meter.group_stall_time(group, :storage) fails :unknown_group(group)
   expect meter.group_pressure(group, :storage, :ten_seconds) fails :unknown_group(group)
 }
 
 test "a task that changes group takes its wait with it, which shows at the next poll" {
-  var meter = laptop([])
+  var meter = laptop()
   meter.record(0ms, 0, lesson, 0, :storage_wait)
   poll_quietly(edit meter, 100ms, 200ms)
   meter.record(250ms, 0, 1, 1, :storage_wait)
@@ -85,7 +85,7 @@ test "each of the most groups has a reading of its own, for the longest time" {
 }
 
 test "the foreground's groups are taken as one" {
-  var meter = laptop([])
+  var meter = laptop()
   expect meter.set_role(0ms, 1, :foreground) is none
   meter.record(0ms, 0, lesson, 0, :memory_wait)
   expect meter.poll(100ms) is none
@@ -101,7 +101,7 @@ test "the foreground's groups are taken as one" {
 }
 
 test "a change of role counts from then on, and nothing does while no group is foreground" {
-  var meter = laptop([])
+  var meter = laptop()
   meter.record(0ms, 0, lesson, 0, :storage_wait)
   meter.record(0ms, 1, 1, 1, :memory_wait)
   expect meter.set_role(20ms, lesson, :background) is none

@@ -62,7 +62,7 @@ test "a trigger's window, and its wait to fire again, carry on across a jump" {
 }
 
 test "a late call counts from the jump, even if that's before the meter's own count began" {
-  var meter = laptop([])
+  var meter = laptop()
   expect meter.jump_clock(-1us) fails :clock_out_of_range
   meter.jump_clock(10s)
   expect meter.poll(8_999_999us) fails :clock_went_back
@@ -72,7 +72,7 @@ test "a late call counts from the jump, even if that's before the meter's own co
 }
 
 test "a jump to a time that's out of range changes nothing" {
-  var meter = laptop([])
+  var meter = laptop()
   meter.record(0s, 0, lesson, 0, :storage_wait)
   expect meter.jump_clock(each(-1us, thousand_years + 1us)) fails :clock_out_of_range
   expect meter.poll(1s) is none
@@ -80,7 +80,7 @@ test "a jump to a time that's out of range changes nothing" {
 }
 
 test "after a jump, the time that's given still has to be between boot and the limit" {
-  var meter = laptop([])
+  var meter = laptop()
   expect meter.poll(5s) is none
   meter.jump_clock(0s)
   expect meter.poll(-1us) fails :clock_out_of_range
@@ -90,7 +90,7 @@ test "after a jump, the time that's given still has to be between boot and the l
 }
 
 test "the meter's own count stops at the limit too, though the clock can still jump" {
-  var meter = laptop([])
+  var meter = laptop()
   meter.record(0s, 0, lesson, 0, :storage_wait)
   expect meter.poll(thousand_years - 1s) is none
   meter.jump_clock(0s)

@@ -1,12 +1,12 @@
 // Calls whose times are earlier than one that the meter has already accepted.
 
-import stall { Config, Meter }
+import stall { Meter }
 import ./classroom {
-  classroom, fired, laptop, lesson, on_foreground, poll_all, poll_quietly, stalled,
+  fired, laptop, lesson, on_foreground, poll_all, poll_quietly, stalled, trigger_on,
 }
 
 test "a report that another core's overtook isn't lost" {
-  var meter = Meter(Config { cores: 2, tasks: 2, groups: [:foreground] })
+  var meter = laptop()
   meter.record(0ms, 0, lesson, 0, :storage_wait)
   meter.record(100ms, 1, lesson, 1, :running)
   meter.record(99_999us, 0, lesson, 0, :sleeping)
@@ -15,7 +15,7 @@ test "a report that another core's overtook isn't lost" {
 }
 
 test "a poll that gives an earlier time measures and freezes from the latest one" {
-  var meter = classroom([:storage])
+  var meter = laptop([trigger_on(:storage)], cores: 1)
   meter.record(0ms, 1, 1, 0, :storage_wait)
   for now in [100ms, 200ms] { expect poll_all(edit meter, now).is_empty() }
   meter.record(300ms, 0, lesson, 0, :running)
@@ -25,13 +25,13 @@ test "a poll that gives an earlier time measures and freezes from the latest one
 }
 
 test "a time before boot is refused, however little it's late" {
-  var meter = classroom([])
+  var meter = laptop(cores: 1)
   expect meter.poll(500ms) is none
   expect meter.record(-1us, 0, lesson, 0, :running) fails :clock_out_of_range
 }
 
 test "a call may be a second late, and no more, even after other late calls" {
-  var meter = classroom([])
+  var meter = laptop(cores: 1)
   expect meter.poll(2s) is none
   meter.record(1s, 0, lesson, 0, :memory_wait)
   expect meter.poll(1s) is none
@@ -66,7 +66,7 @@ test "of two reports that give the same time, the later call stands" {
 }
 
 test "late reports go by the times that they gave, and an older one is still checked" {
-  var meter = laptop([])
+  var meter = laptop()
   poll_quietly(edit meter, 100ms, 1s)
   meter.record(900ms, 0, lesson, 0, :storage_wait)
   meter.record(800ms, 0, 1, 1, :running)
@@ -83,7 +83,7 @@ test "late reports go by the times that they gave, and an older one is still che
 test "reports on either side of a jump are put in order as if there had been none" {
   jumps_to = each(1s, 1h)
   (before_the_jump, lost) = each((100ms, 0s), (100_001us, 1s))
-  var meter = laptop([])
+  var meter = laptop()
   meter.record(9.9s, 0, lesson, 0, :storage_wait)
   meter.record(10s, 1, 1, 1, :sleeping)
   meter.jump_clock(jumps_to)

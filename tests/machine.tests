@@ -24,7 +24,7 @@ test "waits that keep moving to the next core are all counted, and fire a trigge
 
 test "a brief wait on a second core takes nothing from a long one, and brief work takes its share" {
   (state, expected) = each<(State, Duration)>((:storage_wait, 100ms), (:running, 71_428us))
-  var meter = laptop([])
+  var meter = laptop()
   meter.record(0ms, 0, lesson, 0, :storage_wait)
   meter.record(0ms, 1, 1, 1, state)
   meter.record(40ms, 1, 1, 1, :sleeping)
@@ -33,7 +33,7 @@ test "a brief wait on a second core takes nothing from a long one, and brief wor
 }
 
 test "work on a second core takes nothing from a wait that was already over" {
-  var meter = laptop([])
+  var meter = laptop()
   meter.record(0ms, 0, lesson, 0, :storage_wait)
   meter.record(40ms, 0, lesson, 0, :sleeping)
   meter.record(70ms, 1, 1, 1, :running)
@@ -42,7 +42,7 @@ test "work on a second core takes nothing from a wait that was already over" {
 }
 
 test "a machine with no task awake has no stall" {
-  var meter = laptop([])
+  var meter = laptop()
   expect meter.poll(100ms) is none
   expect meter.stall_time(:storage) == stalled(0s, 0s)
 }

@@ -1,38 +1,36 @@
-import stall { Config, CoreId, Horizon, Meter, Pressure, TaskId }
-import ./classroom { stalled, thousand_years }
-
-fn two_cores() -> Meter { Meter(Config { cores: 2, tasks: 4, groups: [:foreground] }) }
+import stall { CoreId, Horizon, Pressure, TaskId }
+import ./classroom { laptop, lesson, stalled, thousand_years }
 
 test "overlapping waits are counted once on each core" {
-  var meter = two_cores()
-  meter.record(0ms, 0, 0, 0, :storage_wait)
-  meter.record(10ms, 1, 0, 0, :storage_wait)
-  meter.record(10ms, 2, 0, 1, :storage_wait)
-  meter.record(20ms, 0, 0, 0, :running)
-  meter.record(30ms, 1, 0, 0, :sleeping)
+  var meter = laptop()
+  meter.record(0ms, 0, lesson, 0, :storage_wait)
+  meter.record(10ms, 1, lesson, 0, :storage_wait)
+  meter.record(10ms, 2, lesson, 1, :storage_wait)
+  meter.record(20ms, 0, lesson, 0, :running)
+  meter.record(30ms, 1, lesson, 0, :sleeping)
   expect meter.poll(50ms) is none
   expect meter.core_stall_time(0, :storage) == stalled(30ms, 20ms)
   expect meter.core_stall_time(1, :storage) == stalled(40ms, 40ms)
 }
 
 test "a task that moves takes its wait to the other core" {
-  var meter = two_cores()
-  meter.record(0ms, 0, 0, 0, :runnable)
-  meter.record(3ms, 0, 0, 1, :runnable)
+  var meter = laptop()
+  meter.record(0ms, 0, lesson, 0, :runnable)
+  meter.record(3ms, 0, lesson, 1, :runnable)
   expect meter.poll(10ms) is none
   expect meter.core_stall_time(0, :processor).partial == 3ms
   expect meter.core_stall_time(1, :processor).partial == 7ms
 }
 
 test "a call with a bad id or time is refused, and changes nothing" {
-  var meter = two_cores()
-  meter.record(1005ms, 0, 0, 0, :memory_wait)
-  expect meter.record(1009ms, 4, 0, 0, :running) fails :unknown_task(4)
+  var meter = laptop(tasks: 4, groups: 1)
+  meter.record(1005ms, 0, lesson, 0, :memory_wait)
+  expect meter.record(1009ms, 4, lesson, 0, :running) fails :unknown_task(4)
   expect meter.record(1009ms, -1, 0, 0, :running) fails :unknown_task(-1)
-  expect meter.record(1009ms, 0, 0, 2, :running) fails :unknown_core(2)
+  expect meter.record(1009ms, 0, lesson, 2, :running) fails :unknown_core(2)
   expect meter.record(1009ms, 0, 1, 0, :running) fails :unknown_group(1)
   expect meter.core_stall_time(-1, :memory) fails :unknown_core(-1)
-  expect meter.record(4ms, 1, 0, 1, :running) fails :clock_went_back
+  expect meter.record(4ms, 1, lesson, 1, :running) fails :clock_went_back
   expect meter.poll(4ms) fails :clock_went_back
   expect meter.poll(each(-1us, 24h * 400_000)) fails :clock_out_of_range
   expect meter.poll(1006ms) is none
@@ -40,25 +38,25 @@ test "a call with a bad id or time is refused, and changes nothing" {
 }
 
 test "an idle core doesn't hide a stalled one" {
-  var meter = two_cores()
-  meter.record(0ms, 0, 0, 0, :memory_wait)
+  var meter = laptop()
+  meter.record(0ms, 0, lesson, 0, :memory_wait)
   expect meter.poll(100ms) is none
   expect meter.stall_time(:memory) == stalled(100ms, 100ms)
 }
 
 test "each core is weighted by how long it was busy" {
-  var meter = two_cores()
-  meter.record(0ms, 0, 0, 0, :memory_wait)
-  meter.record(0ms, 1, 0, 1, :running)
-  meter.record(25ms, 1, 0, 1, :sleeping)
+  var meter = laptop()
+  meter.record(0ms, 0, lesson, 0, :memory_wait)
+  meter.record(0ms, 1, lesson, 1, :running)
+  meter.record(25ms, 1, lesson, 1, :sleeping)
   expect meter.poll(100ms) is none
   expect meter.stall_time(:memory).partial == 80ms
 }
 
 test "the most cores can all be stalled for the longest time" {
   cores = 1 << 16
-  var meter = Meter(Config { cores, tasks: cores, groups: [:foreground] })
-  for n in 0..cores { meter.record(0s, TaskId(n), 0, CoreId(n), :swapping_in) }
+  var meter = laptop([], cores, tasks: cores, groups: 1)
+  for n in 0..cores { meter.record(0s, TaskId(n), lesson, CoreId(n), :swapping_in) }
   expect meter.poll(thousand_years) is none
   expect meter.stall_time(:storage) == stalled(thousand_years, thousand_years)
   expect meter.pressure(:storage, :five_minutes) == Pressure { partial: 100, total: 100 }
@@ -66,9 +64,9 @@ test "the most cores can all be stalled for the longest time" {
 
 test "an average reaches 1 - 1/e in its horizon, however often it's polled" {
   period = each(1ms, 100ms, 2500ms, 10s)
-  var meter = two_cores()
-  meter.record(0s, 0, 0, 0, :storage_wait)
-  meter.record(0s, 1, 0, 0, :running)
+  var meter = laptop()
+  meter.record(0s, 0, lesson, 0, :storage_wait)
+  meter.record(0s, 1, lesson, 0, :running)
   for n in 1..=10s / period { expect meter.poll(period * n) is none }
   expect meter.pressure(:storage, :ten_seconds) == Pressure { partial: 63.21, total: 0 }
   expect meter.pressure(:storage, :one_minute).partial == 15.35
@@ -77,9 +75,9 @@ test "an average reaches 1 - 1/e in its horizon, however often it's polled" {
 }
 
 test "the averages decay while the lid is shut" {
-  var meter = two_cores()
-  meter.record(0s, 0, 0, 0, :reclaiming)
-  meter.record(2h, 0, 0, 0, :sleeping)
+  var meter = laptop()
+  meter.record(0s, 0, lesson, 0, :reclaiming)
+  meter.record(2h, 0, lesson, 0, :sleeping)
   expect meter.poll(2h) is none
   expect meter.pressure(:memory, :five_minutes) == Pressure { partial: 100, total: 100 }
   expect meter.poll(2h + 5m) is none
@@ -90,12 +88,12 @@ test "the averages decay while the lid is shut" {
 
 test "the averages match ones worked out in floats" (samples: List<(u16, u8)>) {
   horizon = each(Horizon.all)
-  var meter = two_cores(), now = 0s, expected = 0.0
+  var meter = laptop(), now = 0s, expected = 0.0
   for (ms, part) in samples {
     elapsed = (Int(ms) + 1) * 1ms
     waits_for = elapsed * part / 255
-    meter.record(now, 0, 0, 0, :memory_wait)
-    meter.record(now + waits_for, 0, 0, 0, :sleeping)
+    meter.record(now, 0, lesson, 0, :memory_wait)
+    meter.record(now + waits_for, 0, lesson, 0, :sleeping)
     now += elapsed
     expect meter.poll(now) is none
 
@@ -116,8 +114,11 @@ test "the averages match ones worked out in floats" (samples: List<(u16, u8)>) {
 
 test "each of the most cores has a reading of its own" {
   cores = 1 << 16
-  var meter = Meter(Config { cores, tasks: cores, groups: [:foreground] })
-  for n in 0..cores { meter.record(n * 1us, TaskId(n), 0, CoreId(n), :memory_wait) }
+  var meter = laptop([], cores, tasks: cores, groups: 1)
+  for n in 0..cores {
+    meter.record(n * 1us, TaskId(n), lesson, CoreId(n), :memory_wait)
+  }
+
   expect meter.poll(1s) is none
   for n in 0..cores {
     expect meter.core_stall_time(CoreId(n), :memory).partial == 1s - n * 1us
@@ -125,13 +126,13 @@ test "each of the most cores has a reading of its own" {
 }
 
 test "each resource has averages of its own" {
-  var meter = two_cores()
-  meter.record(0s, 0, 0, 0, :runnable)
-  meter.record(0s, 1, 0, 0, :reclaiming)
-  meter.record(2s, 1, 0, 0, :running)
-  meter.record(4s, 0, 0, 0, :memory_wait)
-  meter.record(7s, 0, 0, 0, :storage_wait)
-  meter.record(9s, 1, 0, 0, :sleeping)
+  var meter = laptop()
+  meter.record(0s, 0, lesson, 0, :runnable)
+  meter.record(0s, 1, lesson, 0, :reclaiming)
+  meter.record(2s, 1, lesson, 0, :running)
+  meter.record(4s, 0, lesson, 0, :memory_wait)
+  meter.record(7s, 0, lesson, 0, :storage_wait)
+  meter.record(9s, 1, lesson, 0, :sleeping)
   expect meter.poll(10s) is none
 
   // Each is 1 - 1/e of the share of those ten seconds.
@@ -143,7 +144,7 @@ test "each resource has averages of its own" {
 test "every one of the most cores has its part in the machine's stall, however long it was busy" {
   cores = 1 << 16
   unit = each(1us, 24h)
-  var meter = Meter(Config { cores, tasks: cores, groups: [:foreground] })
+  var meter = laptop([], cores, tasks: cores, groups: 1)
   var waiting = i128(0), busy = i128(0)
 
   // Core n is idle for n units. For the rest of the time it works if n is odd, or else is stalled.
@@ -152,7 +153,7 @@ test "every one of the most cores has its part in the machine's stall, however l
     meter.record(
       n * unit,
       TaskId(n),
-      0,
+      lesson,
       CoreId(n),
       if is_working { :running } else { :memory_wait },
     )
@@ -168,10 +169,10 @@ test "every one of the most cores has its part in the machine's stall, however l
 
 test "an average decays by the whole of a gap, from a microsecond to centuries" {
   gap = (1 << each(0..55)) * 1us
-  var meter = two_cores()
-  meter.record(0s, 0, 0, 0, :memory_wait)
+  var meter = laptop()
+  meter.record(0s, 0, lesson, 0, :memory_wait)
   expect meter.poll(2h) is none
-  meter.record(2h, 0, 0, 0, :sleeping)
+  meter.record(2h, 0, lesson, 0, :sleeping)
   expect meter.poll(2h + gap) is none
   expected = 100.0 * (-gap.float_seconds() / 300.0).exp()
   expect (F64(meter.pressure(:memory, :five_minutes).total) - expected).abs() <= 0.005001

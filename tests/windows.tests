@@ -2,10 +2,8 @@
 // meter chooses to forget.
 
 import random
-import stall { Config, Event, GroupId, Meter, Role, State, Subject, TaskId, Trigger }
-import ./classroom { poll_all }
-
-const roles: List<Role> = [:foreground, :background, :background]
+import stall { Event, GroupId, Meter, State, Subject, TaskId, Trigger }
+import ./classroom { laptop, poll_all }
 
 // The microseconds since boot, for how many of them what the trigger watches has waited, and for
 // how many of those each group has.
@@ -31,10 +29,7 @@ fn Kernel.new(edit rng: random.Rng, watches: Subject) -> Kernel {
     watches,
   }
 
-  Kernel {
-    meter: Meter(Config { cores: 1, tasks: 3, groups: roles, triggers: [trigger] }),
-    trigger,
-  }
+  Kernel { meter: laptop([trigger], cores: 1, tasks: 3, groups: 3), trigger }
 }
 
 fn Kernel.window(self) -> Int { @trigger.window.micros() }
