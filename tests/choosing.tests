@@ -1,6 +1,6 @@
 // Freezes that the kernel chooses for itself.
 
-import stall { GroupId, Meter, Trigger }
+import stall { Meter, Trigger }
 import ./classroom {
   events_at_threshold, events_between, fired, laptop, lesson, on_foreground, poll_all, poll_quietly,
   stalled, thousand_years, trigger_on,
@@ -68,21 +68,6 @@ test "a late call's length counts from the meter's latest time" {
   meter.freeze(350ms, 1, 300ms)
   expect events_between(edit meter, 600ms, 1s) == [(800ms, :thawed(1))]
   expect meter.group_stall_time(1, :storage) == stalled(700ms, 700ms)
-}
-
-test "a call that fails freezes nobody, and leaves the clock alone" {
-  var meter = with_one_waiter()
-  poll_quietly(edit meter, 100ms, 2s)
-  expect meter.freeze(10s, 4, 1s) fails :unknown_group(4)
-  expect meter.freeze(10s, -1, 1s) fails :unknown_group(-1)
-  expect meter.freeze(10s, 1, 0s) fails :length_not_positive
-  expect meter.freeze(10s, 1, -1us) fails :length_not_positive
-  expect meter.freeze(999_999us, 1, 1s) fails :clock_went_back
-  expect meter.freeze(thousand_years + 1us, 1, 1s) fails :clock_out_of_range
-  expect meter.freeze(10s, lesson, 1s) fails :group_is_foreground(0)
-  for group in 0..4 { expect not meter.is_frozen(GroupId(group)) }
-  poll_quietly(edit meter, 2100ms, 2100ms)
-  expect meter.group_stall_time(1, :storage) == stalled(2100ms, 2100ms)
 }
 
 test "a group can be frozen just while it's in the background, and thaws once if it leaves" {

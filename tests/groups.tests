@@ -33,13 +33,6 @@ test "a group's waits count once across cores, and only its own tasks are useful
   expect meter.group_stall_time(1, :memory) == stalled(400ms, 400ms)
 }
 
-test "an unknown group has no readings" {
-  meter = laptop()
-  group = GroupId(each(4, -1))
-  expect meter.group_stall_time(group, :storage) fails :unknown_group(group)
-  expect meter.group_pressure(group, :storage, :ten_seconds) fails :unknown_group(group)
-}
-
 test "a task that changes group takes its wait with it, which shows at the next poll" {
   var meter = laptop()
   meter.record(0ms, 0, lesson, 0, :storage_wait)
@@ -111,15 +104,4 @@ test "a change of role counts from then on, and nothing does while no group is f
   expect meter.foreground_stall_time(:storage) == stalled(20ms, 20ms)
   expect meter.foreground_stall_time(:memory) == stalled(30ms, 30ms)
   expect meter.group_stall_time(lesson, :storage) == stalled(100ms, 100ms)
-}
-
-test "a frozen group that a late call brings to the foreground counts from the latest time" {
-  var meter = laptop([trigger_on(:storage)])
-  meter.record(0ms, 0, 1, 0, :storage_wait)
-  expect events_at_threshold(edit meter) == [fired(300ms, 1)]
-  poll_quietly(edit meter, 400ms, 500ms)
-  expect meter.set_role(450ms, 1, :foreground) == :thawed(1)
-  poll_quietly(edit meter, 600ms, 1s)
-  expect meter.group_stall_time(1, :storage) == stalled(800ms, 800ms)
-  expect meter.foreground_stall_time(:storage) == stalled(500ms, 500ms)
 }

@@ -2,7 +2,8 @@
 
 import stall { Meter }
 import ./classroom {
-  fired, laptop, lesson, on_foreground, poll_all, poll_quietly, stalled, trigger_on,
+  events_at_threshold, fired, laptop, lesson, on_foreground, poll_all, poll_quietly, stalled,
+  trigger_on,
 }
 
 test "a report that another core's overtook isn't lost" {
@@ -22,6 +23,17 @@ test "a poll that gives an earlier time measures and freezes from the latest one
   expect poll_all(edit meter, 299ms) == [fired(300ms, 1)]
   expect poll_all(edit meter, 4299ms).is_empty()
   expect poll_all(edit meter, 4300ms) == [:thawed(1)]
+}
+
+test "a frozen group that a late call brings to the foreground counts from the latest time" {
+  var meter = laptop([trigger_on(:storage)])
+  meter.record(0ms, 0, 1, 0, :storage_wait)
+  expect events_at_threshold(edit meter) == [fired(300ms, 1)]
+  poll_quietly(edit meter, 400ms, 500ms)
+  expect meter.set_role(450ms, 1, :foreground) == :thawed(1)
+  poll_quietly(edit meter, 600ms, 1s)
+  expect meter.group_stall_time(1, :storage) == stalled(800ms, 800ms)
+  expect meter.foreground_stall_time(:storage) == stalled(500ms, 500ms)
 }
 
 test "a time before boot is refused, however little it's late" {

@@ -1,8 +1,24 @@
-// The machine's stall, when tasks move between cores or leave them idle for part of the time.
+// The machine's stall, which combines those of its cores.
 
 import random
-import stall { CoreId, GroupId, Resource, State, TaskId }
-import ./classroom { fired, laptop, lesson, poll_all, stalled, trigger_on }
+import stall { CoreId, GroupId, Pressure, Resource, State, TaskId }
+import ./classroom { fired, laptop, lesson, poll_all, stalled, thousand_years, trigger_on }
+
+test "an idle core doesn't hide a stalled one" {
+  var meter = laptop()
+  meter.record(0ms, 0, lesson, 0, :memory_wait)
+  expect meter.poll(100ms) is none
+  expect meter.stall_time(:memory) == stalled(100ms, 100ms)
+}
+
+test "each core is weighted by how long it was busy" {
+  var meter = laptop()
+  meter.record(0ms, 0, lesson, 0, :memory_wait)
+  meter.record(0ms, 1, lesson, 1, :running)
+  meter.record(25ms, 1, lesson, 1, :sleeping)
+  expect meter.poll(100ms) is none
+  expect meter.stall_time(:memory).partial == 80ms
+}
 
 test "waits that keep moving to the next core are all counted, and fire a trigger" {
   var meter = laptop([trigger_on(:storage)], cores: 4)
@@ -45,6 +61,41 @@ test "a machine with no task awake has no stall" {
   var meter = laptop()
   expect meter.poll(100ms) is none
   expect meter.stall_time(:storage) == stalled(0s, 0s)
+}
+
+test "the most cores can all be stalled for the longest time" {
+  cores = 1 << 16
+  var meter = laptop([], cores, tasks: cores, groups: 1)
+  for n in 0..cores { meter.record(0s, TaskId(n), lesson, CoreId(n), :swapping_in) }
+  expect meter.poll(thousand_years) is none
+  expect meter.stall_time(:storage) == stalled(thousand_years, thousand_years)
+  expect meter.pressure(:storage, :five_minutes) == Pressure { partial: 100, total: 100 }
+}
+
+test "every one of the most cores has its part in the machine's stall, however long it was busy" {
+  cores = 1 << 16
+  unit = each(1us, 24h)
+  var meter = laptop([], cores, tasks: cores, groups: 1)
+  var waiting = i128(0), busy = i128(0)
+
+  // Core n is idle for n units. For the rest of the time it works if n is odd, or else is stalled.
+  for n in 0..cores {
+    is_working = n % 2 == 1
+    meter.record(
+      n * unit,
+      TaskId(n),
+      lesson,
+      CoreId(n),
+      if is_working { :running } else { :memory_wait },
+    )
+    rest = ((cores - n) * unit).micros()
+    busy += rest
+    if not is_working { waiting += rest }
+  }
+
+  expect meter.poll(cores * unit) is none
+  lost = Int(waiting * (cores * unit).micros() / busy) * 1us
+  expect meter.stall_time(:memory) == stalled(lost, lost)
 }
 
 // Task n is in group n. Those that are awake all wait for the one resource, and are on any core.
