@@ -3,6 +3,8 @@
 import stall { Config, Event, Firing, GroupId, Meter, Resource, Role, StallTime, Trigger }
 
 pub const lesson: GroupId = 0
+pub const backup: GroupId = 1
+pub const updates: GroupId = 2
 
 // The latest time that a meter accepts.
 pub const thousand_years = 1000 * 366 * 24h

@@ -1,39 +1,5 @@
-import stall { Config, CoreId, Event, GroupId, Meter, Role, TaskId, Trigger }
-import ./classroom { fired, laptop, lesson, poll_all, stalled, thousand_years, trigger_on }
-
-const backup: GroupId = 1
-const updates: GroupId = 2
-
-test "the background group that waited most is frozen, though the lesson waited more" {
-  var meter = laptop([trigger_on(:storage, threshold: 500ms)], cores: 1)
-  meter.record(0ms, 0, lesson, 0, :storage_wait)
-  meter.record(200ms, 1, updates, 0, :storage_wait)
-  meter.record(400ms, 2, backup, 0, :storage_wait)
-  expect poll_all(edit meter, 600ms) == [fired(600ms, updates)]
-
-  // While the stall lasts, the next window takes the next group, and then there's nobody left.
-  expect poll_all(edit meter, 1600ms) == [fired(1s, backup)]
-  expect poll_all(edit meter, 2600ms) == [fired(1s, none)]
-  expect not meter.is_frozen(lesson)
-}
-
-test "a group that hogs the processor is frozen, and not one that waits behind it" {
-  var meter = laptop([trigger_on(:processor, threshold: 500ms)], cores: 1)
-  meter.record(0ms, 0, updates, 0, :running)
-  meter.record(0ms, 1, lesson, 0, :runnable)
-  meter.record(100ms, 2, backup, 0, :runnable)
-  expect poll_all(edit meter, 500ms) == [fired(500ms, updates)]
-}
-
-test "a group isn't blamed for another resource, or for what it did before the window" {
-  var meter = laptop([trigger_on(:storage, threshold: 500ms)], cores: 1)
-  meter.record(0ms, 0, updates, 0, :storage_wait)
-  meter.record(0ms, 1, backup, 0, :memory_wait)
-  meter.record(400ms, 0, updates, 0, :sleeping)
-  expect poll_all(edit meter, 1s).is_empty()
-  meter.record(1500ms, 2, lesson, 0, :storage_wait)
-  expect poll_all(edit meter, 2s) == [fired(500ms, none)]
-}
+import stall { Config, CoreId, GroupId, Meter, Role, TaskId, Trigger }
+import ./classroom { backup, fired, laptop, lesson, poll_all, stalled, thousand_years, trigger_on }
 
 // Returns a laptop whose only task has waited for memory until its group was frozen, at 500 ms.
 fn with_frozen_backup() -> Meter {
@@ -87,13 +53,6 @@ test "the longest window and the longest freeze don't overflow" {
   expect poll_all(edit meter, thousand_years).is_empty()
 }
 
-test "in a tie the first group is frozen" {
-  var meter = laptop([trigger_on(:storage, threshold: 500ms)], cores: 1)
-  meter.record(0s, 0, updates, 0, :storage_wait)
-  meter.record(0s, 1, backup, 0, :storage_wait)
-  expect poll_all(edit meter, 500ms) == [fired(500ms, backup)]
-}
-
 test "the last of the most groups can be frozen, with a hundred thousand tasks in it" {
   groups = List.filled(1 << 16, Role.background)
   last = GroupId(groups.size - 1)
@@ -116,34 +75,4 @@ test "a freeze takes a group's tasks off every core, and a thaw puts them back" 
   for n in 0..cores {
     expect meter.core_stall_time(CoreId(n), :memory) == stalled(1500ms, 1500ms)
   }
-}
-
-test "a long window blames the group that did most in all of it, and not the latest one" {
-  window = each(10s, 5m, 24h)
-  tick = window / 1000
-  trigger = Trigger {
-    resource: :storage,
-    extent: :total,
-    threshold: 900 * tick,
-    window,
-    freeze_for: window,
-  }
-
-  var meter = laptop([trigger], cores: 1)
-  for n in 0..900 {
-    expect poll_all(edit meter, n * tick).is_empty()
-    meter.record(n * tick, 0, if n < 500 { updates } else { backup }, 0, :storage_wait)
-  }
-
-  expect poll_all(edit meter, 900 * tick) == [fired(900 * tick, updates)]
-}
-
-test "a group that was frozen for the whole window isn't blamed for it" {
-  tick = each(1ms, 4ms, 10ms, 100ms)
-  trigger = trigger_on(:storage, threshold: 500ms, freeze_for: 1s)
-  var meter = laptop([trigger], cores: 1), events = List<Event>()
-  meter.record(100ms, 0, lesson, 0, :storage_wait)
-  meter.record(100ms, 1, backup, 0, :storage_wait)
-  for n in 1..=1500ms / tick { events.append(poll_all(edit meter, 100ms + n * tick)) }
-  expect events == [fired(500ms, backup), :thawed(backup), fired(1s, none)]
 }

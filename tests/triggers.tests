@@ -1,5 +1,10 @@
-import stall { Extent, Meter, Trigger }
-import ./classroom { laptop, lesson, poll_all, trigger_on }
+// When a trigger fires.
+
+import stall { CoreId, Extent, GroupId, Meter, Pressure, Role, TaskId, Trigger }
+import ./classroom {
+  events_at_threshold, fired, laptop, lesson, on_foreground, poll_all, poll_quietly, stalled,
+  trigger_on,
+}
 
 const on_total = Trigger { ..trigger_on(:storage), extent: :total }
 
@@ -54,12 +59,57 @@ test "one short stall doesn't fire a trigger again a window later" {
   for n in 2..=2000 { expect poll_all(edit meter, n * 10ms).is_empty() }
 }
 
-test "a stall just after the lid is opened fires the trigger" {
+test "a stall just after an hour without a poll fires the trigger" {
   trigger = Trigger { ..on_total, threshold: 500ms, window: 1m }
   var meter = laptop([trigger], cores: 1, groups: 1)
-  opened = 1h + each(0ms, 1ms, 300ms)
-  expect poll_all(edit meter, opened).is_empty()
-  meter.record(opened, 0, lesson, 0, :storage_wait)
-  for n in 1..5 { expect poll_all(edit meter, opened + n * 100ms).is_empty() }
-  expect poll_all(edit meter, opened + 500ms) is [:fired(firing)] and firing.stalled == 500ms
+  polled_at = 1h + each(0ms, 1ms, 300ms)
+  expect poll_all(edit meter, polled_at).is_empty()
+  meter.record(polled_at, 0, lesson, 0, :storage_wait)
+  for n in 1..5 {
+    expect poll_all(edit meter, polled_at + n * 100ms).is_empty()
+  }
+
+  expect poll_all(edit meter, polled_at + 500ms) is [:fired(firing)] and firing.stalled == 500ms
+}
+
+test "a lesson that's stuck on a busy machine fires only the trigger on the foreground" {
+  on_machine = Trigger { ..trigger_on(:storage), extent: :total }
+  var meter = laptop([on_machine, Trigger { ..on_machine, watches: :foreground }], cores: 4)
+  for n in 0..4 { meter.record(0ms, TaskId(n), 1, CoreId(n), :running) }
+  meter.record(0ms, 4, lesson, 0, :storage_wait)
+  meter.record(0ms, 5, 2, 0, :storage_wait)
+  expect events_at_threshold(edit meter) == [fired(300ms, 2, trigger: 1)]
+  expect meter.stall_time(:storage) == stalled(75ms, 0s)
+  expect meter.foreground_stall_time(:storage) == stalled(300ms, 300ms)
+  expect meter.group_pressure(2, :storage, :ten_seconds) == Pressure { partial: 2.96, total: 2.96 }
+
+  again = fired(1s, none, trigger: 1)
+  for now in [1300ms, 2300ms, 3300ms] {
+    poll_quietly(edit meter, now - 900ms, now - 100ms)
+    expect poll_all(edit meter, now) == [again]
+  }
+
+  poll_quietly(edit meter, 3400ms, 4200ms)
+  expect poll_all(edit meter, 4300ms) == [:thawed(2), again]
+  expect meter.group_stall_time(2, :storage) == stalled(300ms, 300ms)
+  expect meter.group_pressure(2, :storage, :ten_seconds) == Pressure { partial: 1.98, total: 1.98 }
+}
+
+test "an update that waits alone is never frozen, whether or not there's a foreground" {
+  var meter = laptop([on_foreground(:storage)])
+  expect meter.set_role(0ms, lesson, each(Role.all)) is none
+  meter.record(0ms, 0, lesson, 0, :running)
+  meter.record(0ms, 1, 1, 1, :storage_wait)
+  poll_quietly(edit meter, 100ms, 10s)
+}
+
+test "the two kinds fire in the list's order, and pass over a group that the other froze" {
+  (first, second) = each(
+    (on_foreground(:storage), trigger_on(:storage)),
+    (trigger_on(:storage), on_foreground(:storage)),
+  )
+
+  var meter = laptop([first, second])
+  for n in 0..3 { meter.record(0ms, TaskId(n), GroupId(n), 0, :storage_wait) }
+  expect events_at_threshold(edit meter) == [fired(300ms, 1), fired(300ms, 2, trigger: 1)]
 }
