@@ -1,10 +1,7 @@
 // Each group's own stall, and the foreground's.
 
 import stall { Config, CoreId, GroupId, Meter, Pressure, Resource, Role, TaskId }
-import ./classroom {
-  events_at_threshold, fired, laptop, lesson, poll_all, poll_quietly, stalled, thousand_years,
-  trigger_on,
-}
+import ./classroom { laptop, lesson, poll_quietly, stalled, thousand_years }
 
 test "a group's waits count once across cores, and only its own tasks are useful work to it" {
   var meter = laptop()
@@ -45,20 +42,6 @@ test "a task that changes group takes its wait with it, which shows at the next 
   expect meter.group_stall_time(lesson, :storage) == stalled(250ms, 250ms)
   expect meter.foreground_stall_time(:storage) == stalled(250ms, 250ms)
   expect meter.group_stall_time(1, :storage) == stalled(150ms, 150ms)
-}
-
-test "a frozen group's stall stands still and its averages decay, until it thaws" {
-  var meter = laptop([trigger_on(:storage)])
-  meter.record(0ms, 0, 1, 0, :storage_wait)
-  expect events_at_threshold(edit meter) == [fired(300ms, 1)]
-  expect meter.group_pressure(1, :storage, :ten_seconds).total == 2.96
-  meter.record(300ms, 1, 1, 1, :memory_wait)
-  poll_quietly(edit meter, 400ms, 4200ms)
-  expect poll_all(edit meter, 4300ms) == [:thawed(1)]
-  expect meter.group_pressure(1, :storage, :ten_seconds).total == 1.98
-  poll_quietly(edit meter, 4400ms, 4400ms)
-  expect meter.group_stall_time(1, :storage) == stalled(400ms, 400ms)
-  expect meter.group_stall_time(1, :memory) == stalled(100ms, 100ms)
 }
 
 test "each of the most groups has a reading of its own, for the longest time" {

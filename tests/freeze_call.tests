@@ -1,4 +1,4 @@
-// Freezes that the kernel chooses for itself.
+// Meter.freeze, by which the kernel freezes a group of its own choosing.
 
 import stall { Meter, Trigger }
 import ./classroom {

@@ -1,5 +1,10 @@
+// What being frozen does to a group's tasks and readings, and when it thaws.
+
 import stall { Config, CoreId, GroupId, Meter, Role, TaskId, Trigger }
-import ./classroom { backup, fired, laptop, lesson, poll_all, stalled, thousand_years, trigger_on }
+import ./classroom {
+  backup, events_at_threshold, fired, laptop, lesson, poll_all, poll_quietly, stalled,
+  thousand_years, trigger_on,
+}
 
 // Returns a laptop whose only task has waited for memory until its group was frozen, at 500 ms.
 fn with_frozen_backup() -> Meter {
@@ -25,6 +30,20 @@ test "a frozen task that hasn't stopped yet isn't useful work" {
   meter.record(500ms, 1, lesson, 0, :storage_wait)
   _ = poll_all(edit meter, 600ms)
   expect meter.stall_time(:storage) == stalled(100ms, 100ms)
+}
+
+test "a frozen group's stall stands still and its averages decay, until it thaws" {
+  var meter = laptop([trigger_on(:storage)])
+  meter.record(0ms, 0, 1, 0, :storage_wait)
+  expect events_at_threshold(edit meter) == [fired(300ms, 1)]
+  expect meter.group_pressure(1, :storage, :ten_seconds).total == 2.96
+  meter.record(300ms, 1, 1, 1, :memory_wait)
+  poll_quietly(edit meter, 400ms, 4200ms)
+  expect poll_all(edit meter, 4300ms) == [:thawed(1)]
+  expect meter.group_pressure(1, :storage, :ten_seconds).total == 1.98
+  poll_quietly(edit meter, 4400ms, 4400ms)
+  expect meter.group_stall_time(1, :storage) == stalled(400ms, 400ms)
+  expect meter.group_stall_time(1, :memory) == stalled(100ms, 100ms)
 }
 
 test "a frozen group thaws as soon as it comes to the foreground, and stays thawed" {
