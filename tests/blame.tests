@@ -1,10 +1,12 @@
 // Which group a firing freezes, if any. The examples for triggers on the machine come first, then
 // those for triggers on the foreground, and then drawn tests of each.
 
-import stall { Config, CoreId, Event, GroupId, Meter, Resource, Role, State, TaskId, Trigger }
+import stall {
+  Config, CoreId, Event, GroupId, Meter, Resource, Role, State, Subject, TaskId, Trigger,
+}
 import ./classroom {
-  backup, events_at_threshold, fired, laptop, lesson, on_foreground, poll_all, poll_quietly,
-  stalled, trigger_on, updates,
+  backup, events_at_threshold, events_between, fired, laptop, lesson, on_foreground, poll_all,
+  poll_quietly, stalled, trigger_on, updates,
 }
 
 test "the background group that waited most is frozen, though the lesson waited more" {
@@ -242,6 +244,34 @@ test "a visit to the foreground doesn't clear a group of what it did before" {
   meter.record(40ms, 1, 1, 1, :sleeping)
   expect meter.set_role(50ms, 1, :background) is none
   expect events_at_threshold(edit meter) == [fired(300ms, 1)]
+}
+
+test "only a trigger on the machine freezes the last lesson for its own waiting" {
+  (watches, frozen) = each<(Subject, GroupId?)>((:foreground, none), (:machine, lesson))
+  var meter = laptop([Trigger { ..trigger_on(:storage), watches }], groups: 3)
+  meter.record(0ms, 0, lesson, 0, :storage_wait)
+  poll_quietly(edit meter, 100ms, 200ms)
+  meter.record(290ms, 0, lesson, 0, :sleeping)
+  expect meter.set_role(290ms, lesson, :background) is none
+  expect meter.set_role(290ms, 1, :foreground) is none
+  meter.record(290ms, 1, 1, 0, :storage_wait)
+  expect poll_all(edit meter, 300ms) == [fired(300ms, frozen)]
+}
+
+test "a task that moves to a frozen group and keeps running isn't blamed until the thaw" {
+  var meter = laptop([on_foreground(:processor)], groups: 3)
+  meter.freeze(0ms, 1, 4s)
+  meter.record(0ms, 0, lesson, 0, :runnable)
+  meter.record(0ms, 1, 2, 0, :running)
+  meter.record(20ms, 1, 1, 0, :running)
+  expect events_between(edit meter, 100ms, 4300ms) == [
+    (300ms, fired(300ms, none)),
+    (1300ms, fired(1s, none)),
+    (2300ms, fired(1s, none)),
+    (3300ms, fired(1s, none)),
+    (4s, :thawed(1)),
+    (4300ms, fired(1s, 1)),
+  ]
 }
 
 type Id = Int where 0 <= it < 4

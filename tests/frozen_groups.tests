@@ -2,8 +2,8 @@
 
 import stall { Config, CoreId, GroupId, Meter, Role, TaskId, Trigger }
 import ./classroom {
-  backup, events_at_threshold, fired, laptop, lesson, poll_all, poll_quietly, stalled,
-  thousand_years, trigger_on,
+  backup, events_at_threshold, fired, laptop, lesson, on_foreground, poll_all, poll_quietly,
+  stalled, thousand_years, trigger_on,
 }
 
 // Returns a laptop whose only task has waited for memory until its group was frozen, at 500 ms.
@@ -54,6 +54,15 @@ test "a frozen group thaws as soon as it comes to the foreground, and stays thaw
   expect poll_all(edit meter, 1700ms) == [fired(1s, none)]
   expect poll_all(edit meter, 6s) == [fired(1s, none)]
   expect meter.set_role(6s, 4, :foreground) fails :unknown_group(4)
+}
+
+test "a group thaws before a trigger fires, which can freeze it again at once" {
+  var meter = laptop([on_foreground(:storage)], groups: 3)
+  meter.record(0ms, 0, lesson, 0, :storage_wait)
+  meter.record(0ms, 1, 1, 0, :storage_wait)
+  poll_quietly(edit meter, 100ms, 200ms)
+  meter.freeze(200ms, 1, 100ms)
+  expect poll_all(edit meter, 300ms) == [:thawed(1), fired(300ms, 1)]
 }
 
 test "the longest window and the longest freeze don't overflow" {

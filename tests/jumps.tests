@@ -1,6 +1,6 @@
 // A kernel whose clock jumps, because the laptop slept or a call gave a wrong time.
 
-import stall { Meter }
+import stall { Meter, Pressure }
 import ./classroom {
   events_at_threshold, fired, laptop, lesson, on_foreground, poll_all, poll_quietly, stalled,
   thousand_years,
@@ -31,6 +31,20 @@ test "no time passes for a wait or a freeze while the lid is shut" {
   poll_quietly(edit meter, 3601.5s, 3606s)
 }
 
+test "the averages don't decay while the lid is shut" {
+  var meter = laptop(groups: 3)
+  meter.record(0s, 0, lesson, 0, :storage_wait)
+  poll_quietly(edit meter, 100ms, 1s)
+  meter.record(1s, 0, lesson, 0, :sleeping)
+  expect meter.pressure(:storage, :ten_seconds) == Pressure { partial: 9.52, total: 9.52 }
+
+  meter.jump_clock(3601s)
+  expect meter.poll(3601s) is none
+  expect meter.pressure(:storage, :ten_seconds) == Pressure { partial: 9.52, total: 9.52 }
+  poll_quietly(edit meter, 3601.1s, 3602s)
+  expect meter.pressure(:storage, :ten_seconds) == Pressure { partial: 8.61, total: 8.61 }
+}
+
 test "a gap that isn't reported as a jump is a long wait" {
   var meter = laptop_as_the_lid_shuts()
   expect poll_all(edit meter, 3601s) == [:thawed(2), fired(1s, 1)]
@@ -49,6 +63,17 @@ test "the kernel can go on at once after a wrong time, which isn't taken back" {
   meter.record(450ms, 0, lesson, 0, :storage_wait)
   expect meter.poll(500ms) is none
   expect meter.group_stall_time(lesson, :storage) == stalled(50ms, 50ms)
+}
+
+test "a report that's a little ahead hides its task's next one, unless the kernel tells of a jump" {
+  (tells_of_a_jump, lost) = each((false, 1s), (true, 550ms))
+  var meter = laptop(groups: 3)
+  meter.record(0ms, 0, lesson, 0, :storage_wait)
+  meter.record(550ms, 0, lesson, 0, :storage_wait)
+  if tells_of_a_jump { meter.jump_clock(60ms) }
+  meter.record(60ms, 0, lesson, 0, :sleeping)
+  poll_quietly(edit meter, 100ms, 1s)
+  expect meter.group_stall_time(lesson, :storage) == stalled(lost, lost)
 }
 
 test "a trigger's window, and its wait to fire again, carry on across a jump" {

@@ -2,8 +2,8 @@
 
 import stall { Meter }
 import ./classroom {
-  events_at_threshold, fired, laptop, lesson, on_foreground, poll_all, poll_quietly, stalled,
-  trigger_on,
+  events_at_threshold, events_between, fired, laptop, lesson, on_foreground, poll_all, poll_quietly,
+  stalled, trigger_on,
 }
 
 test "a report that another core's overtook isn't lost" {
@@ -90,6 +90,23 @@ test "late reports go by the times that they gave, and an older one is still che
   meter.record(950ms, 0, lesson, 0, :sleeping)
   poll_quietly(edit meter, 1300ms, 2s)
   expect meter.group_stall_time(lesson, :storage) == stalled(200ms, 200ms)
+}
+
+test "a frozen task's repeated report counts as its newest, unless it fails" {
+  (does_fail, lost) = each((false, 500ms), (true, 0s))
+  var meter = laptop(groups: 3)
+  meter.freeze(0ms, 1, 500ms)
+  meter.record(100ms, 1, 1, 0, :storage_wait)
+  poll_quietly(edit meter, 100ms, 200ms)
+  if does_fail {
+    expect meter.record(200ms, 1, 1, 2, :storage_wait) fails :unknown_core(2)
+  } else {
+    meter.record(200ms, 1, 1, 0, :storage_wait)
+  }
+
+  meter.record(150ms, 1, 1, 0, :sleeping)
+  expect events_between(edit meter, 300ms, 1s) == [(500ms, :thawed(1))]
+  expect meter.group_stall_time(1, :storage) == stalled(lost, lost)
 }
 
 test "reports on either side of a jump are put in order as if there had been none" {

@@ -95,6 +95,28 @@ test "a lesson that's stuck on a busy machine fires only the trigger on the fore
   expect meter.group_pressure(2, :storage, :ten_seconds) == Pressure { partial: 1.98, total: 1.98 }
 }
 
+// Group 2 is foreground too, and runs on core 1, while the lesson and group 1 wait.
+fn with_a_running_service(extent: Extent) -> Meter {
+  var meter = laptop([Trigger { ..on_foreground(:storage), extent }], groups: 3)
+  expect meter.set_role(0ms, 2, :foreground) is none
+  meter.record(0ms, 2, 2, 1, :running)
+  meter.record(0ms, 0, lesson, 0, :storage_wait)
+  meter.record(0ms, 1, 1, 0, :storage_wait)
+  meter
+}
+
+test "a trigger on the foreground's partial stall sees a lesson that's stuck beside a service" {
+  var meter = with_a_running_service(:partial)
+  expect events_at_threshold(edit meter) == [fired(300ms, 1)]
+}
+
+test "a foreground service that keeps running hides the foreground's total stall" {
+  var meter = with_a_running_service(:total)
+  poll_quietly(edit meter, 100ms, 5s)
+  expect meter.foreground_stall_time(:storage) == stalled(5s, 0s)
+  expect meter.group_stall_time(lesson, :storage) == stalled(5s, 5s)
+}
+
 test "an update that waits alone is never frozen, whether or not there's a foreground" {
   var meter = laptop([on_foreground(:storage)])
   expect meter.set_role(0ms, lesson, each(Role.all)) is none
