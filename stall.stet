@@ -205,7 +205,7 @@ pub fn Meter.record(
   // It updates the counters that the task leaves and the ones that it joins, and no more. Each
   // time, that's a stopwatch for the core, one for the group, two for the foreground, and the
   // machine's busy timer.
-  claim ledger.Counters.count_tasks.calls.size <= 2
+  claim ledger.Counters.add_to_timers.calls.size <= 2
   claim stopwatch.Stopwatch.add_tasks.calls.size <= 8
   claim busy.BusyTimer.add_tasks.calls.size <= 2
 
