@@ -12,33 +12,33 @@ pub type Call =
   | freeze(GroupId, Duration)
   | jump_clock
 
-// A kernel's own count of the microseconds that have passed, and the latest time that its clock
-// has shown. Both go by the calls that succeeded.
-pub data Time { passed: Int = 0, latest: Int = 0 }
+// The uptime and the clock's latest reading, in microseconds, as a kernel would work them out for
+// itself from the calls that succeeded.
+pub data Time { uptime: Int = 0, latest_clock: Int = 0 }
 
 fn Time.note(edit self, now: Duration, call: Call) {
   if call is :jump_clock {
-    @latest = now.micros()
-  } else if now.micros() > @latest {
-    @passed += now.micros() - @latest
-    @latest = now.micros()
+    @latest_clock = now.micros()
+  } else if now.micros() > @latest_clock {
+    @uptime += now.micros() - @latest_clock
+    @latest_clock = now.micros()
   }
 }
 
 spec fn Time.is_kept_by(self, meter: Meter) -> Bool {
-  meter.clock() == @passed and meter.latest_time() == @latest
+  meter.uptime() == @uptime and meter.latest_clock() == @latest_clock
 }
 
-// A call that's up to a second late returns what it would have at the meter's latest time, or fails
-// in the same way, and leaves the meter just the same. But a report keeps the time that it gave,
-// and changes nothing if its task has a newer one.
+// A call that's up to a second late returns what it would have at the clock's latest reading, or
+// fails in the same way, and leaves the meter just the same. But a report keeps the uptime that it
+// gave, and changes nothing if its task has a newer one.
 pub fn forgives_lateness(
   meter: Meter,
   latest: Duration,
   late: Duration,
   call: Call,
 ) -> ProofOnly<Bool> {
-  proved require latest.micros() == meter.latest_time()
+  proved require latest.micros() == meter.latest_clock()
   require late >= 0s and latest - 1s <= late <= latest and call is not :jump_clock
   claim result
 
@@ -50,7 +50,7 @@ pub fn forgives_lateness(
       and if meter.has_report_after(task, late) {
         identical(delayed, meter)
       } else {
-        delayed.differs_only_in_report_times(punctual)
+        delayed.differs_only_in_report_uptimes(punctual)
       }
   )
 }
@@ -62,9 +62,9 @@ fn outcome_of(edit meter: Meter, now: Duration, call: Call) -> Outcome {
   :returned(event)
 }
 
-// Whatever the kernel calls, and at whatever times, a trigger's firings are a whole window apart.
-// Here and below, no time passes in a jump of the clock.
-pub fn firing_micros(
+// Whatever the kernel calls, and at whatever times, a trigger's firings are a whole window of
+// uptime apart.
+pub fn firing_uptimes(
   edit meter: Meter,
   start: Time,
   trigger: Size,
@@ -75,17 +75,17 @@ pub fn firing_micros(
 
   claim every n in 1..result.size { result[n] - result[n - 1] >= window }
 
-  var times = List<Int>(), time = start
+  var uptimes = List<Int>(), time = start
   for (now, call) in calls {
     invariant time.is_kept_by(meter)
-    invariant if times.last() is some(last) { meter.last_fired(trigger, last) }
+    invariant if uptimes.last() is some(last) { meter.last_fired(trigger, last) }
 
     event = make(edit meter, now, call) catch _ { continue }
     time.note(now, call)
-    if event is some(:fired(firing)) and firing.trigger == trigger { times.push(time.passed) }
+    if event is some(:fired(firing)) and firing.trigger == trigger { uptimes.push(time.uptime) }
   }
 
-  times
+  uptimes
 }
 
 // Until the kernel itself sends the lesson to the background, it's never told to freeze it, by a
@@ -114,7 +114,7 @@ fn stops(call: Call, event: Event?, group: GroupId) -> Bool {
 // meter.
 data Kernel { tasks: List<Task>, roles: List<Role>, is_stopped: List<Bool> }
 
-// A task's newest report, and the time that it gave, less the clock's jumps.
+// A task's newest report, and the uptime that it gave.
 data Task { group: GroupId = 0, core: CoreId = 0, state: State = :sleeping, at: Int? = none }
 
 fn Kernel.new(config: Config) -> Kernel {
@@ -161,13 +161,13 @@ spec fn agree(kernel: Kernel, meter: Meter, config: Config) -> Bool {
     and kernel.is_stopped.size == config.groups.size
     and (every id, task in kernel.tasks {
       meter.has_task(TaskId(id), task.group, task.core, task.state)
-        and meter.report_time(TaskId(id)) == (task.at else -1_000_000)
+        and meter.report_uptime(TaskId(id)) == (task.at else -1_000_000)
     })
     and (every id, role in kernel.roles {
       (role is :foreground) == meter.is_foreground(GroupId(id))
     })
     and every id, is_stopped in kernel.is_stopped {
-      is_stopped == (meter.thaw_time(GroupId(id)) is not none)
+      is_stopped == (meter.thaw_uptime(GroupId(id)) is not none)
     }
 }
 
@@ -205,15 +205,15 @@ pub fn matches_a_stopwatch(
 
     proof see_the_same_stall(kernel, meter, config, party, resource)
     event = make(edit meter, now, call) catch _ { continue }
-    before = time.passed
+    before = time.uptime
     time.note(now, call)
-    elapsed = time.passed - before
+    elapsed = time.uptime - before
     if kernel.has_waiter(party, resource) {
       partial += elapsed
       if not kernel.has_worker(party) { total += elapsed }
     }
 
-    kernel.note(time.passed - (time.latest - now.micros()), call, event)
+    kernel.note(time.uptime - (time.latest_clock - now.micros()), call, event)
     if call is not :poll { continue }
     prove meter.party_stall(party, resource, :partial) == partial
     prove meter.party_stall(party, resource, :total) == total
@@ -241,19 +241,19 @@ pub fn thaws_on_time(config: Config, group: GroupId, calls: [(Duration, Call)]) 
     invariant meter.has_sizes_of(config)
       and meter.has_triggers_of(config)
       and time.is_kept_by(meter)
-      and meter.thaw_time(group) == due
+      and meter.thaw_uptime(group) == due
 
     event = make(edit meter, now, call) catch _ { continue }
     time.note(now, call)
-    is_due = due is some(at) and at <= time.passed
+    is_due = due is some(at) and at <= time.uptime
     if event == :thawed(group) {
       if not is_due and call != :set_role(group, :foreground) { return false }
       due = none
     } else if event is some(:fired(firing)) and firing.frozen == group {
       if due is not none { return false }
-      due = time.passed + config.triggers[firing.trigger].freeze_for.micros()
+      due = time.uptime + config.triggers[firing.trigger].freeze_for.micros()
     } else if call is :freeze(chosen, length) and chosen == group {
-      end = time.passed + length.micros()
+      end = time.uptime + length.micros()
       due = if due is some(at) and at > end { at } else { end }
     } else if call is :poll and event is none and is_due {
       return false
@@ -278,7 +278,7 @@ pub fn is_told_of_each_thaw_once(
 
   var meter = Meter(config), freezes = 0, thaws = 0
   for (now, call) in calls {
-    invariant freezes - thaws == if meter.thaw_time(group) is none { 0 } else { 1 }
+    invariant freezes - thaws == if meter.thaw_uptime(group) is none { 0 } else { 1 }
 
     event = make(edit meter, now, call) catch _ { continue }
     if stops(call, event, group) and freezes == thaws { freezes += 1 }

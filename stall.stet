@@ -3,7 +3,7 @@
 
 pub module
 
-part src/meter/definitions, src/meter/polling
+part src/meter/definitions, src/meter/polling, src/meter/timeline
 
 import ./src/average { Average, Interval }
 import ./src/busy
@@ -82,24 +82,21 @@ pub data StallTime { partial: Duration, total: Duration }
 pub data Pressure { partial: Percent, total: Percent }
 
 pub type Meter {
-  // The meter's own count of the time since boot, up to the latest call that succeeded. It leaves
-  // out the clock's jumps, and every time that the meter keeps goes by it.
-  now: Micros = 0,
-  // How far those jumps have put the kernel's clock ahead of the count.
-  offset: Int = 0,
+  // The two times, which are the kernel's clock and the meter's own uptime. The fields whose names
+  // end in _at are uptimes.
+  timeline: Timeline = Timeline {},
   sampled_at: Micros = 0,
   ledger: Ledger,
-  // For each task, the time that its newest report gave. A late one's is before it took effect, and
-  // can be negative after a jump.
+  // For each task, the uptime that its newest report gave. A late one's is before it took effect,
+  // and can be negative after a jump.
   reported_at: List<Int>,
   // One for each resource.
   gauges: List<Gauge>,
   watches: List<Watch>,
 }
-  // Time never goes back, and only jump_clock changes how the kernel's times are counted.
-  claim every pub method { @now >= old @now }
-  claim every pub method except [jump_clock] { @offset == old @offset }
-  claim 0 <= @now + @offset <= times.max_micros
+  // The uptime never goes back, and only jump_clock changes how the clock is converted to it.
+  claim every pub method { @uptime() >= (old self).uptime() }
+  claim every pub method except [jump_clock] { @timeline.offset == old @timeline.offset }
 
   // For every core, every group and the foreground, each call adds the time since the last one to a
   // stall just if the tasks were stalled then. So a wait is counted once however many overlap it,
@@ -113,7 +110,7 @@ pub type Meter {
   }
 
   // A report that isn't late is never older than another.
-  claim @reported_at.size == @ledger.tasks.size and every at in @reported_at { at <= @now }
+  claim @reported_at.size == @ledger.tasks.size and every at in @reported_at { at <= @uptime() }
 
   claim @gauges.size == states.resource_count
   claim every each in @gauges {
@@ -128,9 +125,9 @@ pub type Meter {
   }
 
   // A second poll at the same time has nothing to add.
-  claim @sampled_at <= @now
-  claim if @sampled_at == @now {
-    every party: Party { @ledger.is_clear_at(@now, party) }
+  claim @sampled_at <= @uptime()
+  claim if @sampled_at == @uptime() {
+    every party: Party { @ledger.is_clear_at(@uptime(), party) }
   }
 
   // Only set_role takes a group out of the foreground, and no group there is frozen.
@@ -151,7 +148,7 @@ pub fn Meter.new(config: Config) -> Meter {
 
   claim result.watches.map(watched => watched.trigger) == config.triggers
   claim every watched in result.watches { watched.is_new() }
-  claim result.now == 0 and result.offset == 0 and result.sampled_at == 0
+  claim result.uptime() == 0 and result.latest_clock() == 0 and result.sampled_at == 0
   claim result.ledger.core_count() == config.cores
   claim every party: Party {
     every resource: Resource {
@@ -166,7 +163,7 @@ pub fn Meter.new(config: Config) -> Meter {
 
   Meter {
     ledger: Ledger.new(config.cores, config.tasks, config.groups.map(role => standing_of(role))),
-    // No call can give an earlier time than this, so a task's first report always counts.
+    // No call can give an earlier uptime than this, so a task's first report always counts.
     reported_at: List.filled(config.tasks, -max_lateness.micros()),
     gauges: Resource.all.map(_ => Gauge.new(config.cores, config.groups.size)),
     watches: config.triggers.map(trigger => Watch.new(trigger, config.groups.size)),
@@ -174,7 +171,8 @@ pub fn Meter.new(config: Config) -> Meter {
 }
 
 // Records where a task is and what it's doing from now on. As in every call, now is the time since
-// boot. A report that's older than the same task's newest succeeds, and changes nothing.
+// boot by the kernel's clock. A report that's older than the same task's newest succeeds, and
+// changes nothing.
 pub fn Meter.record(
   edit self,
   now: Duration,
@@ -185,7 +183,7 @@ pub fn Meter.record(
 ) fails Problem {
   claim never allocates
   claim succeeds
-    == ((old self).accepts_time(now)
+    == ((old self).accepts_clock(now)
       and 0 <= Int(task) < old @ledger.tasks.size
       and 0 <= Int(group) < old @ledger.group_count()
       and 0 <= Int(core) < old @ledger.core_count())
@@ -195,10 +193,11 @@ pub fn Meter.record(
 
   // Otherwise the task is just as it was reported, and no other task or group has changed.
   claim if succeeds and not is_overtaken {
-    @now == (old self).time_of_call(now)
+    @uptime() == (old self).uptime_of_call(now)
       and @has_task(task, group, core, state)
       and @ledger.tasks == (old @ledger.tasks).with_item_at(Int(task), @ledger.tasks[Int(task)])
-      and @reported_at == (old @reported_at).with_item_at(Int(task), now.micros() - @offset)
+      and @reported_at
+        == (old @reported_at).with_item_at(Int(task), now.micros() - @timeline.offset)
       and @ledger.standings == old @ledger.standings
   }
 
@@ -212,26 +211,28 @@ pub fn Meter.record(
   if not 0 <= Int(task) < @ledger.task_count() { fail Problem.unknown_task(task) }
   @check_group(group)
   @check_core(core)
-  @set_clock(now)
-  given = @count_at(now)
+  uptime = @advance_uptime(now)
+  given = @timeline.uptime_at(now)
   if given < @reported_at[Int(task)] { return }
   @reported_at[Int(task)] = given
-  @ledger.replace_task(@now, Int(task), Task { group: u16(group), core: u16(core), state })
+  @ledger.replace_task(uptime, Int(task), Task { group: u16(group), core: u16(core), state })
 }
 
 // Brings the readings up to date, and returns the next event that's due. Call it from a timer, and
 // again until it returns none.
 pub fn Meter.poll(edit self, now: Duration) -> Event? fails Problem {
   claim never allocates
-  claim succeeds == (old self).accepts_time(now)
+  claim succeeds == (old self).accepts_clock(now)
   claim if fails { identical(self, old self) }
 
   // The readings have all the stall up to now.
-  claim if succeeds { @now == (old self).time_of_call(now) and @sampled_at == @now }
+  claim if succeeds {
+    @uptime() == (old self).uptime_of_call(now) and @sampled_at == @uptime()
+  }
 
   // Groups are frozen and thawed just as the event says, and none stays frozen past its time.
   claim if succeeds {
-    does_as_told(old @ledger.standings, @ledger.standings, @now, result)
+    does_as_told(old @ledger.standings, @ledger.standings, @uptime(), result)
   }
 
   // Triggers fire just when they're due, and each freezes the group that it blames most.
@@ -243,15 +244,15 @@ pub fn Meter.poll(edit self, now: Duration) -> Event? fails Problem {
   claim if succeeds {
     every index in 0..@watches.size {
       spec has_fired = result is some(:fired(firing)) and firing.trigger == index
-      watch.keeps_pace((old @watches)[index], @watches[index], @now, has_fired)
+      watch.keeps_pace((old @watches)[index], @watches[index], @uptime(), has_fired)
         and @watches[index].follows((old @watches)[index])
     }
   }
 
   claim if succeeds and result is some(:fired(firing)) { firing.trigger < @watches.size }
 
-  @set_clock(now)
-  if @now > @sampled_at { @take_sample() }
+  uptime = @advance_uptime(now)
+  if uptime > @sampled_at { @take_sample() }
   if @thaw_next() is some(group) { return :thawed(group) }
   :fired(try @fire_next())
 }
@@ -261,12 +262,12 @@ pub fn Meter.poll(edit self, now: Duration) -> Event? fails Problem {
 pub fn Meter.set_role(edit self, now: Duration, group: GroupId, role: Role) -> Event?
     fails Problem {
   claim never allocates
-  claim succeeds == ((old self).accepts_time(now) and 0 <= Int(group) < old @ledger.group_count())
+  claim succeeds == ((old self).accepts_clock(now) and 0 <= Int(group) < old @ledger.group_count())
   claim if fails { identical(self, old self) }
   claim if succeeds {
     only_changes(old @ledger.standings, @ledger.standings, Int(group))
       and @is_foreground(group) == (role is :foreground)
-      and @now == (old self).time_of_call(now)
+      and @uptime() == (old self).uptime_of_call(now)
   }
 
   // It never begins a freeze or changes a freeze's time, and it reports each one that it ends.
@@ -280,9 +281,9 @@ pub fn Meter.set_role(edit self, now: Duration, group: GroupId, role: Role) -> E
   }
 
   was_frozen = @is_frozen(group)
-  @set_clock(now)
+  uptime = @advance_uptime(now)
   if was_frozen and role is :background { return none }
-  @ledger.set_standing(@now, Int(group), standing_of(role))
+  @ledger.set_standing(uptime, Int(group), standing_of(role))
   if was_frozen { :thawed(group) } else { none }
 }
 
@@ -292,22 +293,22 @@ pub fn Meter.set_role(edit self, now: Duration, group: GroupId, role: Role) -> E
 pub fn Meter.freeze(edit self, now: Duration, group: GroupId, length: Duration) fails Problem {
   claim never allocates
   claim succeeds
-    == ((old self).accepts_time(now)
+    == ((old self).accepts_clock(now)
       and 0 <= Int(group) < old @ledger.group_count()
       and length > 0s
       and not (old self).is_foreground(group))
   claim if fails { identical(self, old self) }
   claim if succeeds {
-    spec end = @now + length.micros()
-    @now == (old self).time_of_call(now)
+    spec end = @uptime() + length.micros()
+    @uptime() == (old self).uptime_of_call(now)
       and only_changes(old @ledger.standings, @ledger.standings, Int(group))
-      and @thaw_time(group) == max(end, (old self).thaw_time(group) else end)
+      and @thaw_uptime(group) == max(end, (old self).thaw_uptime(group) else end)
   }
 
   // It never ends or shortens any group's freeze.
   claim every other: GroupId {
-    if (old self).thaw_time(other) is some(before) {
-      @thaw_time(other) is some(after) and after >= before
+    if (old self).thaw_uptime(other) is some(before) {
+      @thaw_uptime(other) is some(after) and after >= before
     }
   }
 
@@ -315,24 +316,24 @@ pub fn Meter.freeze(edit self, now: Duration, group: GroupId, length: Duration) 
   if length <= 0s { fail Problem.length_not_positive }
   standing = @ledger.standings[Int(group)]
   if standing is :foreground { fail Problem.group_is_foreground(group) }
-  @set_clock(now)
-  asked = @now + length.micros()
+  uptime = @advance_uptime(now)
+  asked = uptime + length.micros()
   until = if standing is :frozen(current) { max(current, asked) } else { asked }
-  @ledger.set_standing(@now, Int(group), :frozen(until))
+  @ledger.set_standing(uptime, Int(group), :frozen(until))
 }
 
 // Says that the kernel's clock has jumped, as when the laptop wakes or a call gave a wrong time.
-// The given time, earlier or later, now stands for the meter's latest. No time passes, and none
+// The given time, earlier or later, now stands for the meter's uptime. No time passes, and none
 // that was already accepted is taken back.
 pub fn Meter.jump_clock(edit self, now: Duration) fails Problem {
   claim never allocates
   claim succeeds == (0s <= now <= time_limit)
   claim if fails { identical(self, old self) }
   claim if succeeds {
-    @latest_time() == now.micros() and @differs_only_in_clock(old self)
+    @latest_clock() == now.micros() and @differs_only_in_clock(old self)
   }
 
-  @offset = micros_of(now) - @now
+  @timeline.jump_clock(now)
 }
 
 // Returns the time that the machine had lost by the last poll. Each poll adds the time in which any
@@ -400,7 +401,7 @@ pub fn Meter.foreground_pressure(self, resource: Resource, horizon: Horizon) -> 
 
 pub fn Meter.is_frozen(self, group: GroupId) -> Bool fails Problem {
   claim succeeds == (0 <= Int(group) < @ledger.group_count())
-  claim if succeeds { result == (@thaw_time(group) is not none) }
+  claim if succeeds { result == (@thaw_uptime(group) is not none) }
   claim if @is_foreground(group) { succeeds and not result }
 
   @check_group(group)
@@ -413,30 +414,6 @@ fn Meter.check_group(self, group: GroupId) {
 
 fn Meter.check_core(self, core: CoreId) {
   if not 0 <= Int(core) < @ledger.core_count() { fail Problem.unknown_core(core) }
-}
-
-// Cores can read the clock in one order and reach the meter in another, so a call may be this late.
-// Any more means a broken clock.
-const max_lateness = 1s
-
-// Moves the clock on to a call's time. A late call leaves it as it is, so the rest of a call has to
-// go by @now, and not by the time that it was given.
-fn Meter.set_clock(edit self, now: Duration) {
-  claim counts_stalls(old self, self)
-
-  counted = @count_at(now)
-  if counted > times.max_micros { fail Problem.clock_out_of_range }
-  if @now - counted > max_lateness.micros() { fail Problem.clock_went_back }
-  if counted <= @now { return }
-  proof ledger.stall_follows_tasks(@ledger, @now, counted)
-  @now = counted
-}
-
-// Converts a time on the kernel's clock to the meter's own count.
-fn Meter.count_at(self, now: Duration) -> Int { micros_of(now) - @offset }
-
-fn micros_of(now: Duration) -> Micros {
-  Micros.of(now.micros()) else fail Problem.clock_out_of_range
 }
 
 fn standing_of(role: Role) -> Standing {

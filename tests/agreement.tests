@@ -47,7 +47,7 @@ fn any_of<T: Plain>(edit rng: random.Rng, choices: [T]) -> T { choices[rng.below
 
 // Returns the time to give the meter for a call that the plain version takes now. If the meter has
 // seen this time already, that's often an earlier one, by up to a second.
-fn Pair.time_of_call(edit self, edit rng: random.Rng) -> Duration {
+fn Pair.clock_for_call(edit self, edit rng: random.Rng) -> Duration {
   now = @plain.now * 1us
   if replace(edit @latest, now) < now { return now + @offset }
   late = any_of(edit rng, [0, 0, 0, 1, rng.below(50), rng.below(1_000_000), 1_000_000]) * 1us
@@ -82,7 +82,7 @@ fn Pair.change_a_task(edit self, edit rng: random.Rng) {
   group = any_of(edit rng, @groups)
   core = any_of(edit rng, @cores)
   state = any_of(edit rng, State.all)
-  now = @time_of_call(edit rng)
+  now = @clock_for_call(edit rng)
   @meter.record(now, TaskId(task), GroupId(group), CoreId(core), state)
   @plain.record((now - @offset).micros(), task, model.Task { group, core, state })
 }
@@ -90,7 +90,7 @@ fn Pair.change_a_task(edit self, edit rng: random.Rng) {
 fn Pair.change_a_role(edit self, edit rng: random.Rng) {
   group = any_of(edit rng, @groups)
   role = any_role(edit rng)
-  now = @time_of_call(edit rng)
+  now = @clock_for_call(edit rng)
   expect @meter.set_role(now, GroupId(group), role) == @plain.set_role(group, role)
 }
 
@@ -99,7 +99,7 @@ fn Pair.freeze_a_group(edit self, edit rng: random.Rng, longest_pause: Int) {
   group = any_of(edit rng, @groups)
   micros = rng.below(any_of(edit rng, [1, 4, 20]) * longest_pause + 1)
   if @plain.freeze(group, micros) {
-    now = @time_of_call(edit rng)
+    now = @clock_for_call(edit rng)
     @meter.freeze(now, GroupId(group), micros * 1us)
   } else {
     now = @plain.now * 1us + @offset
@@ -111,7 +111,7 @@ fn Pair.freeze_a_group(edit self, edit rng: random.Rng, longest_pause: Int) {
 }
 
 fn Pair.poll(edit self, edit rng: random.Rng) {
-  now = @time_of_call(edit rng)
+  now = @clock_for_call(edit rng)
   expect poll_all(edit @meter, now) == @plain.poll()
   for group in @groups {
     expect @meter.is_frozen(GroupId(group)) == @plain.is_frozen(group)

@@ -86,7 +86,7 @@ test "a trigger's window, and its wait to fire again, carry on across a jump" {
   expect poll_all(edit meter, 60.8s) == [fired(1s, none)]
 }
 
-test "a late call counts from the jump, even if that's before the meter's own count began" {
+test "a late call counts from the jump, even if that's before the uptime began" {
   var meter = laptop()
   expect meter.jump_clock(-1us) fails :clock_out_of_range
   meter.jump_clock(10s)
@@ -114,7 +114,7 @@ test "after a jump, the time that's given still has to be between boot and the l
   expect meter.poll(thousand_years + 1us) fails :clock_out_of_range
 }
 
-test "the meter's own count stops at the limit too, though the clock can still jump" {
+test "the uptime stops at the limit too, though the clock can still jump" {
   var meter = laptop()
   meter.record(0s, 0, lesson, 0, :storage_wait)
   expect meter.poll(thousand_years - 1s) is none

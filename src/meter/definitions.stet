@@ -3,34 +3,14 @@
 
 part of stall
 
-const time_limit = 1000 * 366 * 24h
-
-spec fn Meter.accepts_time(self, now: Duration) -> Bool {
-  0s <= now <= time_limit
-    and now.micros() >= @latest_time() - 1_000_000
-    and @time_of_call(now) <= time_limit.micros()
-}
-
-// The time at which a call takes effect, in microseconds by the meter's own count.
-spec fn Meter.time_of_call(self, now: Duration) -> Int {
-  @now + max(now.micros() - @latest_time(), 0)
-}
-
-// The time on the kernel's clock that stands for the meter's latest, in microseconds.
-pub spec fn Meter.latest_time(self) -> Int { @now + @offset }
-
-pub spec fn Meter.differs_only_in_clock(self, other: Meter) -> Bool {
-  identical(self, Meter { ..other, offset: @offset })
-}
-
-// The time that a task's newest report gave, by the meter's own count.
-pub spec fn Meter.report_time(self, task: TaskId) -> Int? { @reported_at.get(Int(task)) }
+// The uptime that a task's newest report gave.
+pub spec fn Meter.report_uptime(self, task: TaskId) -> Int? { @reported_at.get(Int(task)) }
 
 pub spec fn Meter.has_report_after(self, task: TaskId, now: Duration) -> Bool {
-  @report_time(task) is some(at) and at - @now > now.micros() - @latest_time()
+  @report_uptime(task) is some(at) and at - @uptime() > now.micros() - @latest_clock()
 }
 
-pub spec fn Meter.differs_only_in_report_times(self, other: Meter) -> Bool {
+pub spec fn Meter.differs_only_in_report_uptimes(self, other: Meter) -> Bool {
   identical(self, Meter { ..other, reported_at: @reported_at })
 }
 
@@ -38,8 +18,7 @@ pub spec fn Meter.is_foreground(self, group: GroupId) -> Bool {
   0 <= Int(group) < @ledger.standings.size and @ledger.standings[Int(group)] is :foreground
 }
 
-// When a frozen group is to thaw, in microseconds.
-pub spec fn Meter.thaw_time(self, group: GroupId) -> Int? {
+pub spec fn Meter.thaw_uptime(self, group: GroupId) -> Int? {
   if @ledger.standings.get(Int(group)) is some(:frozen(until)) { until } else { none }
 }
 
@@ -47,11 +26,9 @@ pub spec fn Meter.window_micros(self, trigger: Size) -> Int {
   if trigger < @watches.size { @watches[trigger].trigger.window.micros() } else { 0 }
 }
 
-pub spec fn Meter.last_fired(self, trigger: Size, micros: Int) -> Bool {
-  trigger < @watches.size and @watches[trigger].fired_at is some(at) and at == micros
+pub spec fn Meter.last_fired(self, trigger: Size, uptime: Int) -> Bool {
+  trigger < @watches.size and @watches[trigger].fired_at is some(at) and at == uptime
 }
-
-pub spec fn Meter.clock(self) -> Int { @now }
 
 pub spec fn Meter.has_sizes_of(self, config: Config) -> Bool {
   @ledger.core_count() == config.cores
@@ -100,7 +77,7 @@ spec fn Meter.is_reading(self, party: Party, resource: Resource, stall: StallTim
 
 // A party's stall up to the latest call.
 internal spec fn Meter.party_stall(self, party: Party, resource: Resource, extent: Extent) -> Int {
-  @reading(party, resource, extent) + @ledger.stall_by(@now, party, resource, extent)
+  @reading(party, resource, extent) + @ledger.stall_by(@uptime(), party, resource, extent)
 }
 
 spec fn counts_stalls(before: Meter, after: Meter) -> Bool {
@@ -109,7 +86,7 @@ spec fn counts_stalls(before: Meter, after: Meter) -> Bool {
       every extent: Extent {
         after.party_stall(party, resource, extent) - before.party_stall(party, resource, extent)
           == if before.is_party_stalled(party, resource, extent) {
-            after.now - before.now
+            after.uptime() - before.uptime()
           } else {
             0
           }
@@ -130,12 +107,18 @@ spec fn same_stalls(before: Meter, after: Meter) -> Bool {
 
 // Sampling only moves stall from a party's stopwatch to its readings.
 spec fn samples(before: Meter, after: Meter, party: Party) -> Bool {
-  same_stalls(before, after) and after.ledger.is_clear_at(after.now, party) and every other: Party {
-    if before.ledger.is_clear_at(after.now, other) { after.ledger.is_clear_at(after.now, other) }
-  }
+  same_stalls(before, after)
+    and after.ledger.is_clear_at(after.uptime(), party)
+    and every other: Party {
+      if before.ledger.is_clear_at(after.uptime(), other) {
+        after.ledger.is_clear_at(after.uptime(), other)
+      }
+    }
 }
 
-spec fn is_due(standing: Standing, now: Int) -> Bool { standing is :frozen(until) and until <= now }
+spec fn is_due(standing: Standing, uptime: Int) -> Bool {
+  standing is :frozen(until) and until <= uptime
+}
 
 spec fn only_changes(before: [Standing], after: [Standing], group: Int) -> Bool {
   after.size == before.size
@@ -143,10 +126,10 @@ spec fn only_changes(before: [Standing], after: [Standing], group: Int) -> Bool 
     and every other in 0..before.size { other == group or after[other] == before[other] }
 }
 
-spec fn does_as_told(before: [Standing], after: [Standing], now: Int, event: Event?) -> Bool {
+spec fn does_as_told(before: [Standing], after: [Standing], uptime: Int, event: Event?) -> Bool {
   if event is some(:thawed(group)) {
     return only_changes(before, after, Int(group))
-      and is_due(before[Int(group)], now)
+      and is_due(before[Int(group)], uptime)
       and after[Int(group)] is :background
   }
 
@@ -156,13 +139,13 @@ spec fn does_as_told(before: [Standing], after: [Standing], now: Int, event: Eve
       and after[Int(group)] is :frozen(_)
   }
 
-  after == before and every standing in after { not is_due(standing, now) }
+  after == before and every standing in after { not is_due(standing, uptime) }
 }
 
 // Thaws come first, and then triggers. There's no event only when nothing is due.
 spec fn fires_when_due(before: [Standing], after: Meter, event: Event?) -> Bool {
   if event is some(:thawed(_)) { return true }
-  (every standing in before { not is_due(standing, after.now) })
+  (every standing in before { not is_due(standing, after.uptime()) })
     and if event is some(:fired(firing)) {
       is_right_firing(before, after, firing)
     } else {
@@ -171,18 +154,18 @@ spec fn fires_when_due(before: [Standing], after: Meter, event: Event?) -> Bool 
 }
 
 spec fn Meter.is_quiet(self) -> Bool {
-  every watched in @watches { not watched.is_due(@now) }
+  every watched in @watches { not watched.is_due(@uptime()) }
 }
 
 // Whether the trigger had reached its threshold, no earlier one was due, and the group that
 // contributed most is now frozen for as long as the trigger says.
 spec fn is_right_firing(before: [Standing], after: Meter, firing: Firing) -> Bool {
   watched = after.watches.get(firing.trigger) else return false
-  (every earlier in 0..firing.trigger { not after.watches[earlier].is_due(after.now) })
+  (every earlier in 0..firing.trigger { not after.watches[earlier].is_due(after.uptime()) })
     and firing.stalled.micros() == watched.stall_in_window()
     and firing.stalled >= watched.trigger.threshold
     and watched.is_culprit(before, firing.frozen.map(group => Int(group)))
     and if firing.frozen is some(group) {
-      after.thaw_time(group) == after.now + watched.trigger.freeze_for.micros()
+      after.thaw_uptime(group) == after.uptime() + watched.trigger.freeze_for.micros()
     }
 }

@@ -3,30 +3,32 @@
 part of stall
 
 fn Meter.take_sample(edit self) {
-  claim same_stalls(old self, self) and @sampled_at == @now and @watches.size == old @watches.size
+  claim same_stalls(old self, self)
+    and @sampled_at == @timeline.uptime
+    and @watches.size == old @watches.size
   claim every index, watched in @watches {
-    watch.keeps_pace((old @watches)[index], watched, @now, false)
+    watch.keeps_pace((old @watches)[index], watched, @timeline.uptime, false)
       and watched.follows((old @watches)[index])
   }
 
-  any_busy = @ledger.take_busy_sample(@now)
+  any_busy = @ledger.take_busy_sample(@timeline.uptime)
   for core in 0..@ledger.core_count() {
     invariant same_stalls(old self, self)
-      and every done in 0..core { @ledger.is_clear_at(@now, :core(done)) }
+      and every done in 0..core { @ledger.is_clear_at(@timeline.uptime, :core(done)) }
 
     @sample_core(core)
   }
 
-  interval = Interval.new(@now - @sampled_at)
+  interval = Interval.new(@timeline.uptime - @sampled_at)
   for group in 0..@ledger.group_count() {
     invariant same_stalls(old self, self)
-      and (every core: Int { @ledger.is_clear_at(@now, :core(core)) })
-      and every done in 0..group { @ledger.is_clear_at(@now, :group(done)) }
+      and (every core: Int { @ledger.is_clear_at(@timeline.uptime, :core(core)) })
+      and every done in 0..group { @ledger.is_clear_at(@timeline.uptime, :group(done)) }
 
     @sample_group(group, interval)
   }
 
-  foreground = @ledger.take_foreground_sample(@now)
+  foreground = @ledger.take_foreground_sample(@timeline.uptime)
   for resource in Resource.all {
     @gauges[Int(resource)].finish_sample(foreground.lost_to(resource), any_busy, interval)
   }
@@ -34,16 +36,16 @@ fn Meter.take_sample(edit self) {
   prove same_stalls(old self, self)
   for edit watched in @watches {
     lost = @gauges[Int(watched.trigger.resource)].lost_by(watched.trigger.watches)
-    watched.observe(@now, lost, @ledger)
+    watched.observe(@timeline.uptime, lost, @ledger)
   }
 
-  @sampled_at = @now
+  @sampled_at = @timeline.uptime
 }
 
 fn Meter.sample_core(edit self, core: Size) {
   claim samples(old self, self, :core(core))
 
-  sample = @ledger.take_sample(@now, core)
+  sample = @ledger.take_sample(@timeline.uptime, core)
   for resource in Resource.all {
     @gauges[Int(resource)].add_core(core, sample.lost_to(resource), sample.busy)
   }
@@ -52,7 +54,7 @@ fn Meter.sample_core(edit self, core: Size) {
 fn Meter.sample_group(edit self, group: Size, interval: Interval) {
   claim samples(old self, self, :group(group))
 
-  sample = @ledger.take_group_sample(@now, group)
+  sample = @ledger.take_group_sample(@timeline.uptime, group)
   for resource in Resource.all {
     @gauges[Int(resource)].add_group(group, sample.lost_to(resource), interval)
   }
@@ -61,8 +63,10 @@ fn Meter.sample_group(edit self, group: Size, interval: Interval) {
 fn Meter.thaw_next(edit self) -> GroupId? {
   claim same_stalls(old self, self)
 
-  group = try @ledger.standings.find_where(standing => standing is :frozen(until) and until <= @now)
-  @ledger.set_standing(@now, group, :background)
+  group = try @ledger.standings.find_where(
+    standing => standing is :frozen(until) and until <= @timeline.uptime
+  )
+  @ledger.set_standing(@timeline.uptime, group, :background)
   GroupId(group)
 }
 
@@ -78,17 +82,21 @@ fn Meter.fire_next(edit self) -> Firing? {
 
   claim every index, watched in @watches {
     spec has_fired = result is some(firing) and firing.trigger == index
-    watch.keeps_pace((old @watches)[index], watched, @now, has_fired)
+    watch.keeps_pace((old @watches)[index], watched, @timeline.uptime, has_fired)
       and watched.has_windows_of((old @watches)[index])
   }
 
   for trigger, edit watched in @watches {
     invariant identical(self, old self)
 
-    stalled = watched.try_fire(@now) else continue
+    stalled = watched.try_fire(@timeline.uptime) else continue
     culprit = watched.culprit(@ledger.standings, stalled)
     group = culprit else return Firing { trigger, stalled, frozen: none }
-    @ledger.set_standing(@now, group, :frozen(@now + watched.trigger.freeze_for.micros()))
+    @ledger.set_standing(
+      @timeline.uptime,
+      group,
+      :frozen(@timeline.uptime + watched.trigger.freeze_for.micros()),
+    )
     return Firing { trigger, stalled, frozen: GroupId(group) }
   }
 
