@@ -16,7 +16,7 @@ pub const max_groups = 1 << 16
 
 pub data Task { group: u16, core: u16, state: State }
 
-// A frozen group has the time at which it's to thaw, and is a background group again after that.
+// A frozen group has the uptime at which it's to thaw, and is a background group again after that.
 pub type Standing = foreground | background | frozen(Int)
 
 // How many tasks are in each state.
@@ -107,34 +107,34 @@ pub fn Ledger.core_count(self) -> Size { @counters.cores.size }
 
 // Touches only the core and the group that the task leaves, the ones that it joins, the foreground
 // and the machine's busy timer.
-pub fn Ledger.replace_task(edit self, now: Micros, index: Size, task: Task) {
+pub fn Ledger.replace_task(edit self, uptime: Micros, index: Size, task: Task) {
   proved require task.core < @core_count() and task.group < @group_count()
   claim @tasks == (old @tasks).with_item_at(index, task)
-  claim same_stalls(old @counters, @counters, now)
+  claim same_stalls(old @counters, @counters, uptime)
 
   before = replace(edit @tasks[index], task)
   @counters.add_to_census(before, -1, @standings.size)
-  @counters.add_to_timers(now, before, -1, @standings[before.group])
+  @counters.add_to_timers(uptime, before, -1, @standings[before.group])
   @counters.add_to_census(task, 1, @standings.size)
-  @counters.add_to_timers(now, task, 1, @standings[task.group])
+  @counters.add_to_timers(uptime, task, 1, @standings[task.group])
 }
 
 // Takes a group's tasks off the counters for its old standing, and puts them on those for its new
 // one.
-pub fn Ledger.set_standing(edit self, now: Micros, group: Size, standing: Standing) {
+pub fn Ledger.set_standing(edit self, uptime: Micros, group: Size, standing: Standing) {
   claim @standings == (old @standings).with_item_at(group, standing)
-  claim same_stalls(old @counters, @counters, now)
+  claim same_stalls(old @counters, @counters, uptime)
 
   before = replace(edit @standings[group], standing)
   if standing == before { return }
   proof standing_moves_tasks(old self, group, standing)
-  @counters.add_group(now, group, before, -1)
-  @counters.add_group(now, group, standing, 1)
+  @counters.add_group(uptime, group, before, -1)
+  @counters.add_group(uptime, group, standing, 1)
 }
 
 // Counts a group's tasks on every core if the sign is 1, and stops counting them if it's -1.
-fn Counters.add_group(edit self, now: Micros, group: Size, standing: Standing, sign: Int) {
-  claim same_stalls(old self, self, now) and @censuses == old @censuses
+fn Counters.add_group(edit self, uptime: Micros, group: Size, standing: Standing, sign: Int) {
+  claim same_stalls(old self, self, uptime) and @censuses == old @censuses
   claim every party: Party {
     every state: State {
       @count(party, state)
@@ -144,7 +144,7 @@ fn Counters.add_group(edit self, now: Micros, group: Size, standing: Standing, s
   }
 
   for core in 0..@cores.size {
-    invariant same_stalls(old self, self, now)
+    invariant same_stalls(old self, self, uptime)
 
     census = @censuses[census_index(core, group, @accounts.size)]
     spec before = self
@@ -159,19 +159,19 @@ fn Counters.add_group(edit self, now: Micros, group: Size, standing: Standing, s
 
       like = Task { group: u16(group), core: u16(core), state }
       tasks = sign * census[Int(state)]
-      if tasks != 0 { @add_to_timers(now, like, tasks, standing) }
+      if tasks != 0 { @add_to_timers(uptime, like, tasks, standing) }
     }
   }
 }
 
 // Ends a core's sample and returns it.
-pub fn Ledger.take_sample(edit self, now: Micros, core: Size) -> Sample {
+pub fn Ledger.take_sample(edit self, uptime: Micros, core: Size) -> Sample {
   claim @core_count() == old @core_count() and core < @core_count()
-  claim takes_sample(old self, self, now, :core(core), result)
+  claim takes_sample(old self, self, uptime, :core(core), result)
 
-  sample = @counters.cores[core].take_sample(now)
-  waits = @counters.foreground_waits(now, core)
-  _ = @counters.foreground_by_core[core].take_sample(now)
+  sample = @counters.cores[core].take_sample(uptime)
+  waits = @counters.foreground_waits(uptime, core)
+  _ = @counters.foreground_by_core[core].take_sample(uptime)
 
   // Each task is credited as if it left now, and came back when the new sample was still at 0.
   for group, standing in @standings {
@@ -187,24 +187,24 @@ pub fn Ledger.take_sample(edit self, now: Micros, core: Size) -> Sample {
   sample
 }
 
-pub fn Ledger.take_group_sample(edit self, now: Micros, group: Size) -> Sample {
-  claim takes_sample(old self, self, now, :group(group), result)
+pub fn Ledger.take_group_sample(edit self, uptime: Micros, group: Size) -> Sample {
+  claim takes_sample(old self, self, uptime, :group(group), result)
 
-  @counters.groups[group].take_sample(now)
+  @counters.groups[group].take_sample(uptime)
 }
 
 // Call this only once every core has been sampled, since they need the clocks that it resets.
-pub fn Ledger.take_foreground_sample(edit self, now: Micros) -> Sample {
-  claim takes_sample(old self, self, now, :foreground, result)
+pub fn Ledger.take_foreground_sample(edit self, uptime: Micros) -> Sample {
+  claim takes_sample(old self, self, uptime, :foreground, result)
 
-  @counters.foreground.take_sample(now)
+  @counters.foreground.take_sample(uptime)
 }
 
 // Returns how long any core has been busy since the last such sample.
-pub fn Ledger.take_busy_sample(edit self, now: Micros) -> Micros {
-  claim same_stalls(old @counters, @counters, now)
+pub fn Ledger.take_busy_sample(edit self, uptime: Micros) -> Micros {
+  claim same_stalls(old @counters, @counters, uptime)
 
-  @counters.any_core.take_sample(now)
+  @counters.any_core.take_sample(uptime)
 }
 
 // Returns the microseconds that a group's tasks have contributed since boot. It's only right when
@@ -249,34 +249,34 @@ inline fn Counters.add_to_census(edit self, like: Task, tasks: Int, groups: Size
 // negative.
 inline fn Counters.add_to_timers(
   edit self,
-  now: Micros,
+  uptime: Micros,
   like: Task,
   tasks: Int,
   standing: Standing,
 ) {
-  claim same_stalls(old self, self, now) and adds_tasks(old self, self, like, tasks, standing)
+  claim same_stalls(old self, self, uptime) and adds_tasks(old self, self, like, tasks, standing)
 
   if standing is :frozen(_) { return }
-  @cores[like.core].add_tasks(now, like.state, tasks)
-  @any_core.add_tasks(now, like.state, tasks)
-  @groups[like.group].add_tasks(now, like.state, tasks)
+  @cores[like.core].add_tasks(uptime, like.state, tasks)
+  @any_core.add_tasks(uptime, like.state, tasks)
+  @groups[like.group].add_tasks(uptime, like.state, tasks)
   @accounts[like.group].credit(@cores[like.core].clocks, like.state, -tasks)
   if standing is :foreground {
-    @foreground.add_tasks(now, like.state, tasks)
-    @foreground_by_core[like.core].add_tasks(now, like.state, tasks)
+    @foreground.add_tasks(uptime, like.state, tasks)
+    @foreground_by_core[like.core].add_tasks(uptime, like.state, tasks)
   } else {
-    waits = @foreground_waits(now, like.core)
+    waits = @foreground_waits(uptime, like.core)
     @accounts[like.group].credit_waits(waits, like.state, -tasks)
   }
 }
 
 // For each resource, how long the foreground has waited in this sample where a core's tasks could
 // be in its way. That's on the same core for the processor, and on any core for the others.
-inline fn Counters.foreground_waits(self, now: Micros, core: Size) -> [Int; resource_count] {
+inline fn Counters.foreground_waits(self, uptime: Micros, core: Size) -> [Int; resource_count] {
   [
-    @foreground_by_core[core].waited_by(now, :processor),
-    @foreground.waited_by(now, :memory),
-    @foreground.waited_by(now, :storage),
+    @foreground_by_core[core].waited_by(uptime, :processor),
+    @foreground.waited_by(uptime, :memory),
+    @foreground.waited_by(uptime, :storage),
   ]
 }
 
@@ -341,9 +341,15 @@ spec fn Counters.count(self, party: Party, state: State) -> Int {
   counted.tasks_in[Int(state)]
 }
 
-spec fn Counters.stall_by(self, now: Int, party: Party, resource: Resource, extent: Extent) -> Int {
+spec fn Counters.stall_by(
+  self,
+  uptime: Int,
+  party: Party,
+  resource: Resource,
+  extent: Extent,
+) -> Int {
   counted = @stopwatch(party) else return 0
-  counted.stall_by(now, resource, extent)
+  counted.stall_by(uptime, resource, extent)
 }
 
 // How many of a group's tasks on the first few cores a party would time, given the group's
@@ -376,7 +382,7 @@ spec fn adds_tasks(
   }
 }
 
-spec fn same_stalls(before: Counters, after: Counters, now: Int) -> Bool {
+spec fn same_stalls(before: Counters, after: Counters, uptime: Int) -> Bool {
   after.cores.size == before.cores.size
     and after.groups.size == before.groups.size
     and after.accounts.size == before.accounts.size
@@ -384,8 +390,8 @@ spec fn same_stalls(before: Counters, after: Counters, now: Int) -> Bool {
     and every party: Party {
       every resource: Resource {
         every extent: Extent {
-          after.stall_by(now, party, resource, extent)
-            == before.stall_by(now, party, resource, extent)
+          after.stall_by(uptime, party, resource, extent)
+            == before.stall_by(uptime, party, resource, extent)
         }
       }
     }
@@ -395,13 +401,13 @@ spec fn same_stalls(before: Counters, after: Counters, now: Int) -> Bool {
 spec fn takes_sample(
   before: Ledger,
   after: Ledger,
-  now: Int,
+  uptime: Int,
   party: Party,
   sample: Sample,
 ) -> Bool {
   before.counters.stopwatch(party) is some(taken)
-    and sample.holds_stalls_of(taken, now)
-    and after.is_clear_at(now, party)
+    and sample.holds_stalls_of(taken, uptime)
+    and after.is_clear_at(uptime, party)
     and every other: Party {
       other == party or after.counters.stopwatch(other) == before.counters.stopwatch(other)
     }
@@ -423,16 +429,16 @@ pub spec fn Ledger.is_stalled(self, party: Party, resource: Resource, extent: Ex
 // The stall that a party's sample will have at a given time, if nothing changes.
 pub spec fn Ledger.stall_by(
   self,
-  now: Int,
+  uptime: Int,
   party: Party,
   resource: Resource,
   extent: Extent,
 ) -> Int {
-  @counters.stall_by(now, party, resource, extent)
+  @counters.stall_by(uptime, party, resource, extent)
 }
 
-pub spec fn Ledger.is_clear_at(self, now: Int, party: Party) -> Bool {
+pub spec fn Ledger.is_clear_at(self, uptime: Int, party: Party) -> Bool {
   every resource: Resource {
-    every extent: Extent { @stall_by(now, party, resource, extent) == 0 }
+    every extent: Extent { @stall_by(uptime, party, resource, extent) == 0 }
   }
 }

@@ -5,9 +5,9 @@ expect State.all.size == state_count and Resource.all.size == resource_count
 fn two_groups() -> Ledger { Ledger.new(2, 4, [:background, :background]) }
 
 // Samples both cores, and returns the first one's partial stall.
-fn Ledger.sample_all(edit self, now: Micros, resource: Resource) -> Int {
-  _ = @take_sample(now, 1)
-  @take_sample(now, 0).lost_to(resource).partial
+fn Ledger.sample_all(edit self, uptime: Micros, resource: Resource) -> Int {
+  _ = @take_sample(uptime, 1)
+  @take_sample(uptime, 0).lost_to(resource).partial
 }
 
 test "each of a group's waiting tasks contributes" {
@@ -45,7 +45,7 @@ test "a frozen task isn't stalled, and counts again in the state that it has whe
 
 test "contributions are exact with the most cores or groups, for the longest time" {
   (cores, groups) = each((1, 1), (1 << 16, 1), (1, max_groups), (100, 100))
-  now = each(1_000_000, times.max_micros)
+  uptime = each(1_000_000, times.max_micros)
   tasks = 3 << 16
   var ledger = Ledger.new(cores, tasks, List.filled(groups, Standing.background))
 
@@ -58,17 +58,17 @@ test "contributions are exact with the most cores or groups, for the longest tim
     pairs_in[group] += 1
   }
 
-  for core in 0..cores { _ = ledger.take_sample(now, core) }
+  for core in 0..cores { _ = ledger.take_sample(uptime, core) }
   for group, pairs in pairs_in {
-    expect ledger.contribution(group, :machine, :memory) == i128(now - 7) * pairs
-    expect ledger.contribution(group, :machine, :processor) == i128(now - 7) * pairs
+    expect ledger.contribution(group, :machine, :memory) == i128(uptime - 7) * pairs
+    expect ledger.contribution(group, :machine, :processor) == i128(uptime - 7) * pairs
     expect ledger.contribution(group, :machine, :storage) == 0
   }
 }
 
 test "time in the foreground's way is exact with the most cores or groups, for the longest time" {
   (cores, groups) = each((1, 2), (1 << 16, 2), (1, max_groups), (100, 100))
-  now = each(1_000_000, times.max_micros)
+  uptime = each(1_000_000, times.max_micros)
   rivals = 3 << 16
   var ledger = Ledger.new(cores, rivals + cores, List.filled(groups, Standing.background))
 
@@ -89,10 +89,10 @@ test "time in the foreground's way is exact with the most cores or groups, for t
   }
 
   ledger.set_standing(7, 0, :foreground)
-  for core in 0..cores { _ = ledger.take_sample(now, core) }
+  for core in 0..cores { _ = ledger.take_sample(uptime, core) }
   for group, count in rivals_in {
-    expect ledger.contribution(group, :foreground, :memory) == i128(now - 7) * count
-    expect ledger.contribution(group, :foreground, :processor) == i128(now - 7) * count
+    expect ledger.contribution(group, :foreground, :memory) == i128(uptime - 7) * count
+    expect ledger.contribution(group, :foreground, :processor) == i128(uptime - 7) * count
     expect ledger.contribution(group, :foreground, :storage) == 0
   }
 }

@@ -60,29 +60,29 @@ pub fn Stopwatch.new() -> Stopwatch {
 }
 
 // Adds tasks in the given state from now on, or removes them if the number is negative.
-pub inline fn Stopwatch.add_tasks(edit self, now: Micros, state: State, tasks: Int) {
-  claim @clocks.elapsed == old @clocks.elapsed + now - old @counted_to and @counted_to == now
+pub inline fn Stopwatch.add_tasks(edit self, uptime: Micros, state: State, tasks: Int) {
+  claim @clocks.elapsed == old @clocks.elapsed + uptime - old @counted_to and @counted_to == uptime
   claim every other: State {
     @tasks_in[Int(other)] == (old @tasks_in)[Int(other)] + if other == state { tasks } else { 0 }
   }
 
-  claim same_stalls(old self, self, now)
+  claim same_stalls(old self, self, uptime)
 
-  @advance(now)
+  @advance(uptime)
   count = u32(Int(@tasks_in[Int(state)]) + tasks)
   @tasks_in[Int(state)] = count
   @present = (@present & ~(u8(1) << Int(state))) | (u8(count > 0) << Int(state))
 }
 
 // Counts the time up to now, during which the tasks didn't change.
-inline fn Stopwatch.advance(edit self, now: Micros) {
-  require now >= @counted_to
-  claim same_stalls(old self, self, now)
+inline fn Stopwatch.advance(edit self, uptime: Micros) {
+  require uptime >= @counted_to
+  claim same_stalls(old self, self, uptime)
 
   proof condition_is_right(self)
-  elapsed = now - @counted_to
+  elapsed = uptime - @counted_to
   condition = conditions[@present]
-  @counted_to = now
+  @counted_to = uptime
   spec before = @time_in
   @time_in[condition] += elapsed
   prove every resource: Resource {
@@ -102,20 +102,20 @@ inline fn Stopwatch.advance(edit self, now: Micros) {
 }
 
 // Returns how long some task has waited for the resource in this sample, up to now.
-pub inline fn Stopwatch.waited_by(self, now: Micros, resource: Resource) -> Int {
+pub inline fn Stopwatch.waited_by(self, uptime: Micros, resource: Resource) -> Int {
   is_waiting = has_bit(conditions[@present], Int(resource))
-  @clocks.waited[Int(resource)] + (now - @counted_to) * Int(is_waiting)
+  @clocks.waited[Int(resource)] + (uptime - @counted_to) * Int(is_waiting)
 }
 
 // Ends the sample and returns it, and begins the next one.
-pub fn Stopwatch.take_sample(edit self, now: Micros) -> Sample {
-  claim result.clocks.elapsed == old @clocks.elapsed + now - old @counted_to
-  claim @clocks.elapsed == 0 and @counted_to == now
+pub fn Stopwatch.take_sample(edit self, uptime: Micros) -> Sample {
+  claim result.clocks.elapsed == old @clocks.elapsed + uptime - old @counted_to
+  claim @clocks.elapsed == 0 and @counted_to == uptime
   claim every lost in result.lost { lost.partial <= result.clocks.elapsed }
   claim @tasks_in == old @tasks_in
-  claim result.holds_stalls_of(old self, now) and @is_clear_at(now)
+  claim result.holds_stalls_of(old self, uptime) and @is_clear_at(uptime)
 
-  @advance(now)
+  @advance(uptime)
   time_in = replace(edit @time_in, [0; condition_count])
   var lost = [nothing_lost; resource_count]
   for resource in Resource.all { lost[Int(resource)] = lost_in(time_in, resource) }
@@ -144,30 +144,30 @@ pub spec fn Stopwatch.is_stalled(self, resource: Resource, extent: Extent) -> Bo
 }
 
 // The stall that the sample will have at a given time, if the tasks stay as they are.
-pub spec fn Stopwatch.stall_by(self, now: Int, resource: Resource, extent: Extent) -> Int {
+pub spec fn Stopwatch.stall_by(self, uptime: Int, resource: Resource, extent: Extent) -> Int {
   stall_in(@time_in, resource, extent)
-    + if @is_stalled(resource, extent) { now - @counted_to } else { 0 }
+    + if @is_stalled(resource, extent) { uptime - @counted_to } else { 0 }
 }
 
 // Whether a change at the given time leaves the stall up to then as it was.
-pub spec fn same_stalls(before: Stopwatch, after: Stopwatch, now: Int) -> Bool {
+pub spec fn same_stalls(before: Stopwatch, after: Stopwatch, uptime: Int) -> Bool {
   every resource: Resource {
     every extent: Extent {
-      after.stall_by(now, resource, extent) == before.stall_by(now, resource, extent)
+      after.stall_by(uptime, resource, extent) == before.stall_by(uptime, resource, extent)
     }
   }
 }
 
-pub spec fn Stopwatch.is_clear_at(self, now: Int) -> Bool {
+pub spec fn Stopwatch.is_clear_at(self, uptime: Int) -> Bool {
   every resource: Resource {
-    every extent: Extent { @stall_by(now, resource, extent) == 0 }
+    every extent: Extent { @stall_by(uptime, resource, extent) == 0 }
   }
 }
 
-pub spec fn Sample.holds_stalls_of(self, stopwatch: Stopwatch, now: Int) -> Bool {
+pub spec fn Sample.holds_stalls_of(self, stopwatch: Stopwatch, uptime: Int) -> Bool {
   every resource: Resource {
     every extent: Extent {
-      @lost[Int(resource)].micros(extent) == stopwatch.stall_by(now, resource, extent)
+      @lost[Int(resource)].micros(extent) == stopwatch.stall_by(uptime, resource, extent)
     }
   }
 }

@@ -3,7 +3,8 @@
 // A thousand years. The limit lets products of two times be added up over all cores in an i128.
 pub const max_micros = 1000 * 366 * 24 * 3600 * 1_000_000
 
-// A time since boot, or the time between two of those.
+// An uptime, or the time between two of those. Only the meter sees the kernel's clock, and
+// meter/timeline.stet converts it.
 pub type Micros = Int where 0 <= it <= max_micros
 
 // A stall is partial while some task waits, and is also total while no task does useful work.

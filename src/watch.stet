@@ -35,8 +35,8 @@ pub fn Watch.new(trigger: Trigger, groups: Size) -> Watch {
 }
 
 // Takes in a new sample. lost is what the trigger's subject has lost to its resource since boot.
-pub fn Watch.observe(edit self, now: Micros, lost: Lost, ledger: Ledger) {
-  claim @has_seen(now, lost) and @follows(old self)
+pub fn Watch.observe(edit self, uptime: Micros, lost: Lost, ledger: Ledger) {
+  claim @has_seen(uptime, lost) and @follows(old self)
   claim every group in 0..@group_count() {
     @contributions.latest().value(group)
       == ledger.contribution(group, @trigger.watches, @trigger.resource)
@@ -48,19 +48,19 @@ pub fn Watch.observe(edit self, now: Micros, lost: Lost, ledger: Ledger) {
   }
 
   (subject, resource) = (@trigger.watches, @trigger.resource)
-  @stall.slide(now, _ => stall)
-  @contributions.slide(now, group => ledger.contribution(group, subject, resource))
+  @stall.slide(uptime, _ => stall)
+  @contributions.slide(uptime, group => ledger.contribution(group, subject, resource))
 }
 
 // Fires if the trigger is due, and then returns the stall within its window.
-pub fn Watch.try_fire(edit self, now: Micros) -> Duration? {
-  claim (result is not none) == (old self).is_due(now)
+pub fn Watch.try_fire(edit self, uptime: Micros) -> Duration? {
+  claim (result is not none) == (old self).is_due(uptime)
   claim if result is some(stalled) { stalled.micros() == @stall_in_window() }
 
-  if @fired_at is some(last) and now - last < @trigger.window.micros() { return none }
+  if @fired_at is some(last) and uptime - last < @trigger.window.micros() { return none }
   stalled = Int(@stall.growth(0)) * 1us
   if stalled < @trigger.threshold { return none }
-  @fired_at = now
+  @fired_at = uptime
   stalled
 }
 
@@ -123,8 +123,8 @@ pub spec fn Watch.follows(self, before: Watch) -> Bool {
   @stall.follows(before.stall) and @contributions.follows(before.contributions)
 }
 
-pub spec fn Watch.is_due(self, now: Int) -> Bool {
-  spec is_resting = @fired_at is some(last) and now - last < @trigger.window.micros()
+pub spec fn Watch.is_due(self, uptime: Int) -> Bool {
+  spec is_resting = @fired_at is some(last) and uptime - last < @trigger.window.micros()
   not is_resting and @stall_in_window() >= @trigger.threshold.micros()
 }
 
@@ -152,10 +152,10 @@ pub spec fn Watch.is_culprit(self, standings: [Standing], culprit: Int?) -> Bool
 
 // Whether a step obeys the limit of one firing per window, and keeps what's needed to obey it
 // later.
-pub spec fn keeps_pace(before: Watch, after: Watch, now: Int, has_fired: Bool) -> Bool {
+pub spec fn keeps_pace(before: Watch, after: Watch, uptime: Int, has_fired: Bool) -> Bool {
   if after.trigger != before.trigger { return false }
   if not has_fired { return after.fired_at == before.fired_at }
   after.fired_at is some(at)
-    and at == now
-    and if before.fired_at is some(last) { now - last >= before.trigger.window.micros() }
+    and at == uptime
+    and if before.fired_at is some(last) { uptime - last >= before.trigger.window.micros() }
 }

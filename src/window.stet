@@ -53,42 +53,42 @@ pub fn Window.new(length: Duration, counters: Size) -> Window {
   }
 }
 
-// Moves the window's end to now, which is later than it was, and reads every counter.
-pub fn Window.slide(edit self, now: Micros, read_counter: fn(Size) -> i128) {
-  require now > @times[@newest]
-  claim @follows(old self) and @latest().at == now
+// Moves the window's end on to a later uptime, and reads every counter.
+pub fn Window.slide(edit self, uptime: Micros, read_counter: fn(Size) -> i128) {
+  require uptime > @times[@newest]
+  claim @follows(old self) and @latest().at == uptime
   claim every counter in 0..@counters { @latest().value(counter) == read_counter(counter) }
 
   spec before = self
   proof ring_has_room(self)
   last = @newest
   slice = @length / slices_per_window
-  if last == @oldest or now - @times[previous(last)] > slice { @newest = next(last) }
-  @times[@newest] = now
+  if last == @oldest or uptime - @times[previous(last)] > slice { @newest = next(last) }
+  @times[@newest] = uptime
   spec row = @newest * @counters
   for counter in 0..@counters {
     invariant every each in 0..@counters {
       spec was = before.latest().value(each)
       if each < counter {
         @changed_at[each]
-          == if @readings[row + each] != was { now } else { before.changed_at[each] }
+          == if @readings[row + each] != was { uptime } else { before.changed_at[each] }
       } else {
         @changed_at[each] == before.changed_at[each] and @readings[last * @counters + each] == was
       }
     }
 
     value = read_counter(counter)
-    if value != @readings[last * @counters + counter] { @changed_at[counter] = now }
+    if value != @readings[last * @counters + counter] { @changed_at[counter] = uptime }
     @readings[@newest * @counters + counter] = value
   }
 
   @history = proof_only(
-    remember(@history, Reading { at: now, values: @readings[row..row + @counters] }, slice)
+    remember(@history, Reading { at: uptime, values: @readings[row..row + @counters] }, slice)
   )
   prove is_spread_out(@history, slice)
   prove @oldest_index() == before.oldest_index()
   prove @ring_matches()
-  while @times[next(@oldest)] <= now - @length {
+  while @times[next(@oldest)] <= uptime - @length {
     invariant @oldest != @newest and @oldest_index() >= 0 and @ring_matches()
     invariant @oldest_index() == 0 or @history[@oldest_index()].at <= @start()
 

@@ -32,10 +32,10 @@ test "dropping readings costs at most a 64th of the window in accuracy" (bursts:
   var window = Window.new(640us, 1), counts: List<Int> = [0]
   for (length, is_growing) in bursts {
     for _ in 0..length {
-      now = counts.size
-      counts.push(counts[now - 1] + Int(is_growing))
-      window.slide(now, _ => counts[now])
-      exact = counts[now] - counts[max(now - 640, 0)]
+      uptime = counts.size
+      counts.push(counts[uptime - 1] + Int(is_growing))
+      window.slide(uptime, _ => counts[uptime])
+      exact = counts[uptime] - counts[max(uptime - 640, 0)]
       expect (window.growth(0) - exact).abs() <= 10
     }
   }
@@ -43,10 +43,10 @@ test "dropping readings costs at most a 64th of the window in accuracy" (bursts:
 
 test "the ring keeps the reading from before the window, however many come after it" {
   var window = Window.new(640us, 1)
-  for now in 1..=2000 {
-    window.slide(now, _ => if now > 1000 { 1_000_000 } else { 0 })
-    if now <= 1640 {
-      expect window.growth(0) == if now > 1000 { 1_000_000 } else { 0 }
+  for uptime in 1..=2000 {
+    window.slide(uptime, _ => if uptime > 1000 { 1_000_000 } else { 0 })
+    if uptime <= 1640 {
+      expect window.growth(0) == if uptime > 1000 { 1_000_000 } else { 0 }
     }
   }
 
