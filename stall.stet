@@ -5,6 +5,7 @@ pub module
 
 part src/meter/definitions, src/meter/polling, src/meter/timeline
 
+import ./src/account
 import ./src/average { Average, Interval }
 import ./src/busy
 import ./src/gauge { Gauge }
@@ -21,7 +22,7 @@ pub type State = states.State
 pub type Horizon = average.Horizon
 pub type Percent = average.Percent
 pub type Trigger = watch.Trigger
-pub type Subject = ledger.Subject
+pub type Subject = account.Subject
 pub type Extent = times.Extent
 
 // The kernel numbers its tasks and its cores from 0, and may reuse the number of a task that has

@@ -1,9 +1,10 @@
 // The readings for one resource, as of the last sample.
 
+import ./account { Subject }
 import ./average { Interval }
 import ./blend { Blend }
 import ./dial { Dial }
-import ./ledger { Party, Subject }
+import ./ledger { Party }
 import ./times { Extent, Lost, Micros, nothing_lost }
 
 pub type Gauge {

@@ -4,9 +4,10 @@
 
 part proofs/ledger
 
+import ./account { Account, Subject, suspects_among, suspects_in }
 import ./busy { BusyTimer }
-import ./states { Resource, State, resource_count, state_count }
-import ./stopwatch { Clocks, Sample, Stopwatch }
+import ./states { Census, Resource, State, state_count }
+import ./stopwatch { Sample, Stopwatch, Waits }
 import ./times { Extent, Micros }
 
 // The limits come from the widths of a Task's fields and of the counters.
@@ -19,24 +20,8 @@ pub data Task { group: u16, core: u16, state: State }
 // A frozen group has the uptime at which it's to thaw, and is a background group again after that.
 pub type Standing = foreground | background | frozen(Int)
 
-// How many tasks are in each state.
-type Census = [u32; state_count]
-
 // A set of tasks that has a stall of its own. The claims use it to cover all three kinds at once.
 pub type Party = core(Int) | group(Int) | foreground
-
-// Whose stall a trigger goes by, and so whose way a group is blamed for being in.
-pub type Subject = machine | foreground
-
-// What a group's tasks have contributed to stalls. A clock is subtracted when a task comes and
-// added when it goes, so nothing has to visit the group in between.
-data Account {
-  // The time in each state, and holding a core that another task was waiting for.
-  time_in: [i128; state_count] = [0; state_count],
-  in_the_way: i128 = 0,
-  // For each resource, the time in the foreground's way while the group was in the background.
-  in_foreground_way: [i128; resource_count] = [0; resource_count],
-}
 
 // These are apart from the tasks so that a method can do half of a change, during which the two
 // don't match.
@@ -90,7 +75,7 @@ pub fn Ledger.new(cores: CoreCount, tasks: TaskCount, take standings: List<Stand
     cores: List.filled(cores, Stopwatch.new()),
     groups: List.filled(standings.size, Stopwatch.new()),
     foreground_by_core: List.filled(cores, Stopwatch.new()),
-    accounts: List.filled(standings.size, Account {}),
+    accounts: List.filled(standings.size, Account.new()),
     censuses: List.filled(cores * standings.size, [u32(0); state_count]),
   }
 
@@ -176,11 +161,10 @@ pub fn Ledger.take_sample(edit self, uptime: Micros, core: Size) -> Sample {
   // Each task is credited as if it left now, and came back when the new sample was still at 0.
   for group, standing in @standings {
     if standing is :frozen(_) { continue }
-    census = @counters.censuses[census_index(core, group, @standings.size)]
-    edit account = @counters.accounts[group]
-    for state in State.all {
-      account.credit(sample.clocks, state, census[Int(state)])
-      if standing is :background { account.credit_waits(waits, state, census[Int(state)]) }
+    suspects = suspects_in(@counters.censuses[census_index(core, group, @standings.size)])
+    @counters.accounts[group].credit(:machine, sample.waited, suspects)
+    if standing is :background {
+      @counters.accounts[group].credit(:foreground, waits, suspects)
     }
   }
 
@@ -210,18 +194,7 @@ pub fn Ledger.take_busy_sample(edit self, uptime: Micros) -> Micros {
 // Returns the microseconds that a group's tasks have contributed since boot. It's only right when
 // every core has just been sampled.
 pub fn Ledger.contribution(self, group: Size, subject: Subject, resource: Resource) -> i128 {
-  account = @counters.accounts[group]
-  if subject is :foreground { return account.in_foreground_way[Int(resource)] }
-
-  // The states show who has the processor, so there's no need to blame those who wait for it.
-  if resource is :processor { return account.in_the_way }
-
-  var sum = i128(0)
-  for state in State.all {
-    if state.waits_for(resource) { sum += account.time_in[Int(state)] }
-  }
-
-  sum
+  @counters.accounts[group].contribution(subject, resource)
 }
 
 fn census_index(core: Size, group: Size, groups: Size) -> Int { core * groups + group }
@@ -260,36 +233,25 @@ inline fn Counters.add_to_timers(
   @cores[like.core].add_tasks(uptime, like.state, tasks)
   @any_core.add_tasks(uptime, like.state, tasks)
   @groups[like.group].add_tasks(uptime, like.state, tasks)
-  @accounts[like.group].credit(@cores[like.core].clocks, like.state, -tasks)
+  suspects = suspects_among(like.state, -tasks)
+  @accounts[like.group].credit(:machine, @cores[like.core].waited, suspects)
   if standing is :foreground {
     @foreground.add_tasks(uptime, like.state, tasks)
     @foreground_by_core[like.core].add_tasks(uptime, like.state, tasks)
   } else {
     waits = @foreground_waits(uptime, like.core)
-    @accounts[like.group].credit_waits(waits, like.state, -tasks)
+    @accounts[like.group].credit(:foreground, waits, suspects)
   }
 }
 
 // For each resource, how long the foreground has waited in this sample where a core's tasks could
 // be in its way. That's on the same core for the processor, and on any core for the others.
-inline fn Counters.foreground_waits(self, uptime: Micros, core: Size) -> [Int; resource_count] {
+inline fn Counters.foreground_waits(self, uptime: Micros, core: Size) -> Waits {
   [
     @foreground_by_core[core].waited_by(uptime, :processor),
     @foreground.waited_by(uptime, :memory),
     @foreground.waited_by(uptime, :storage),
   ]
-}
-
-inline fn Account.credit(edit self, clocks: Clocks, state: State, tasks: Int) {
-  @time_in[Int(state)] += i128(clocks.elapsed) * tasks
-  @in_the_way += i128(clocks.waited[Int(Resource.processor)] * Int(state.holds_core())) * tasks
-}
-
-inline fn Account.credit_waits(edit self, waits: [Int; resource_count], state: State, tasks: Int) {
-  for resource in Resource.all {
-    blamed = waits[Int(resource)] * Int(state.is_blamed_for(resource))
-    @in_foreground_way[Int(resource)] += i128(blamed) * tasks
-  }
 }
 
 // The claims above are written in terms of these definitions, which are never compiled.

@@ -1,6 +1,8 @@
+import ./account { subject_count }
 import ./states { resource_count }
 
 expect State.all.size == state_count and Resource.all.size == resource_count
+expect Subject.all.size == subject_count
 
 fn two_groups() -> Ledger { Ledger.new(2, 4, [:background, :background]) }
 

@@ -19,6 +19,9 @@ pub table State     | waits: [Bool; resource_count] {
   storage_wait      | [false, false, true]
 }
 
+// How many tasks are in each state.
+pub type Census = [u32; state_count]
+
 pub fn State.waits_for(self, resource: Resource) -> Bool {
   // The claims about stalls rest on this function, so it's held to README.md's table.
   claim result == match resource {

@@ -2,7 +2,7 @@
 // when the tasks change or a sample is taken. Each microsecond goes to the one counter for the
 // condition that the set was in, so it's counted once however many tasks were waiting.
 
-import ./states { Resource, State, resource_count, state_count }
+import ./states { Census, Resource, State, resource_count, state_count }
 import ./times { Extent, Lost, Micros, nothing_lost }
 
 // A bit for each resource that some task is waiting for, and one more for useful work.
@@ -29,25 +29,26 @@ fn condition_of(present: Int) -> Condition {
 
 fn has_bit(bits: Int, position: Int) -> Bool { ((bits >> position) & 1) == 1 }
 
-// How long the sample has run, and for how much of that some task was waiting for each resource.
-pub data Clocks { elapsed: Int = 0, waited: [Int; resource_count] = [0; resource_count] }
+// For each resource, how long some task has waited for it.
+pub type Waits = [Int; resource_count]
 
 // What happened between two samples. The set is busy while any of its tasks works or waits.
-pub data Sample { clocks: Clocks, busy: Micros, lost: [Lost; resource_count] }
+pub data Sample { elapsed: Int, waited: Waits, busy: Micros, lost: [Lost; resource_count] }
 
 pub fn Sample.lost_to(self, resource: Resource) -> Lost { @lost[Int(resource)] }
 
 pub type Stopwatch {
-  pub readonly tasks_in: [u32; state_count] = [0; state_count],
+  pub readonly tasks_in: Census = [0; state_count],
   // A bit for each state that has any tasks.
   present: u8 = 0,
-  // The sample so far covers the time up to counted_to.
+  // The sample so far covers the time between these two.
+  began_at: Micros = 0,
   counted_to: Micros = 0,
-  pub readonly clocks: Clocks = Clocks {},
+  pub readonly waited: Waits = [0; resource_count],
   time_in: [Micros; condition_count] = [0; condition_count],
 }
   // Each microsecond of the sample is in exactly one counter.
-  claim @time_in.sum() == @clocks.elapsed
+  claim @time_in.sum() == @counted_to - @began_at
   claim every state: State {
     ((@present >> Int(state)) & 1) == Int(@tasks_in[Int(state)] > 0)
   }
@@ -61,7 +62,7 @@ pub fn Stopwatch.new() -> Stopwatch {
 
 // Adds tasks in the given state from now on, or removes them if the number is negative.
 pub inline fn Stopwatch.add_tasks(edit self, uptime: Micros, state: State, tasks: Int) {
-  claim @clocks.elapsed == old @clocks.elapsed + uptime - old @counted_to and @counted_to == uptime
+  claim @began_at == old @began_at and @counted_to == uptime
   claim every other: State {
     @tasks_in[Int(other)] == (old @tasks_in)[Int(other)] + if other == state { tasks } else { 0 }
   }
@@ -93,25 +94,23 @@ inline fn Stopwatch.advance(edit self, uptime: Micros) {
     }
   }
 
-  @clocks.elapsed += elapsed
-
   // This multiplies where it could branch, since a scheduler's next state is hard to predict.
   for resource in 0..resource_count {
-    @clocks.waited[resource] += elapsed * Int(has_bit(condition, resource))
+    @waited[resource] += elapsed * Int(has_bit(condition, resource))
   }
 }
 
 // Returns how long some task has waited for the resource in this sample, up to now.
 pub inline fn Stopwatch.waited_by(self, uptime: Micros, resource: Resource) -> Int {
   is_waiting = has_bit(conditions[@present], Int(resource))
-  @clocks.waited[Int(resource)] + (uptime - @counted_to) * Int(is_waiting)
+  @waited[Int(resource)] + (uptime - @counted_to) * Int(is_waiting)
 }
 
 // Ends the sample and returns it, and begins the next one.
 pub fn Stopwatch.take_sample(edit self, uptime: Micros) -> Sample {
-  claim result.clocks.elapsed == old @clocks.elapsed + uptime - old @counted_to
-  claim @clocks.elapsed == 0 and @counted_to == uptime
-  claim every lost in result.lost { lost.partial <= result.clocks.elapsed }
+  claim result.elapsed == uptime - old @began_at
+  claim @began_at == uptime and @counted_to == uptime
+  claim every lost in result.lost { lost.partial <= result.elapsed }
   claim @tasks_in == old @tasks_in
   claim result.holds_stalls_of(old self, uptime) and @is_clear_at(uptime)
 
@@ -119,7 +118,9 @@ pub fn Stopwatch.take_sample(edit self, uptime: Micros) -> Sample {
   time_in = replace(edit @time_in, [0; condition_count])
   var lost = [nothing_lost; resource_count]
   for resource in Resource.all { lost[Int(resource)] = lost_in(time_in, resource) }
-  Sample { clocks: replace(edit @clocks, Clocks {}), busy: time_in[1..].sum(time => time), lost }
+  elapsed = uptime - replace(edit @began_at, uptime)
+  waited = replace(edit @waited, [0; resource_count])
+  Sample { elapsed, waited, busy: time_in[1..].sum(time => time), lost }
 }
 
 fn lost_in(time_in: [Micros], resource: Resource) -> Lost {

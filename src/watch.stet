@@ -1,6 +1,7 @@
 // Triggers, and what each has to remember to know when to fire and which group to freeze.
 
-import ./ledger { Ledger, Standing, Subject }
+import ./account { Subject }
+import ./ledger { Ledger, Standing }
 import ./states { Resource }
 import ./times { Extent, Lost, Micros }
 import ./window { Window }
