@@ -45,6 +45,7 @@ pub inline fn Account.credit(edit self, subject: Subject, waits: Waits, going: S
   }
 }
 
+// This is for an account whose tasks have all gone, as they have in the ledger's tally.
 pub fn Account.contribution(self, subject: Subject, resource: Resource) -> i128 {
   @micros[Int(subject)][Int(resource)]
 }

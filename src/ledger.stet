@@ -31,7 +31,8 @@ data Counters {
   groups: List<Stopwatch>,
   foreground: Stopwatch = Stopwatch.new(),
   any_core: BusyTimer = BusyTimer.new(),
-  // The foreground's tasks on each core, which say when holding that core is in their way.
+  // The foreground's tasks on each core, which say when holding that core is in their way. Only
+  // their waits are read, so they're never sampled.
   foreground_by_core: List<Stopwatch>,
   accounts: List<Account>,
   // Each core has a row, with an item for each group. These count frozen tasks too, so that they
@@ -43,8 +44,11 @@ pub type Ledger {
   pub readonly tasks: List<Task>,
   pub readonly standings: List<Standing>,
   counters: Counters,
+  // What each group had contributed by tallied_at.
+  tally: List<Account>,
+  pub readonly tallied_at: Micros = 0,
 }
-  claim @counters.has_groups(@standings.size)
+  claim @counters.has_groups(@standings.size) and @tally.size == @standings.size
   claim every task in @tasks {
     task.core < @counters.cores.size and task.group < @standings.size
   }
@@ -81,7 +85,8 @@ pub fn Ledger.new(cores: CoreCount, tasks: TaskCount, take standings: List<Stand
 
   counters.add_to_census(asleep, tasks, standings.size)
   counters.add_to_timers(0, asleep, tasks, standings[0])
-  Ledger { tasks: List.filled(tasks, asleep), standings, counters }
+  tally = List.filled(standings.size, Account.new())
+  Ledger { tasks: List.filled(tasks, asleep), standings, counters, tally }
 }
 
 pub fn Ledger.task_count(self) -> Size { @tasks.size }
@@ -149,26 +154,13 @@ fn Counters.add_group(edit self, uptime: Micros, group: Size, standing: Standing
   }
 }
 
-// Ends a core's sample and returns it.
-pub fn Ledger.take_sample(edit self, uptime: Micros, core: Size) -> Sample {
+// Each of these four ends one timer's sample and returns it. It changes nothing else, so they can
+// be called in any order.
+pub fn Ledger.take_core_sample(edit self, uptime: Micros, core: Size) -> Sample {
   claim @core_count() == old @core_count() and core < @core_count()
   claim takes_sample(old self, self, uptime, :core(core), result)
 
-  sample = @counters.cores[core].take_sample(uptime)
-  waits = @counters.foreground_waits(uptime, core)
-  _ = @counters.foreground_by_core[core].take_sample(uptime)
-
-  // Each task is credited as if it left now, and came back when the new sample was still at 0.
-  for group, standing in @standings {
-    if standing is :frozen(_) { continue }
-    suspects = suspects_in(@counters.censuses[census_index(core, group, @standings.size)])
-    @counters.accounts[group].credit(:machine, sample.waited, suspects)
-    if standing is :background {
-      @counters.accounts[group].credit(:foreground, waits, suspects)
-    }
-  }
-
-  sample
+  @counters.cores[core].take_sample(uptime)
 }
 
 pub fn Ledger.take_group_sample(edit self, uptime: Micros, group: Size) -> Sample {
@@ -177,24 +169,44 @@ pub fn Ledger.take_group_sample(edit self, uptime: Micros, group: Size) -> Sampl
   @counters.groups[group].take_sample(uptime)
 }
 
-// Call this only once every core has been sampled, since they need the clocks that it resets.
 pub fn Ledger.take_foreground_sample(edit self, uptime: Micros) -> Sample {
   claim takes_sample(old self, self, uptime, :foreground, result)
 
   @counters.foreground.take_sample(uptime)
 }
 
-// Returns how long any core has been busy since the last such sample.
+// This sample is how long any core was busy.
 pub fn Ledger.take_busy_sample(edit self, uptime: Micros) -> Micros {
   claim same_stalls(old @counters, @counters, uptime)
 
   @counters.any_core.take_sample(uptime)
 }
 
-// Returns the microseconds that a group's tasks have contributed since boot. It's only right when
-// every core has just been sampled.
+// Works out what each group has contributed since boot, which is its account as it would be if all
+// its tasks left at this uptime. It changes no counter, and it doesn't matter what has been
+// sampled.
+pub fn Ledger.tally_contributions(edit self, uptime: Micros) {
+  claim identical(self, Ledger { ..old self, tally: @tally, tallied_at: uptime })
+
+  for group, account in @counters.accounts { @tally[group] = account }
+  for core in 0..@core_count() {
+    core_waits = @counters.core_waits(uptime, core)
+    foreground_waits = @counters.foreground_waits(uptime, core)
+    for group, standing in @standings {
+      if standing is :frozen(_) { continue }
+      suspects = suspects_in(@counters.censuses[census_index(core, group, @standings.size)])
+      edit account = @tally[group]
+      account.credit(:machine, core_waits, suspects)
+      if standing is :background { account.credit(:foreground, foreground_waits, suspects) }
+    }
+  }
+
+  @tallied_at = uptime
+}
+
+// Returns the microseconds that a group's tasks had contributed by the last tally.
 pub fn Ledger.contribution(self, group: Size, subject: Subject, resource: Resource) -> i128 {
-  @counters.accounts[group].contribution(subject, resource)
+  @tally[group].contribution(subject, resource)
 }
 
 fn census_index(core: Size, group: Size, groups: Size) -> Int { core * groups + group }
@@ -244,8 +256,17 @@ inline fn Counters.add_to_timers(
   }
 }
 
-// For each resource, how long the foreground has waited in this sample where a core's tasks could
-// be in its way. That's on the same core for the processor, and on any core for the others.
+// How long the machine has waited where a core's tasks could be in its way, which is on that core.
+inline fn Counters.core_waits(self, uptime: Micros, core: Size) -> Waits {
+  [
+    @cores[core].waited_by(uptime, :processor),
+    @cores[core].waited_by(uptime, :memory),
+    @cores[core].waited_by(uptime, :storage),
+  ]
+}
+
+// The same for the foreground. That's on the same core for the processor, and on any core for the
+// others.
 inline fn Counters.foreground_waits(self, uptime: Micros, core: Size) -> Waits {
   [
     @foreground_by_core[core].waited_by(uptime, :processor),

@@ -6,10 +6,11 @@ expect Subject.all.size == subject_count
 
 fn two_groups() -> Ledger { Ledger.new(2, 4, [:background, :background]) }
 
-// Samples both cores, and returns the first one's partial stall.
+// Tallies the contributions, samples both cores, and returns the first one's partial stall.
 fn Ledger.sample_all(edit self, uptime: Micros, resource: Resource) -> Int {
-  _ = @take_sample(uptime, 1)
-  @take_sample(uptime, 0).lost_to(resource).partial
+  @tally_contributions(uptime)
+  _ = @take_core_sample(uptime, 1)
+  @take_core_sample(uptime, 0).lost_to(resource).partial
 }
 
 test "each of a group's waiting tasks contributes" {
@@ -45,6 +46,32 @@ test "a frozen task isn't stalled, and counts again in the state that it has whe
     and ledger.contribution(1, :machine, :memory) == 5
 }
 
+type Step = core | group | foreground | busy | tally
+
+test "a tally is the same whatever was sampled or tallied before it" (steps: List<(Step, u8)>) {
+  var ledger = Ledger.new(1, 2, [:foreground, :background]), uptime = 10
+  ledger.replace_task(0, 0, Task { group: 1, core: 0, state: :reclaiming })
+  ledger.replace_task(4, 1, Task { group: 0, core: 0, state: :reclaim_preempted })
+  for (step, pause) in steps {
+    match step {
+      :core => { _ = ledger.take_core_sample(uptime, 0) }
+      :group => { _ = ledger.take_group_sample(uptime, 1) }
+      :foreground => { _ = ledger.take_foreground_sample(uptime) }
+      :busy => { _ = ledger.take_busy_sample(uptime) }
+      :tally => ledger.tally_contributions(uptime)
+    }
+
+    uptime += pause
+  }
+
+  ledger.tally_contributions(uptime)
+  expect ledger.contribution(1, :machine, :memory) == uptime
+  expect ledger.contribution(1, :foreground, :memory) == uptime - 4
+  for subject in Subject.all {
+    expect ledger.contribution(1, subject, :processor) == uptime - 4
+  }
+}
+
 test "contributions are exact with the most cores or groups, for the longest time" {
   (cores, groups) = each((1, 1), (1 << 16, 1), (1, max_groups), (100, 100))
   uptime = each(1_000_000, times.max_micros)
@@ -60,7 +87,7 @@ test "contributions are exact with the most cores or groups, for the longest tim
     pairs_in[group] += 1
   }
 
-  for core in 0..cores { _ = ledger.take_sample(uptime, core) }
+  ledger.tally_contributions(uptime)
   for group, pairs in pairs_in {
     expect ledger.contribution(group, :machine, :memory) == i128(uptime - 7) * pairs
     expect ledger.contribution(group, :machine, :processor) == i128(uptime - 7) * pairs
@@ -91,7 +118,7 @@ test "time in the foreground's way is exact with the most cores or groups, for t
   }
 
   ledger.set_standing(7, 0, :foreground)
-  for core in 0..cores { _ = ledger.take_sample(uptime, core) }
+  ledger.tally_contributions(uptime)
   for group, count in rivals_in {
     expect ledger.contribution(group, :foreground, :memory) == i128(uptime - 7) * count
     expect ledger.contribution(group, :foreground, :processor) == i128(uptime - 7) * count

@@ -29,11 +29,11 @@ fn condition_of(present: Int) -> Condition {
 
 fn has_bit(bits: Int, position: Int) -> Bool { ((bits >> position) & 1) == 1 }
 
-// For each resource, how long some task has waited for it.
+// For each resource, how long some task has waited for it since boot.
 pub type Waits = [Int; resource_count]
 
 // What happened between two samples. The set is busy while any of its tasks works or waits.
-pub data Sample { elapsed: Int, waited: Waits, busy: Micros, lost: [Lost; resource_count] }
+pub data Sample { elapsed: Int, busy: Micros, lost: [Lost; resource_count] }
 
 pub fn Sample.lost_to(self, resource: Resource) -> Lost { @lost[Int(resource)] }
 
@@ -44,8 +44,9 @@ pub type Stopwatch {
   // The sample so far covers the time between these two.
   began_at: Micros = 0,
   counted_to: Micros = 0,
-  pub readonly waited: Waits = [0; resource_count],
   time_in: [Micros; condition_count] = [0; condition_count],
+  // These run up to counted_to too, and taking a sample doesn't reset them.
+  pub readonly waited: Waits = [0; resource_count],
 }
   // Each microsecond of the sample is in exactly one counter.
   claim @time_in.sum() == @counted_to - @began_at
@@ -75,7 +76,7 @@ pub inline fn Stopwatch.add_tasks(edit self, uptime: Micros, state: State, tasks
   @present = (@present & ~(u8(1) << Int(state))) | (u8(count > 0) << Int(state))
 }
 
-// Counts the time up to now, during which the tasks didn't change.
+// Counts the time since counted_to, during which the tasks didn't change.
 inline fn Stopwatch.advance(edit self, uptime: Micros) {
   require uptime >= @counted_to
   claim same_stalls(old self, self, uptime)
@@ -100,7 +101,7 @@ inline fn Stopwatch.advance(edit self, uptime: Micros) {
   }
 }
 
-// Returns how long some task has waited for the resource in this sample, up to now.
+// Returns how long some task has waited for the resource between boot and the uptime.
 pub inline fn Stopwatch.waited_by(self, uptime: Micros, resource: Resource) -> Int {
   is_waiting = has_bit(conditions[@present], Int(resource))
   @waited[Int(resource)] + (uptime - @counted_to) * Int(is_waiting)
@@ -119,8 +120,7 @@ pub fn Stopwatch.take_sample(edit self, uptime: Micros) -> Sample {
   var lost = [nothing_lost; resource_count]
   for resource in Resource.all { lost[Int(resource)] = lost_in(time_in, resource) }
   elapsed = uptime - replace(edit @began_at, uptime)
-  waited = replace(edit @waited, [0; resource_count])
-  Sample { elapsed, waited, busy: time_in[1..].sum(time => time), lost }
+  Sample { elapsed, busy: time_in[1..].sum(time => time), lost }
 }
 
 fn lost_in(time_in: [Micros], resource: Resource) -> Lost {

@@ -37,6 +37,7 @@ pub fn Watch.new(trigger: Trigger, groups: Size) -> Watch {
 
 // Takes in a new sample. lost is what the trigger's subject has lost to its resource since boot.
 pub fn Watch.observe(edit self, uptime: Micros, lost: Lost, ledger: Ledger) {
+  proved require ledger.tallied_at == uptime
   claim @has_seen(uptime, lost) and @follows(old self)
   claim every group in 0..@group_count() {
     @contributions.latest().value(group)

@@ -34,6 +34,7 @@ fn Meter.take_sample(edit self) {
   }
 
   prove same_stalls(old self, self)
+  @ledger.tally_contributions(@timeline.uptime)
   for edit watched in @watches {
     lost = @gauges[Int(watched.trigger.resource)].lost_by(watched.trigger.watches)
     watched.observe(@timeline.uptime, lost, @ledger)
@@ -45,7 +46,7 @@ fn Meter.take_sample(edit self) {
 fn Meter.sample_core(edit self, core: Size) {
   claim samples(old self, self, :core(core))
 
-  sample = @ledger.take_sample(@timeline.uptime, core)
+  sample = @ledger.take_core_sample(@timeline.uptime, core)
   for resource in Resource.all {
     @gauges[Int(resource)].add_core(core, sample.lost_to(resource), sample.busy)
   }
