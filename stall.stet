@@ -7,11 +7,12 @@ part src/meter/definitions, src/meter/polling, src/meter/timeline
 
 import ./src/account
 import ./src/average { Average, Interval }
+import ./src/blend { Blend }
 import ./src/busy
 import ./src/gauge { Gauge }
 import ./src/ledger { Ledger, Party, Standing, Task }
 import ./src/states
-import ./src/stopwatch
+import ./src/stopwatch { Sample }
 import ./src/times { Lost, Micros }
 import ./src/watch { Watch }
 
@@ -253,7 +254,7 @@ pub fn Meter.poll(edit self, now: Duration) -> Event? fails Problem {
   claim if succeeds and result is some(:fired(firing)) { firing.trigger < @watches.size }
 
   uptime = @advance_uptime(now)
-  if uptime > @sampled_at { @take_sample() }
+  if uptime > @sampled_at { @take_samples() }
   if @thaw_next() is some(group) { return :thawed(group) }
   :fired(try @fire_next())
 }

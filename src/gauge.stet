@@ -2,29 +2,25 @@
 
 import ./account { Subject }
 import ./average { Interval }
-import ./blend { Blend }
 import ./dial { Dial }
 import ./ledger { Party }
-import ./times { Extent, Lost, Micros, nothing_lost }
+import ./times { Extent, Lost, nothing_lost }
 
 pub type Gauge {
   pub readonly machine: Dial = Dial.new(),
   pub readonly lost_by_core: List<Lost>,
   pub readonly groups: List<Dial>,
   pub readonly foreground: Dial = Dial.new(),
-  // The cores that have been added to the sample that's being taken.
-  blend: Blend = Blend.new(),
 }
 
 pub fn Gauge.new(cores: Size, groups: Size) -> Gauge {
   Gauge { lost_by_core: List.filled(cores, nothing_lost), groups: List.filled(groups, Dial.new()) }
 }
 
-pub fn Gauge.add_core(edit self, core: Size, lost: Lost, busy: Micros) {
+pub fn Gauge.add_core(edit self, core: Size, lost: Lost) {
   claim adds(old self, self, :core(core), lost)
 
   @lost_by_core[core] = @lost_by_core[core].plus(lost)
-  @blend.add_core(lost, busy)
 }
 
 pub fn Gauge.add_group(edit self, group: Size, lost: Lost, interval: Interval) {
@@ -33,13 +29,16 @@ pub fn Gauge.add_group(edit self, group: Size, lost: Lost, interval: Interval) {
   @groups[group].add_sample(lost, interval)
 }
 
-// Call this once every core has been added, with what the foreground lost in the sample, and how
-// long any core was busy.
-pub fn Gauge.finish_sample(edit self, foreground: Lost, any_busy: Micros, interval: Interval) {
-  claim adds(old self, self, :foreground, foreground)
+pub fn Gauge.add_foreground(edit self, lost: Lost, interval: Interval) {
+  claim adds(old self, self, :foreground, lost)
 
-  @foreground.add_sample(foreground, interval)
-  @machine.add_sample(replace(edit @blend, Blend.new()).lost_in(any_busy), interval)
+  @foreground.add_sample(lost, interval)
+}
+
+pub fn Gauge.add_machine(edit self, lost: Lost, interval: Interval) {
+  claim identical(self, Gauge { ..old self, machine: @machine })
+
+  @machine.add_sample(lost, interval)
 }
 
 pub fn Gauge.lost_by(self, subject: Subject) -> Lost {

@@ -105,15 +105,13 @@ spec fn same_stalls(before: Meter, after: Meter) -> Bool {
   }
 }
 
-// Sampling only moves stall from a party's stopwatch to its readings.
-spec fn samples(before: Meter, after: Meter, party: Party) -> Bool {
-  same_stalls(before, after)
-    and after.ledger.is_clear_at(after.uptime(), party)
-    and every other: Party {
-      if before.ledger.is_clear_at(after.uptime(), other) {
-        after.ledger.is_clear_at(after.uptime(), other)
-      }
+// Sampling only moves stall from stopwatches to readings, and one that was clear stays so.
+spec fn only_samples(before: Meter, after: Meter) -> Bool {
+  same_stalls(before, after) and every party: Party {
+    if before.ledger.is_clear_at(after.uptime(), party) {
+      after.ledger.is_clear_at(after.uptime(), party)
     }
+  }
 }
 
 spec fn is_due(standing: Standing, uptime: Int) -> Bool {

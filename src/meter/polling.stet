@@ -1,59 +1,83 @@
-// The steps of Meter.poll, which takes a sample and then looks for a thaw or a firing.
+// The steps of Meter.poll, which takes samples and then looks for a thaw or a firing.
 
 part of stall
 
-fn Meter.take_sample(edit self) {
+// Brings every reading up to the uptime, and then slides each trigger's window to it.
+fn Meter.take_samples(edit self) {
   claim same_stalls(old self, self)
-    and @sampled_at == @timeline.uptime
+    and @sampled_at == @uptime()
     and @watches.size == old @watches.size
   claim every index, watched in @watches {
-    watch.keeps_pace((old @watches)[index], watched, @timeline.uptime, false)
+    watch.keeps_pace((old @watches)[index], watched, @uptime(), false)
       and watched.follows((old @watches)[index])
   }
 
-  any_busy = @ledger.take_busy_sample(@timeline.uptime)
-  for core in 0..@ledger.core_count() {
-    invariant same_stalls(old self, self)
-      and every done in 0..core { @ledger.is_clear_at(@timeline.uptime, :core(done)) }
-
-    @sample_core(core)
-  }
-
-  interval = Interval.new(@timeline.uptime - @sampled_at)
-  for group in 0..@ledger.group_count() {
-    invariant same_stalls(old self, self)
-      and (every core: Int { @ledger.is_clear_at(@timeline.uptime, :core(core)) })
-      and every done in 0..group { @ledger.is_clear_at(@timeline.uptime, :group(done)) }
-
-    @sample_group(group, interval)
-  }
-
-  foreground = @ledger.take_foreground_sample(@timeline.uptime)
+  uptime = @timeline.uptime
+  interval = Interval.new(uptime - @sampled_at)
+  blends = @sample_cores()
+  @sample_groups(interval)
+  foreground = @ledger.take_foreground_sample(uptime)
+  any_busy = @ledger.take_busy_sample(uptime)
   for resource in Resource.all {
-    @gauges[Int(resource)].finish_sample(foreground.lost_to(resource), any_busy, interval)
+    edit readings = @gauges[Int(resource)]
+    readings.add_foreground(foreground.lost_to(resource), interval)
+    readings.add_machine(blends[Int(resource)].lost_in(any_busy), interval)
   }
 
+  @ledger.tally_contributions(uptime)
   prove same_stalls(old self, self)
-  @ledger.tally_contributions(@timeline.uptime)
   for edit watched in @watches {
     lost = @gauges[Int(watched.trigger.resource)].lost_by(watched.trigger.watches)
-    watched.observe(@timeline.uptime, lost, @ledger)
+    watched.observe(uptime, lost, @ledger)
   }
 
-  @sampled_at = @timeline.uptime
+  @sampled_at = uptime
 }
 
-fn Meter.sample_core(edit self, core: Size) {
-  claim samples(old self, self, :core(core))
+// Updates each core's readings, and returns the blend of all their samples for each resource.
+fn Meter.sample_cores(edit self) -> [Blend; states.resource_count] {
+  claim only_samples(old self, self)
+  claim every core: Int { @ledger.is_clear_at(@uptime(), :core(core)) }
+
+  var blends = [Blend.new(); states.resource_count]
+  for core in 0..@ledger.core_count() {
+    invariant only_samples(old self, self)
+      and every done in 0..core { @ledger.is_clear_at(@uptime(), :core(done)) }
+
+    sample = @sample_core(core)
+    for resource in Resource.all {
+      blends[Int(resource)].add_core(sample.lost_to(resource), sample.busy)
+    }
+  }
+
+  blends
+}
+
+fn Meter.sample_core(edit self, core: Size) -> Sample {
+  claim only_samples(old self, self) and @ledger.is_clear_at(@uptime(), :core(core))
 
   sample = @ledger.take_core_sample(@timeline.uptime, core)
   for resource in Resource.all {
-    @gauges[Int(resource)].add_core(core, sample.lost_to(resource), sample.busy)
+    @gauges[Int(resource)].add_core(core, sample.lost_to(resource))
+  }
+
+  sample
+}
+
+fn Meter.sample_groups(edit self, interval: Interval) {
+  claim only_samples(old self, self)
+  claim every group: Int { @ledger.is_clear_at(@uptime(), :group(group)) }
+
+  for group in 0..@ledger.group_count() {
+    invariant only_samples(old self, self)
+      and every done in 0..group { @ledger.is_clear_at(@uptime(), :group(done)) }
+
+    @sample_group(group, interval)
   }
 }
 
 fn Meter.sample_group(edit self, group: Size, interval: Interval) {
-  claim samples(old self, self, :group(group))
+  claim only_samples(old self, self) and @ledger.is_clear_at(@uptime(), :group(group))
 
   sample = @ledger.take_group_sample(@timeline.uptime, group)
   for resource in Resource.all {
@@ -64,10 +88,9 @@ fn Meter.sample_group(edit self, group: Size, interval: Interval) {
 fn Meter.thaw_next(edit self) -> GroupId? {
   claim same_stalls(old self, self)
 
-  group = try @ledger.standings.find_where(
-    standing => standing is :frozen(until) and until <= @timeline.uptime
-  )
-  @ledger.set_standing(@timeline.uptime, group, :background)
+  uptime = @timeline.uptime
+  group = try @ledger.standings.find_where(standing => standing is :frozen(end) and end <= uptime)
+  @ledger.set_standing(uptime, group, :background)
   GroupId(group)
 }
 
@@ -83,21 +106,18 @@ fn Meter.fire_next(edit self) -> Firing? {
 
   claim every index, watched in @watches {
     spec has_fired = result is some(firing) and firing.trigger == index
-    watch.keeps_pace((old @watches)[index], watched, @timeline.uptime, has_fired)
+    watch.keeps_pace((old @watches)[index], watched, @uptime(), has_fired)
       and watched.has_windows_of((old @watches)[index])
   }
 
+  uptime = @timeline.uptime
   for trigger, edit watched in @watches {
     invariant identical(self, old self)
 
-    stalled = watched.try_fire(@timeline.uptime) else continue
+    stalled = watched.try_fire(uptime) else continue
     culprit = watched.culprit(@ledger.standings, stalled)
     group = culprit else return Firing { trigger, stalled, frozen: none }
-    @ledger.set_standing(
-      @timeline.uptime,
-      group,
-      :frozen(@timeline.uptime + watched.trigger.freeze_for.micros()),
-    )
+    @ledger.set_standing(uptime, group, :frozen(uptime + watched.trigger.freeze_for.micros()))
     return Firing { trigger, stalled, frozen: GroupId(group) }
   }
 
