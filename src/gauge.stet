@@ -36,7 +36,9 @@ pub fn Gauge.add_foreground(edit self, lost: Lost, interval: Interval) {
 }
 
 pub fn Gauge.add_machine(edit self, lost: Lost, interval: Interval) {
-  claim identical(self, Gauge { ..old self, machine: @machine })
+  claim every party: Party {
+    every extent: Extent { @reading(party, extent) == (old self).reading(party, extent) }
+  }
 
   @machine.add_sample(lost, interval)
 }

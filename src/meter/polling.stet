@@ -18,7 +18,18 @@ fn Meter.take_samples(edit self) {
   @sample_groups(interval)
   foreground = @ledger.take_foreground_sample(uptime)
   any_busy = @ledger.take_busy_sample(uptime)
-  for resource in Resource.all {
+  for at, resource in Resource.all {
+    // The foreground's sample has what's missing from the stalls that aren't done.
+    invariant every party: Party {
+      every other: Resource {
+        every extent: Extent {
+          spec is_missing = party is :foreground and Int(other) >= at
+          (old self).party_stall(party, other, extent) - @party_stall(party, other, extent)
+            == if is_missing { foreground.lost_to(other).micros(extent) } else { 0 }
+        }
+      }
+    }
+
     edit readings = @gauges[Int(resource)]
     readings.add_foreground(foreground.lost_to(resource), interval)
     readings.add_machine(blends[Int(resource)].lost_in(any_busy), interval)
