@@ -3,16 +3,17 @@
 
 pub module
 
+// This file is the interface. These parts have the terms that its claims use, the steps of a poll,
+// and the two times.
 part src/meter/definitions, src/meter/polling, src/meter/timeline
 
 import ./src/account
-import ./src/average { Average, Interval }
-import ./src/blend { Blend }
+import ./src/average { Average }
 import ./src/busy
 import ./src/gauge { Gauge }
 import ./src/ledger { Ledger, Party, Standing, Task }
 import ./src/states
-import ./src/stopwatch { Sample }
+import ./src/stopwatch
 import ./src/times { Lost, Micros }
 import ./src/watch { Watch }
 
@@ -364,7 +365,7 @@ pub fn Meter.pressure(self, resource: Resource, horizon: Horizon) -> Pressure {
   pressure_of(@gauges[Int(resource)].machine.average(horizon))
 }
 
-// Returns the time that a group had lost by the last poll. It's time on the clock, whichever cores
+// Returns the time that a group had lost by the last poll. Each moment counts once, whichever cores
 // the group's tasks were on, and whatever other groups were doing.
 pub fn Meter.group_stall_time(self, group: GroupId, resource: Resource) -> StallTime fails Problem {
   claim succeeds == (0 <= Int(group) < @ledger.group_count())

@@ -257,6 +257,7 @@ inline fn Counters.add_to_timers(
 }
 
 // How long the machine has waited where a core's tasks could be in its way, which is on that core.
+// A task that waits for memory or storage makes its own core wait, so it's blamed for all of that.
 inline fn Counters.core_waits(self, uptime: Micros, core: Size) -> Waits {
   [
     @cores[core].waited_by(uptime, :processor),
@@ -265,8 +266,8 @@ inline fn Counters.core_waits(self, uptime: Micros, core: Size) -> Waits {
   ]
 }
 
-// The same for the foreground. That's on the same core for the processor, and on any core for the
-// others.
+// How long the foreground has waited where a core's tasks could be in its way. That's on the same
+// core for the processor, and on any core for the others.
 inline fn Counters.foreground_waits(self, uptime: Micros, core: Size) -> Waits {
   [
     @foreground_by_core[core].waited_by(uptime, :processor),

@@ -2,6 +2,9 @@
 
 part of stall
 
+import ../average { Interval }
+import ../blend { Blend }
+
 // Brings every reading up to the uptime, and then slides each trigger's window to it.
 fn Meter.take_samples(edit self) {
   claim same_stalls(old self, self)
@@ -64,7 +67,7 @@ fn Meter.sample_cores(edit self) -> [Blend; states.resource_count] {
   blends
 }
 
-fn Meter.sample_core(edit self, core: Size) -> Sample {
+fn Meter.sample_core(edit self, core: Size) -> stopwatch.Sample {
   claim only_samples(old self, self) and @ledger.is_clear_at(@uptime(), :core(core))
 
   sample = @ledger.take_core_sample(@timeline.uptime, core)
