@@ -10,8 +10,8 @@
 7. A trigger on the foreground fires only if the foreground has waited, and never freezes a group that hasn't been in its way.
 8. The foreground lesson is never frozen, by a trigger or by `freeze`.
 9. `freeze` can extend a freeze and never shortens one. However often a freeze is extended, the kernel is told of its thaw exactly once.
-10. A call that's up to a second late does exactly what it would have done at the meter's latest time, so time never goes back. The one exception is that an older report never replaces a newer one of the same task, and for that a late report keeps the time that it gave.
-11. After the kernel reports a jump, calls answer as if the clock hadn't jumped. Only the limits of boot and a thousand years still go by the time that's given.
+10. A call that's up to a second late does exactly what it would have done at the present uptime, so the uptime never goes back. The one exception is that an older report never replaces a newer one of the same task, and for that a late report keeps the time that it gave.
+11. After the kernel reports a jump, calls answer as if the clock hadn't jumped. Only the limits of boot and a thousand years still go by the clock.
 12. A state change updates only a few counters, however many tasks, cores, groups or triggers there are.
 
 ## Other rules
